@@ -1,0 +1,97 @@
+// Which block stands where. The six lots make a ring, and a block always faces its middle.
+
+pub const lot_count = 6
+
+// Lots are numbered from left to right, as they're seen from the street outside the ring.
+pub type Lot = Int where 0 <= it < lot_count
+
+// Floors are counted upward from the one above the ground floor.
+pub type Floor = Int where 1 <= it <= 3
+
+pub table Block | title: Str       | floors: Floor {
+  tomato        | "Tomato Towers"  | 3
+  mustard       | "Mustard House"  | 2
+  rose          | "Rose Villa"     | 3
+  bluebell      | "Bluebell Court" | 3
+  mint          | "Mint Cottage"   | 2
+  plum          | "Plum Mansions"  | 3
+}
+
+// One of a block's two alley walls, as it's seen from the street.
+pub table Side | step: Int {
+  left         | -1
+  right        | 1
+}
+
+pub fn lot_beside(lot: Lot, side: Side) -> Lot {
+  claim if side == :right {
+    result == (if lot == 5 { 0 } else { lot + 1 })
+  }
+
+  claim if side == :left {
+    result == (if lot == 0 { 5 } else { lot - 1 })
+  }
+
+  (lot + side.step).floor_mod(lot_count)
+}
+
+pub data Swap { first: Block, second: Block } where first != second
+
+pub fn Swap.moves(self, block: Block) -> Bool { block == @first or block == @second }
+
+pub type Yard { pub readonly blocks: [Block; lot_count] }
+  // No block is ever lost, and none stands on two lots.
+  claim every block: Block { @blocks.has(block) }
+  claim every a in 0..lot_count {
+    every b in 0..a { @blocks[a] != @blocks[b] }
+  }
+
+// The courtyard as it stands on an ordinary morning.
+pub fn Yard.new() -> Yard {
+  Yard { blocks: [:tomato, :mustard, :rose, :bluebell, :mint, :plum] }
+}
+
+pub fn Yard.lot_of(self, block: Block) -> Lot {
+  claim @blocks[result] == block
+
+  @blocks.find(block) else panic("every block stands on a lot")
+}
+
+pub fn Yard.neighbor(self, block: Block, side: Side) -> Block {
+  claim @lot_of(result) == lot_beside(@lot_of(block), side)
+  claim result != block
+
+  @blocks[lot_beside(@lot_of(block), side)]
+}
+
+pub fn Yard.after(self, swap: Swap) -> Yard {
+  claim result.lot_of(swap.first) == @lot_of(swap.second)
+  claim result.lot_of(swap.second) == @lot_of(swap.first)
+  claim every block: Block { swap.moves(block) or result.lot_of(block) == @lot_of(block) }
+
+  var blocks = @blocks
+  blocks.swap(@lot_of(swap.first), @lot_of(swap.second))
+  Yard { blocks }
+}
+
+pub proof fn swapping_twice_changes_nothing(yard: Yard, swap: Swap) {
+  claim yard.after(swap).after(swap) == yard
+}
+
+// The next swap on the way back to the ordinary courtyard, or none if every block is home.
+pub fn Yard.swap_toward_home(self) -> Swap? {
+  claim (result is none) == (self == Yard())
+  claim if result is some(swap) { @after(swap).stray_count() < @stray_count() }
+
+  home = Yard()
+  for lot in 0..lot_count {
+    if @blocks[lot] != home.blocks[lot] {
+      return Swap { first: @blocks[lot], second: home.blocks[lot] }
+    }
+  }
+
+  none
+}
+
+// How many blocks are away from their own lots.
+pub fn Yard.stray_count(self) -> Int { Block.all.count(block => @blocks[Int(block)] != block) }

@@ -1,0 +1,25 @@
+pub fn shuffled(swaps: [Swap]) -> Yard {
+  var yard = Yard()
+  for swap in swaps { yard = yard.after(swap) }
+  yard
+}
+
+test "a swap moves its two blocks and no others" {
+  yard = shuffled([Swap { first: :mustard, second: :mint }])
+  expect yard.blocks == [:tomato, :mint, :rose, :bluebell, :mustard, :plum]
+  expect yard.stray_count() == 2
+}
+
+test "the ring closes between the last lot and the first" {
+  expect Yard().neighbor(:plum, :right) == :tomato
+  expect Yard().neighbor(:tomato, :left) == :plum
+}
+
+test "five swaps bring any courtyard home" (swaps: List<Swap>) {
+  var yard = shuffled(swaps)
+  for _ in 0..5 {
+    if yard.swap_toward_home() is some(swap) { yard = yard.after(swap) }
+  }
+
+  expect yard == Yard()
+}
