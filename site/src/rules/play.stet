@@ -1,0 +1,78 @@
+// The round of mornings and nights.
+import ./cast { Delivery, Favor }
+import ./night { Night, Walk }
+import ./timetable
+import ./yard { Block, Yard }
+
+pub type Play {
+  pub readonly yard: Yard = Yard(),
+  pub readonly day: Int = 1,
+  // How far the morning has got, or none at night.
+  pub readonly morning_ms: Size? = 0,
+  pub readonly night: Night = Night(),
+  // Whether dawn has been asked for, and is waiting for the walkers.
+  pub readonly is_dawn_due: Bool = false,
+  // What has been seen to land since the last dawn.
+  pub readonly seen: List<Delivery> = [],
+}
+  // The sun never catches a block out walking.
+  claim @morning_ms is none or @night.swaps.is_empty()
+
+pub fn Play.new() -> Play { Play {} }
+
+pub fn Play.is_night(self) -> Bool { @morning_ms is none }
+
+pub fn Play.walk(self) -> Walk? { @night.walk(@yard) }
+
+pub fn Play.planned_yard(self) -> Yard { @night.planned(@yard) }
+
+pub fn Play.current_favor(self) -> Favor? { timetable.favor_at(try @morning_ms) }
+
+pub fn Play.pick(edit self, block: Block) {
+  if @is_night() {
+    @is_dawn_due = false
+    @night.pick(block)
+  }
+}
+
+pub fn Play.drop_pick(edit self) { @night.drop_pick() }
+
+pub fn Play.put_back(edit self) {
+  if @is_night() { @night.send_home(@yard) }
+}
+
+pub fn Play.skip_to_night(edit self) { @morning_ms = none }
+
+pub fn Play.ask_for_dawn(edit self) {
+  @is_dawn_due = @is_night()
+  @night.drop_pick()
+}
+
+// Winds the morning back or forward to a favor's turn.
+pub fn Play.wind_to(edit self, favor: Favor) {
+  if not @is_night() { @morning_ms = timetable.start_ms(favor) }
+}
+
+// Lets time pass, and returns what landed meanwhile.
+pub fn Play.advance(edit self, ms: Size) -> List<Delivery> {
+  claim if not old @is_night() { @yard == old @yard }
+  claim every delivery in result { delivery == delivery.favor.delivery(@yard) }
+
+  before = @morning_ms else {
+    @advance_night(ms)
+    return []
+  }
+
+  now = before + ms
+  @morning_ms = if now < timetable.morning_ms { now } else { none }
+  landed = timetable.landings(before, now).map(favor => favor.delivery(@yard))
+  @seen.append(landed.filter(delivery => not @seen.has(delivery)))
+  landed
+}
+
+fn Play.advance_night(edit self, ms: Size) {
+  require @is_night()
+
+  @night.advance(edit @yard, ms)
+  if @is_dawn_due and @night.swaps.is_empty() { self = Play { yard: @yard, day: @day + 1 } }
+}

@@ -1,0 +1,75 @@
+type Step = pick(Block) | drop_pick | put_back | night | dawn | wind(Favor) | pass(tenths: u8)
+
+fn take_step(edit play: Play, step: Step) {
+  match step {
+    :pick(block) => play.pick(block)
+    :drop_pick => play.drop_pick()
+    :put_back => play.put_back()
+    :night => play.skip_to_night()
+    :dawn => play.ask_for_dawn()
+    :wind(favor) => play.wind_to(favor)
+    :pass(tenths) => _ = play.advance(Int(tenths) * 100)
+  }
+}
+
+fn played(steps: [Step]) -> Play {
+  var play = Play()
+  for step in steps { take_step(edit play, step) }
+  play
+}
+
+// Waits for dawn, and returns each delivery of that morning with the time at which it landed.
+fn watch_next_morning(edit play: Play) -> List<(Int, Delivery)> {
+  play.ask_for_dawn()
+  while play.is_night() { _ = play.advance(500) }
+
+  var log = List<(Int, Delivery)>()
+  while play.morning_ms is some(ms) {
+    for delivery in play.advance(500) { log.push((ms + 500, delivery)) }
+  }
+
+  log
+}
+
+test "whatever has been done, putting the blocks back restores the first morning" (
+  steps: List<Step>,
+) {
+  var first = Play(), play = played([:night] + steps + [:night, :put_back])
+  expect watch_next_morning(edit play) == watch_next_morning(edit first)
+}
+
+test "favors land at the same times in every courtyard" (picks: List<Block>) {
+  var play = played([:night] + picks.map(block => Step.pick(block)))
+  expect watch_next_morning(edit play).map(((ms, delivery)) => (ms, delivery.favor)) == [
+    (6000, :coffee), (12_500, :kiss), (19_000, :cat), (25_500, :shave), (32_000, :pancake),
+    (38_500, :hat),
+  ]
+}
+
+test "only time can move a pair that's out walking" (steps: List<Step>) {
+  var play = played([:night, :pick(:rose), :pick(:plum), :pass(10)])
+  for step in steps {
+    (walk, yard) = (play.walk(), play.yard)
+    take_step(edit play, step)
+    if walk is not none and step is not :pass(_) {
+      expect play.walk() == walk and play.yard == yard
+    }
+  }
+}
+
+test "picking a block twice lets it go, and by day a pick does nothing" {
+  expect played([:night, :pick(:rose), :pick(:rose)]).night == Night()
+  expect played([:pick(:rose), :pick(:mint), :dawn]) == Play()
+}
+
+test "dawn waits for the walkers" {
+  var play = played([:night, :pick(:rose), :pick(:plum), :dawn, :pass(51)])
+  expect play.is_night() and play.yard == Yard()
+  _ = play.advance(50)
+  expect play.day == 2 and play.morning_ms == 0 and play.yard.lot_of(:rose) == 5
+}
+
+test "a favor that's watched twice is listed once" {
+  play = played([:wind(:cat), :pass(30), :wind(:cat), :pass(30)])
+  expect play.seen == [Delivery { favor: :cat, block: :bluebell }]
+}
