@@ -31,10 +31,11 @@ pub type Sketch {
 // Each tracing wobbles differently, and showing a few in turn makes the lines quiver.
 pub fn Sketch.new(scale: F64, tracing: Int = 0) -> Sketch { Sketch { scale, tracing } }
 
-// Starts on a new subject, whose wobble then doesn't depend on what was drawn before it.
-pub fn Sketch.begin(edit self, surface: Surface, seed: Int) {
+// Starts on a new subject, whose wobble then doesn't depend on what was drawn before it. A steady
+// one is the same in every tracing, since a large area that quivers is tiring to look at.
+pub fn Sketch.begin(edit self, surface: Surface, seed: Int, is_steady: Bool = false) {
   @surface = surface
-  @hand = Hand(seed * 3 + @tracing)
+  @hand = Hand(seed * 3 + (if is_steady { 0 } else { @tracing }))
 }
 
 pub fn Sketch.line(edit self, corners: [Xy], color: Color = ink, width: F64 = usual_width) {
