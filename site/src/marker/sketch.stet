@@ -90,12 +90,12 @@ pub fn Sketch.box(
 }
 
 pub fn Sketch.scribble(edit self, outline: [Xy], color: Color, nib: F64) {
-  @add(@hand.scribble(outline, nib * 0.8), false, none, color, nib)
+  @add(@hand.scribble(outline, nib * 1.02), false, none, color, nib)
 }
 
 // A large shape, which is washed in a pale tint, scribbled over and then outlined.
-pub fn Sketch.color_in(edit self, corners: [Xy], color: Color, nib: F64 = 6.0, width: F64 = 5.0) {
-  @shape(corners, color.mixed(paper, 0.42), width: 0)
+pub fn Sketch.color_in(edit self, corners: [Xy], color: Color, nib: F64 = 6.0, width: F64 = 5.6) {
+  @shape(corners, color.mixed(paper, 0.5), width: 0)
   @scribble(corners, color, nib)
   @line(corners + [corners[0]], width: width)
 }

@@ -14,6 +14,8 @@ test "a drawing holds still, until it's traced again" {
 
 test "a scribble covers its shape, and strays only a little outside it" (seed: u16) {
   zigzag = drawn(seed, 0)[1].points
-  expect zigzag.size > 20
+
+  // The square is 138 across the slant, and the zigzag turns at least every 8.6.
+  expect zigzag.size >= 16
   expect zigzag.all(point => -8.0 < point.x < 108.0 and -108.0 < point.y < 8.0)
 }

@@ -33,7 +33,7 @@ pub fn Hand.trace(edit self, corners: [Xy], is_closed: Bool) -> List<Xy> {
     (next_x, next_y) = corners.get(i + 1) else (if is_closed { corners[0] } else { (x, y) })
     length = (next_x - x).abs() + (next_y - y).abs()
     steps = (length / 26.0).to_int_clamped(1, 40)
-    size = min(1.7, length / 35.0)
+    size = min(2.0, length / 32.0)
     for step in 0..steps {
       share = F64(step) / F64(steps)
       points.push(
