@@ -1,6 +1,99 @@
 @import "stet/look";
 
-/* The build works out the page's colors from this one. `stet doc PAGE-PARTS.look` has the other settings, and the classes. */
-@palette { color: #2a5bd7 }
+@palette { color: #ee5a3c; gray: warm }
 
-#stage { width: 930px; height: 650px }
+/* The page goes by the time of day in the courtyard, and not by the device's dark mode. */
+:root {
+  color-scheme: only light;
+  --font-sans: "Chalkboard SE", "Comic Neue", "Comic Sans MS", ui-rounded, sans-serif;
+  --ink: #2b2233;
+  --paper: #fff8e7;
+  --text: var(--ink);
+  --soft-text: #675c6e;
+  --tile: #fffffb;
+  --accent: #d9401f;
+  --highlight: #ffe680;
+  --wobbly: 18px 7px 16px 8px / 8px 16px 7px 18px;
+}
+
+main {
+  display: grid;
+  grid-template: "stage title" auto "stage notes" minmax(0, 1fr) "narrator notes" auto / minmax(0, 1fr) 22rem;
+  gap: 0.75rem 1.1rem;
+  height: 100dvh;
+  min-height: 26rem;
+  padding: 0.9rem;
+  color: var(--text);
+  background: var(--paper);
+  transition: background-color 0.6s, color 0.6s;
+}
+
+main.night {
+  --paper: #1e2148;
+  --text: #fff3d1;
+  --soft-text: #c3c2e4;
+  --tile: #2c3166;
+  --accent: #ffd84d;
+}
+
+button {
+  height: auto;
+  min-height: 2.75rem;
+  padding: 0.3rem 0.9rem;
+  border: 3px solid;
+  border-radius: var(--wobbly);
+  color: var(--text);
+  background: var(--tile);
+  font-size: 1rem;
+  font-weight: 700;
+  transition: rotate 0.15s;
+}
+
+button:hover:enabled { rotate: -1deg }
+button.primary { color: var(--ink); background: #f7c22f }
+
+.lettered {
+  display: block;
+  height: 1em;
+  max-width: 100%;
+  fill: none;
+  stroke: currentColor;
+  stroke-width: 1.6;
+  stroke-linecap: round;
+  stroke-linejoin: round;
+}
+
+main > header { grid-area: title }
+h1 { display: grid; justify-items: start; gap: 0.1em; margin: 0.3rem 0; font-size: 2.1rem; rotate: -2deg }
+h1 .lettered:last-child { color: var(--accent) }
+
+.stage {
+  grid-area: stage;
+  position: relative;
+  overflow: hidden;
+  border: 4px solid var(--text);
+  border-radius: var(--wobbly);
+}
+
+.stage:has(canvas:focus-visible) { outline: 3px solid var(--accent); outline-offset: 2px }
+.stage canvas { position: absolute; width: 100%; height: 100%; touch-action: none; cursor: grab }
+.follow { position: absolute; left: 0.6rem; bottom: 0.6rem; margin: 0; font-size: 0.85rem }
+
+p.follow {
+  padding: 0.1rem 0.5rem;
+  border-radius: var(--wobbly);
+  color: var(--soft-text);
+  background: var(--paper);
+  pointer-events: none;
+}
+
+@media (max-width: 56rem) {
+  main {
+    grid-template: "title" auto "stage" min(100vw, 62svh) "narrator" auto "notes" 1fr / minmax(0, 1fr);
+    height: auto;
+    min-height: 100dvh;
+    padding: 0.6rem;
+  }
+
+  h1 { font-size: 1.25rem }
+}

@@ -1,5 +1,12 @@
+import ./heading { Lettered }
+import ./show
 import ./stage { Stage }
 
 view Page() {
-  <main><Stage/></main>
+  <main class.night={show.is_night}>
+    <header>
+      <h1><Lettered text="Same Window, "/><Lettered text="Wrong Neighbor"/></h1>
+    </header>
+    <Stage/>
+  </main>
 }

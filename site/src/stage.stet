@@ -1,23 +1,89 @@
-// The canvas, and the loop that keeps it moving.
+// The canvas, the loop that keeps it moving, and the hand that turns it.
 import browser
+import extra/gestures
 import ./marker/paint
-import ./picture/camera { Camera, Lens }
+import ./marker/surface { Point }
+import ./picture/camera { Lens }
 import ./picture/scene { Scene }
-import ./rules/play { Play }
+import ./show
+import ./viewpoint
 
-fn animate(canvas: HTMLCanvasElement) {
-  loop {
-    now = await Window.next_frame()
-    lens = Lens(Camera { turn: 0.3 }, paint.size_of(canvas))
-    paint.paint(canvas, Scene { play: Play(), lens, seconds: now / 1000.0 }.marks())
+// A hidden tab gets no frames, and shouldn't find that it has missed the morning.
+const longest_frame_ms = 250
+
+var pointers = gestures.Pointers()
+var flick = gestures.Flick()
+
+fn prefers_stillness() -> Bool { Window.matches_media("(prefers-reduced-motion: reduce)") }
+
+fn current_scene(size: Point) -> Scene {
+  Scene {
+    play: show.play,
+    lens: Lens(viewpoint.camera, size),
+    darkness: show.darkness,
+    seconds: if prefers_stillness() { 0.0 } else { show.seconds },
   }
 }
 
+fn animate(canvas: HTMLCanvasElement) {
+  var last_frame: Int? = none
+  loop {
+    now = (await Window.next_frame()).to_int_clamped()
+    ms = (now - (last_frame else now)).clamp(0, longest_frame_ms)
+    last_frame = now
+    show.advance(ms)
+    viewpoint.advance(show.play, ms, prefers_stillness())
+    size = paint.size_of(canvas)
+    if size.x > 0.0 and size.y > 0.0 { paint.paint(canvas, current_scene(size).marks()) }
+  }
+}
+
+fn press(event: PointerEvent) {
+  if event.button != 0 { return }
+  @pointers.press(event)
+  @flick = gestures.Flick()
+  viewpoint.coast(0)
+}
+
+fn move(event: PointerEvent) {
+  if @pointers.move(event) is some(motion) {
+    @flick.add(motion, event.time_stamp)
+    viewpoint.handle(motion)
+  }
+}
+
+fn lift(event: PointerEvent) {
+  @pointers.lift(event)
+  if @flick.speed(event.time_stamp) is some((across, _)) { viewpoint.coast(across) }
+}
+
+fn steer(event: KeyEvent) {
+  motion = gestures.key(event, 500, 500) else return
+  event.prevent_default()
+  viewpoint.handle(motion)
+}
+
 pub view Stage() {
-  <canvas
-    id="stage"
-    role="img"
-    aria-label="The courtyard"
-    on.mount={await animate(element)}
-  ></canvas>
+  live order = show.play.yard.blocks.map(block => block.title).join(", ")
+
+  <div class="stage">
+    <canvas
+      id="stage"
+      role="img"
+      tabindex="0"
+      aria-label="A ring of six blocks: {@order}. The arrow keys turn it."
+      on.mount={await animate(element)}
+      on.pointerdown={press(event)}
+      on.pointermove={move(event)}
+      on.pointerup={lift(event)}
+      on.pointercancel={@pointers.cancel(event)}
+      on.wheel.prevent={viewpoint.handle(gestures.wheel(event, always_zooms: true))}
+      on.keydown={steer(event)}
+    ></canvas>
+    if viewpoint.is_held {
+      <button class="follow" on.click={viewpoint.let_go()}>"Follow the action"</button>
+    } else {
+      <p class="follow">"Drag to turn the courtyard"</p>
+    }
+  </div>
 }
