@@ -18,7 +18,8 @@ fn prefers_stillness() -> Bool { Window.matches_media("(prefers-reduced-motion: 
 
 fn current_scene(size: Point) -> Scene {
   Scene {
-    play: show.play,
+    yard: show.play.yard,
+    morning_ms: show.play.morning_ms,
     lens: Lens(viewpoint.camera, size),
     darkness: show.darkness,
     seconds: if prefers_stillness() { 0.0 } else { show.seconds },

@@ -1,0 +1,101 @@
+// The things that stand on sills and roofs.
+import ../marker/colors {
+  brown, crimson, gray, green, ink, orange, pink, red, slate, soot, tan, white, yellow,
+}
+import ../marker/sketch { Sketch }
+import ../picture/easing { cycle, hump, pop }
+import ./cue { Cue }
+import ./neighbors { notes }
+import ./person { Look }
+
+pub fn bust(edit sketch: Sketch, cue: Cue) {
+  marble = gray.mixed(white, 0.35)
+  sketch.tube([(-8, 0), (40, 0)], tan, 4)
+  sketch.surface = sketch.surface.moved(22, 3).turned(0.08 * cue.jolt())
+  sketch.shape([(-13, 0), (13, 0), (5, 8), (5, 14), (19, 28), (-19, 28), (-5, 14), (-5, 8)], marble)
+  sketch.surface = sketch.surface.moved(1, 46)
+  person.head(
+    edit sketch,
+    Look { skin: marble, shirt: marble, hair: :curls, hair_color: marble, nose: 6 },
+    :grumpy,
+  )
+}
+
+pub fn cactus(edit sketch: Sketch, cue: Cue) {
+  sketch.tube([(-8, 0), (42, 0)], tan, 4)
+  sketch.surface = sketch.surface.moved(24, 3).turned(0.12 * cue.jolt())
+  sketch.tube([(-18, 48), (-16, 34), (0, 30), (15, 27), (19, 36)], green, 7)
+  sketch.blob([(-8, 14), (-10, 44), (0, 62), (10, 44), (8, 14)], green)
+  for (x, y) in [
+    (8.0, 52.0), (9.0, 42.0), (-14.0, 55.0), (-3.0, 44.0), (-2.0, 30.0), (-27.0, 42.0),
+    (22.0, 30.0),
+  ] {
+    sketch.line([(x, y), (x + 6.0, y + 2.0)], width: 1.6)
+  }
+
+  sketch.shape([(-11, 0), (11, 0), (15, 19), (-15, 19)], orange)
+  if cue.got == :kiss {
+    bloom = 8.0 * pop(cue.since, 1, 1.5)
+    sketch.oval(0, 65, bloom, bloom, pink, width: 2)
+    sketch.dot(0, 65, bloom / 3.0, color: yellow)
+  }
+}
+
+pub fn gramophone(edit sketch: Sketch, cue: Cue) {
+  sketch.box(6, 0, 56, 17, brown)
+  sketch.oval(36, 20, 19, 3.5, soot, width: 2)
+  if cue.got is not none { notes(edit sketch, 52, 56, cue.since * 0.6, 3) }
+  sketch.surface = sketch.surface.moved(10, 17).turned(0.1 * (cue.since * 6.0).sin())
+  sketch.tube([(0, 0), (-4, 16), (4, 30)], yellow, 4)
+  sketch.shape([(0, 30), (6, 26), (38, 26), (20, 62)], yellow)
+  sketch.blob([(20, 62), (35, 49), (38, 26), (25, 41)], orange)
+}
+
+pub fn chimney(edit sketch: Sketch, cue: Cue) {
+  for i in 0..4 {
+    along = cycle(cue.seconds * 0.35, i, 4)
+    size = 11.0 * hump(along, -0.15, 1)
+    if cue.got == :cat {
+      sketch.oval(
+        (14.0 + 34.0 * along) * (if i % 2 == 0 { 1.0 } else { -1.0 }),
+        46.0 + 26.0 * along,
+        size,
+        size * 0.8,
+        slate,
+        width: 1.8,
+      )
+    } else {
+      sketch.oval(
+        7.0 * (along * 7.0).sin(),
+        48.0 + 46.0 * along,
+        size,
+        size * 0.8,
+        white,
+        width: 1.8,
+      )
+    }
+  }
+
+  sketch.color_in([(-13, 0), (13, 0), (12, 36), (-12, 36)], red, nib: 4, width: 3.6)
+  sketch.box(-17, 35, 17, 45, tan, width: 3.6)
+  sketch.line([(-11, 14), (4, 14), (4, 24), (11, 24)], width: 2)
+}
+
+// How wide a weathercock looks, from -1 to 1, once something has set it spinning.
+pub fn spin(since: F64) -> F64 {
+  width = (since * 7.0).cos()
+  max(width.abs(), 0.15).copysign(width)
+}
+
+pub fn weathercock(edit sketch: Sketch, cue: Cue) {
+  sketch.line([(-9, 0), (0, 8), (9, 0), (0, 8), (0, 32)], width: 3.4)
+  sketch.surface = sketch.surface.scaled(spin(cue.since), 1)
+  sketch.line([(-24, 19), (24, 19), (17, 24), (17, 14), (24, 19)])
+  sketch.blob([(9, 58), (12, 67), (16, 63), (20, 65), (20, 57)], crimson, width: 2)
+  sketch.shape([(19, 56), (28, 52), (19, 49)], orange, width: 2)
+  sketch.blob(
+    [(0, 27), (16, 34), (21, 54), (12, 59), (5, 45), (-8, 45), (-22, 58), (-23, 40), (-13, 31)],
+    yellow,
+  )
+  sketch.dot(15, 53, 1.6)
+}

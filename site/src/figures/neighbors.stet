@@ -1,0 +1,191 @@
+// The people who wait at their windows.
+import ../marker/colors {
+  Color, brown, cocoa, crimson, gray, green, ink, mint, navy, olive, orange, peach, pink, plum, sky,
+  slate, soot, tan, white, yellow,
+}
+import ../marker/sketch { Sketch, ring }
+import ../picture/easing { cycle, hump, ramp }
+import ./cue { Cue }
+import ./person { Look, arm, lean_out, mustache, spectacles }
+
+fn cup(edit sketch: Sketch, color: Color) {
+  sketch.shape([(46, 34), (68, 34), (65, 16), (49, 16)], color)
+}
+
+pub fn grump(edit sketch: Sketch, cue: Cue) {
+  look = Look { skin: peach, shirt: slate, hair: :bald, hair_color: gray, nose: 7.5 }
+  cup(edit sketch, white)
+  arm(edit sketch, look, (45, 23))
+  lean_out(edit sketch, look, if cue.got == :shave { :startled } else { :grumpy }, cue.seconds)
+}
+
+pub fn nurse(edit sketch: Sketch, cue: Cue) {
+  look = Look { skin: cocoa, shirt: mint, hair: :curls, hair_color: soot, nose: 4 }
+  cup(edit sketch, yellow)
+  arm(edit sketch, look, (45, 23))
+  lean_out(edit sketch, look, if cue.got is none { :wistful } else { :delighted }, cue.seconds)
+  sketch.shape([(-11, 20), (10, 21), (13, 35), (-15, 34)], white)
+  sketch.line([(-5, 27), (3, 27), (-1, 27), (-1, 24), (-1, 31)], color: crimson, width: 2.4)
+}
+
+pub fn trombonist(edit sketch: Sketch, cue: Cue) {
+  look = Look { skin: cocoa, shirt: navy, hair: :short, hair_color: soot }
+  sill = sketch.surface
+  slide = 76.0 + 9.0 * (cue.seconds * 3.0).sin() + 14.0 * cue.jolt()
+  arm(edit sketch, look, (slide - 22.0, 24))
+  lean_out(edit sketch, look, if cue.got == :coffee { :startled } else { :dozing }, cue.seconds)
+  sketch.oval(3, -9, 9, 8, cocoa, width: 2.2)
+  sketch.surface = sill
+  sketch.tube(
+    [(37, 40), (52, 33), (slide, 24), (slide, 16), (50, 23), (45, 30), (55, 44)],
+    yellow,
+    3.2,
+  )
+  sketch.shape([(51, 42), (56, 39), (80, 49), (53, 67)], yellow)
+  sketch.blob(
+    [(53, 67), (69, 63), (80, 49), (65, 54)],
+    if cue.got == :coffee { brown } else { orange },
+  )
+  if cue.got is none {
+    notes(edit sketch, 70, 68, cue.seconds * 0.4, 1)
+  } else {
+    spout(edit sketch, cue)
+  }
+}
+
+// Whatever goes into a trombone comes out again.
+fn spout(edit sketch: Sketch, cue: Cue) {
+  for i in 0..9 {
+    spread = F64(i * 4 % 9) * 9.0 - 30.0
+    if cue.got == :coffee {
+      along = cycle(cue.since * 1.1, i, 9) * ramp(cue.since, 0.3, 0.9)
+      sketch.oval(
+        67.0 + spread * along,
+        60.0 + 62.0 * hump(along, 0, 1.2),
+        3.8,
+        5,
+        brown,
+        width: 1.6,
+      )
+    } else {
+      along = cycle(cue.since * 0.3, i, 9) * ramp(cue.since, 0, 1.5)
+      size = 3.0 + 9.0 * along
+      sketch.oval(
+        67.0 + spread * along * 1.3,
+        62.0 + 95.0 * along,
+        size,
+        size,
+        sky.mixed(white, 0.6),
+        width: 1.8,
+      )
+    }
+  }
+}
+
+pub fn notes(edit sketch: Sketch, x: F64, y: F64, time: F64, count: Int) {
+  for i in 0..count {
+    along = cycle(time, i, count)
+    (left, bottom) = (x + 34.0 * along + 7.0 * (along * 9.0).sin(), y + 40.0 * along)
+    sketch.dot(left, bottom, 3.6)
+    sketch.line(
+      [(left + 2.6, bottom), (left + 3.0, bottom + 14.0), (left + 9.0, bottom + 10.0)],
+      width: 2.2,
+    )
+  }
+}
+
+pub fn captain(edit sketch: Sketch, cue: Cue) {
+  look = Look { skin: olive, shirt: navy, hair: :short, hair_color: white, nose: 6.5 }
+  lean_out(edit sketch, look, if cue.got == :coffee { :startled } else { :dozing }, cue.seconds)
+  sketch.blob(
+    [(0, -16), (12, -13), (25, -13), (24, -24), (8, -24)],
+    if cue.got == :coffee { brown } else { olive },
+  )
+  for (x, y) in ring(15, -19, 7, 2.5, 5) { sketch.dot(x, y, 0.9) }
+  sketch.surface = sketch.surface.moved(
+    0,
+    if cue.got == :coffee { 26.0 * hump(cue.since, 0, 0.8) + 3.0 } else { 0.0 },
+  )
+  sketch.blob([(-17, 14), (-20, 26), (2, 31), (19, 27), (14, 15)], white)
+  sketch.tube([(-16, 13), (6, 15), (24, 12)], navy, 3)
+  sketch.dot(4, 23, 3.2, color: yellow)
+}
+
+pub fn sweetheart(edit sketch: Sketch, cue: Cue) {
+  look = Look { skin: olive, shirt: white, hair: :short, hair_color: brown }
+  lean_out(edit sketch, look, :puckered, cue.seconds)
+  sketch.blob([(-8, 19), (4, 30), (22, 29), (17, 17), (4, 14)], brown)
+}
+
+pub fn widower(edit sketch: Sketch, cue: Cue) {
+  is_kissed = cue.got == :kiss
+  look = Look {
+    skin: if is_kissed { pink } else { peach },
+    shirt: green,
+    hair: :bald,
+    hair_color: white,
+    nose: 6,
+  }
+
+  plate = if is_kissed { 8.0 } else { 20.0 }
+  arm(edit sketch, look, (52, plate - 4.0))
+  sketch.oval(62, plate + 2.0, 22, 4.5, white)
+  mood: person.Mood = if is_kissed {
+    :startled
+  } else if cue.got is none {
+    :wistful
+  } else {
+    :delighted
+  }
+
+  lean_out(edit sketch, look, mood, cue.seconds)
+  if is_kissed {
+    for x in [-1.5, 11.5] {
+      sketch.dot(x, 3.5, 6.0 * ramp(cue.since, 0.6, 1.4), color: sky.mixed(white, 0.5))
+    }
+  }
+
+  spectacles(edit sketch)
+  sketch.shape([(-9, -18), (8, -27), (8, -18), (-9, -27)], crimson, width: 2)
+}
+
+pub fn diver(edit sketch: Sketch, cue: Cue) {
+  sketch.blob([(-10, 1), (-7, 22), (10, 38), (31, 31), (28, 12), (14, 0)], tan)
+  sketch.surface = sketch.surface.moved(24.0 + 3.0 * cue.jolt(), 50)
+  sketch.tube([(-4, 20), (-14, 30), (-26, 16), (-27, -6)], slate, 3.5)
+  sketch.oval(0, 0, 22, 22, orange)
+  sketch.oval(5, 1, 14, 14, sky)
+  for (x, y) in ring(3.5, 0.5, 17.5, 17.5, 9) { sketch.dot(x, y, 1.2) }
+  person.eyes(edit sketch, if cue.got is none { :dozing } else { :startled })
+  sketch.dot(6, -7, 1.8)
+}
+
+pub fn banker(edit sketch: Sketch, cue: Cue) {
+  look = Look { skin: peach, shirt: soot, hair: :bald, hair_color: slate, nose: 6 }
+  sketch.curve([(42, 22), (47, 27), (50, 20), (50, -24)])
+  sketch.shape([(44, 8), (56, 8), (50, -20)], navy)
+  arm(edit sketch, look, (47, 17))
+  lean_out(edit sketch, look, :dozing, cue.seconds)
+  mustache(edit sketch, slate)
+  sketch.shape([(-1, -19), (3, -34), (-3, -40), (-6, -32)], crimson, width: 2)
+}
+
+pub fn granny(edit sketch: Sketch, cue: Cue) {
+  look = Look { skin: olive, shirt: plum, hair: :bun, hair_color: white, nose: 4.5 }
+  sketch.blob(
+    [(36, 20), (60, 19), (84, 20), (82, 12), (84, 5), (60, 5), (36, 5), (38, 12)],
+    crimson,
+  )
+  pat = if cue.got is none { 16.0 } else { 36.0 + 5.0 * (cue.since * 6.0).sin() }
+  arm(edit sketch, look, (43, pat))
+  lean_out(edit sketch, look, :dozing, cue.seconds)
+  spectacles(edit sketch)
+}
+
+pub fn magician(edit sketch: Sketch, cue: Cue) {
+  look = Look { skin: peach, shirt: soot, hair: :short, hair_color: gray, nose: 5.5 }
+  sketch.shape([(14, 38), (-4, 52), (0, 32), (-18, 2), (8, 4)], crimson)
+  arm(edit sketch, look, (62, 12))
+  lean_out(edit sketch, look, if cue.got is none { :wistful } else { :delighted }, cue.seconds)
+  sketch.shape([(2, -17), (11, -15), (10, -28)], gray, width: 2.2)
+}

@@ -1,0 +1,79 @@
+// Puts the residents at their windows, wherever their blocks stand.
+import math { pi }
+import ../figures/cue { Cue }
+import ../figures/resident as figure
+import ../marker/sketch { Sketch }
+import ../marker/surface { Surface, upright }
+import ../rules/cast { Favor, Resident }
+import ../rules/timetable
+import ../rules/yard { Yard, lot_beside }
+import ./camera { Lens, Place }
+import ./easing { pop }
+import ./ground { lot_angle }
+import ./stance { Stance, sill_height, standing }
+
+const figure_size = 1.08
+
+// How far from the courtyard's middle two neighbors' center lines cross.
+const corner_distance = 392.0
+
+// A morning's picture depends on nothing else, so the same courtyard always gives the same one.
+pub data Morning { yard: Yard, lens: Lens, ms: Size }
+
+fn Morning.seconds(self) -> F64 { F64(@ms) / 1000.0 }
+
+// It's negative until the favor lands.
+fn Morning.since_landing(self, favor: Favor) -> F64 {
+  F64(@ms - timetable.landing_ms(favor)) / 1000.0
+}
+
+fn Morning.home(self, resident: Resident) -> Stance {
+  standing(resident.home, @yard.lot_of(resident.home))
+}
+
+// The corner that two neighbors share is nearer than either block just when that block's alley wall
+// can be seen. So sorting by it puts a resident in front of the right blocks, and behind the rest.
+pub fn Morning.layer_place(self, resident: Resident) -> Place {
+  if resident.is_on_roof() { return @home(resident).middle }
+  lot = @yard.lot_of(resident.home)
+  left_lot = if resident.side == :right { lot } else { lot_beside(lot, :left) }
+  Place { z: corner_distance }.turned(lot_angle(left_lot) + pi / 6.0)
+}
+
+// Residents pop out one by one at dawn, and go back in at the morning's end.
+fn Morning.emergence(self, resident: Resident) -> F64 {
+  delay = 0.9 + F64(Int(resident) * 7 % 24) * 0.06
+  left = F64(timetable.morning_ms) / 1000.0 - @seconds()
+  pop(@seconds(), delay, delay + 0.45) * pop(left, 0, 0.5)
+}
+
+// Figures are flat, like paper puppets. They always face the viewer, and flip to point outward.
+pub fn Morning.sill(self, resident: Resident) -> Surface {
+  home = @home(resident)
+  out = F64(resident.side.step)
+  inside = Place {
+    x: if resident.is_on_roof() { 0.62 * out } else { out },
+    y: sill_height(resident.floor),
+  }
+
+  facing = if (home.heading - @lens.camera.turn).cos() >= 0.0 { out } else { -out }
+  size = @lens.scale * figure_size * @emergence(resident)
+  upright(@lens.project(home.place(inside)), size).scaled(facing, 1)
+}
+
+fn Morning.cue(self, resident: Resident) -> Cue {
+  for favor in Favor.all {
+    since = @since_landing(favor)
+    if since >= 0.0 and favor.delivery(@yard).receiver() == resident {
+      return Cue { seconds: @seconds(), got: favor, since }
+    }
+  }
+
+  Cue { seconds: @seconds() }
+}
+
+pub fn Morning.draw_resident(self, edit sketch: Sketch, resident: Resident) {
+  if @emergence(resident) < 0.2 { return }
+  sketch.begin(@sill(resident), 200 + Int(resident))
+  figure.draw(edit sketch, resident, @cue(resident))
+}
