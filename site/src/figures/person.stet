@@ -51,9 +51,13 @@ pub fn eyes(edit sketch: Sketch, mood: Mood) {
       :dozing | :puckered => sketch.curve([(x - 3.8, 4.5), (x, 1.5), (x + 3.8, 4.5)], width: 2.1)
       :grumpy => sketch.line([(x - 3.5, 3), (x + 3.5, 3)], width: 2.1)
       :wistful => sketch.curve([(x - 3.5, 2), (x, 1), (x + 3.5, 3)], width: 2.1)
-      :startled | :delighted => {
-        sketch.oval(x, 5, 5.2, if mood == :startled { 7.5 } else { 5.8 }, white, width: 2)
-        sketch.dot(x + 1.4, 5, if mood == :startled { 1.6 } else { 2.7 })
+      :startled => {
+        sketch.oval(x, 5, 4.8, 6.2, white, width: 2)
+        sketch.dot(x + 1.4, 5, 2)
+      }
+      :delighted => {
+        sketch.dot(x, 3.5, 3.4)
+        sketch.dot(x + 1.0, 4.8, 1.1, color: white)
       }
     }
   }
@@ -67,7 +71,7 @@ fn mouth(edit sketch: Sketch, mood: Mood) {
     :grumpy | :wistful => sketch.curve([(2, -12), (6, -9.5), (10, -11.5)], width: 2.1)
     :puckered => lips(edit sketch, 18, -10)
     :startled => sketch.oval(7, -11, 3.2, 4, ink, width: 1)
-    :delighted => sketch.blob([(-1, -6), (6, -7), (13, -6), (7, -15)], crimson, width: 2.1)
+    :delighted => sketch.blob([(-1, -6), (6, -7), (13, -6), (7, -13)], white, width: 2.1)
   }
 }
 

@@ -64,7 +64,8 @@ pub fn lettering(text: Str) -> Lettering {
 fn read_stroke(word: Str, left: F64, baseline: F64) -> Stroke {
   digits = word.strip_prefix("~") else word
   points = List.filled_by(digits.size / 2, i => {
-    (left + F64(digits[2 * i] - '0'), baseline + F64(digits[2 * i + 1] - '0'))
+    // The slight drift gives a dot some length, without which a canvas wouldn't draw it.
+    (left + F64(digits[2 * i] - '0') + 0.02 * F64(i), baseline + F64(digits[2 * i + 1] - '0'))
   })
 
   Stroke { points, is_curve: word.starts_with("~") }
@@ -98,4 +99,4 @@ pub fn can_write(text: Str) -> Bool {
 }
 
 expect can_write("The quick brown fox jumps over the lazy dog!") and not can_write("#")
-expect lettering("HI").strokes.size == 4 and lettering("HI").width.is_near(7.6, 0.001)
+expect lettering("HI").strokes.size == 4 and lettering("HI").width.is_near(7.64, 0.001)

@@ -40,6 +40,11 @@ pub fn Surface.turned(self, radians: F64) -> Surface {
   Surface { origin: @origin, across: @across * cos + @up * sin, up: @up * cos - @across * sin }
 }
 
+// The coordinates that an upright surface has at a point of the canvas.
+pub fn Surface.locate(self, point: Point) -> (F64, F64) {
+  ((point.x - @origin.x) / @across.x, (point.y - @origin.y) / @up.y)
+}
+
 pub fn is_inside(point: Point, polygon: [Point]) -> Bool {
   var crossings = 0
   for i, a in polygon {

@@ -1,5 +1,9 @@
 // Puts the residents at their windows, wherever their blocks stand.
 import math { pi }
+import ../favors/act { Act, landing_spot }
+import ../favors/favor as performance
+import ../marker/bubble
+import ../rules/stories { story }
 import ../figures/cue { Cue }
 import ../figures/resident as figure
 import ../marker/sketch { Sketch }
@@ -12,7 +16,7 @@ import ./easing { pop }
 import ./ground { lot_angle }
 import ./stance { Stance, sill_height, standing }
 
-const figure_size = 1.08
+const figure_size = 0.97
 
 // How far from the courtyard's middle two neighbors' center lines cross.
 const corner_distance = 392.0
@@ -76,4 +80,39 @@ pub fn Morning.draw_resident(self, edit sketch: Sketch, resident: Resident) {
   if @emergence(resident) < 0.2 { return }
   sketch.begin(@sill(resident), 200 + Int(resident))
   figure.draw(edit sketch, resident, @cue(resident))
+}
+
+fn Morning.act(self, favor: Favor) -> Act {
+  delivery = favor.delivery(@yard)
+  receiver = delivery.receiver()
+  (near, far) = (@sill(favor.sender), @sill(receiver))
+  (x, y) = landing_spot(receiver, favor)
+  since = @since_landing(favor)
+  Act {
+    seconds: @seconds(),
+    since,
+    receiver,
+    far_sill: near.locate(far.origin),
+    target: near.locate(far.at(x, y)),
+    is_smitten: since > 0.9 and story(delivery).ending == :better,
+  }
+}
+
+pub fn Morning.draw_favor(self, edit sketch: Sketch, favor: Favor) {
+  if @emergence(favor.sender) < 0.2 { return }
+  sketch.begin(@sill(favor.sender), 240 + Int(favor))
+  performance.draw(edit sketch, favor, @act(favor))
+}
+
+// What the receiver has to say about the favor that has just landed.
+pub fn Morning.draw_cry(self, edit sketch: Sketch) {
+  favor = timetable.favor_at(@ms) else return
+  since = @since_landing(favor)
+  if since < 0.2 { return }
+  delivery = favor.delivery(@yard)
+  sketch.begin(
+    @sill(delivery.receiver()).moved(22, if favor is :cat | :hat { 98 } else { 84 }),
+    250,
+  )
+  bubble.say(edit sketch, story(delivery).cry, pop(since, 0.15, 0.5))
 }

@@ -1,3 +1,7 @@
+import ../marker/colors { brown }
+import ../marker/letters { can_write }
+import ../rules/cast { Delivery }
+import ./director { close_shot }
 import ../marker/surface { Point }
 import ../rules/yard { Swap, shuffled }
 import ./camera { Camera }
@@ -22,4 +26,29 @@ test "only the one who's really there reacts, and only once the favor lands" {
   expect seen_from(0, yard, 5999).cue(:trombonist).got is none
   expect seen_from(0, yard, 6000).cue(:trombonist).got == :coffee
   expect seen_from(0, yard, 6000).cue(:grump).got is none
+}
+
+test "each favor crosses one alley, on the level" (swaps: List<Swap>, favor: Favor) {
+  yard = shuffled(swaps)
+  var morning = seen_from(close_shot(favor, yard).turn, yard, timetable.landing_ms(favor))
+
+  // From above, a block that leans toward the viewer would look lower than its neighbor.
+  morning.lens.camera.tilt = 0.0
+  act = morning.act(favor)
+  expect 160.0 < act.far_sill.0 < 260.0 and act.far_sill.1 == 0.0
+  expect 80.0 < act.target.0 <= act.far_sill.0
+}
+
+test "the stream of coffee ends in the bell of the trombone, from any angle" (degrees: u16) {
+  morning =
+    seen_from(F64(degrees).to_radians(), shuffled([Swap { first: :mustard, second: :rose }]), 6000)
+  var sketch = Sketch(1.0)
+  morning.draw_favor(edit sketch, :coffee)
+  stream = sketch.marks.first_where(mark => mark.stroke == brown) else panic("no coffee")
+  (end, bell) = (stream.points[stream.points.size - 1], morning.sill(:trombonist).at(67, 58))
+  expect end.x.is_near(bell.x, 1) and end.y.is_near(bell.y, 1)
+}
+
+test "the marker has a letter for everything that's cried" (delivery: Delivery) {
+  expect can_write(story(delivery).cry)
 }

@@ -1,6 +1,6 @@
 // The whole picture at one moment.
 import ../marker/sketch { Mark, Sketch }
-import ../rules/cast { Resident }
+import ../rules/cast { Favor, Resident }
 import ../rules/yard { Block, Yard }
 import ./building
 import ./camera { Lens, Place }
@@ -19,7 +19,7 @@ pub data Scene {
 }
 
 // Things that stand up are drawn from the furthest to the nearest.
-type Subject = flower(Int) | block(Block) | resident(Resident)
+type Subject = flower(Int) | block(Block) | resident(Resident) | favor(Favor)
 data Layer { subject: Subject, place: Place }
 
 pub fn Scene.marks(self) -> List<Mark> {
@@ -29,6 +29,8 @@ pub fn Scene.marks(self) -> List<Mark> {
   sketch.haze = 0.5 * @haze(Place {})
   ground.draw(edit sketch, @lens)
   for layer in @layers() { @draw_layer(edit sketch, layer) }
+  sketch.haze = 0.0
+  if @morning() is some(morning) { morning.draw_cry(edit sketch) }
   sketch.marks
 }
 
@@ -37,6 +39,7 @@ fn Scene.draw_layer(self, edit sketch: Sketch, layer: Layer) {
   match layer.subject {
     :flower(index) => ground.flower(edit sketch, @lens, layer.place, index)
     :block(block) => building.draw(edit sketch, @lens, @stance(block))
+    :favor(favor) => if @morning() is some(morning) { morning.draw_favor(edit sketch, favor) }
     :resident(resident) => if @morning() is some(morning) {
       morning.draw_resident(edit sketch, resident)
     }
@@ -63,6 +66,10 @@ fn Scene.layers(self) -> List<Layer> {
   if @morning() is some(morning) {
     for it in Resident.all {
       layers.push(Layer { subject: :resident(it), place: morning.layer_place(it) })
+    }
+
+    for it in Favor.all {
+      layers.push(Layer { subject: :favor(it), place: morning.layer_place(it.sender) })
     }
   }
 

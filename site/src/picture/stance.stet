@@ -7,8 +7,8 @@ import ../rules/yard { Block, Floor, Lot, Side }
 import ./camera { Lens, Place }
 import ./ground { lot_angle }
 
-pub const ground_floor_height = 68.0
-pub const floor_height = 76.0
+pub const ground_floor_height = 66.0
+pub const floor_height = 82.0
 const half_width = 70.0
 const half_depth = 42.0
 

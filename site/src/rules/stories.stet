@@ -105,7 +105,7 @@ fn shave_story(receiver: Resident) -> Story? {
     :captain =>
       ordinary("AHOY.", "The brush finds Captain Stubbs's chin, just where it was yesterday.")
     :bust =>
-      mishap("...", "Figaro lathers a marble bust. It's the best listener that he has ever had.")
+      mishap(". . .", "Figaro lathers a marble bust. It's the best listener that he has ever had.")
     :grump => mishap(
       "FROTHY.",
       "Mr. Grunt gets a cup of shaving foam. So this is a cappuccino. He doesn't care for it.",

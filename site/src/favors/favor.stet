@@ -1,0 +1,32 @@
+// Picks the drawing for a favor.
+import ../figures/person { heart }
+import ../marker/sketch { Sketch }
+import ../picture/easing { cycle, hump, ramp }
+import ../rules/cast { Favor }
+import ./act { Act }
+import ./cat
+import ./coffee
+import ./hat
+import ./kiss
+import ./pancake
+import ./shave
+
+pub fn draw(edit sketch: Sketch, favor: Favor, act: Act) {
+  if act.is_smitten { hearts(edit sketch, act) }
+  match favor {
+    :coffee => coffee.draw(edit sketch, act)
+    :kiss => kiss.draw(edit sketch, act)
+    :cat => cat.draw(edit sketch, act)
+    :shave => shave.draw(edit sketch, act)
+    :pancake => pancake.draw(edit sketch, act)
+    :hat => hat.draw(edit sketch, act)
+  }
+}
+
+fn hearts(edit sketch: Sketch, act: Act) {
+  for i in 0..6 {
+    along = cycle(act.since * 0.3, i, 6)
+    x = act.far_sill.0 * (0.18 + 0.07 * F64(i * 5 % 6)) + 8.0 * (along * 8.0).sin()
+    heart(edit sketch, x, 60.0 + 85.0 * along, 1.2 * hump(along, 0, 1) * ramp(act.since, 0.9, 1.4))
+  }
+}
