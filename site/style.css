@@ -87,6 +87,17 @@ p.follow {
   pointer-events: none;
 }
 
+aside { grid-area: notes; display: flex; flex-direction: column; gap: 0.6rem; padding: 4px; overflow-y: auto }
+h2 { display: flex; margin: 0; font-size: 1.2rem }
+
+/* The diary by day and the blocks by night are both lists of wide buttons. */
+.tiles { display: grid; gap: 0.45rem; margin: 0; padding: 0; list-style: none }
+.tiles li { margin: 0 }
+.tiles button { display: flex; gap: 0.7rem; width: 100%; min-height: 3.7rem; padding-inline: 0.7rem; text-align: start; white-space: normal }
+.tiles .words { display: grid; flex: 1; line-height: 1.25 }
+.tiles small { color: var(--soft-text); font-size: 0.85rem; font-weight: 400 }
+.tiles .lit { --soft-text: var(--ink); color: var(--ink); background: var(--highlight) }
+
 @media (max-width: 56rem) {
   main {
     grid-template: "title" auto "stage" min(100vw, 62svh) "narrator" auto "notes" 1fr / minmax(0, 1fr);

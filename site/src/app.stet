@@ -1,4 +1,6 @@
 import ./heading { Lettered }
+import ./diary { Diary }
+import ./narrator { Narrator }
 import ./show
 import ./stage { Stage }
 
@@ -8,5 +10,9 @@ view Page() {
       <h1><Lettered text="Same Window, "/><Lettered text="Wrong Neighbor"/></h1>
     </header>
     <Stage/>
+    <Narrator/>
+    <aside>
+      <Diary/>
+    </aside>
   </main>
 }

@@ -1,5 +1,7 @@
 // The play that's on, and what the viewer can do to it.
 import ./rules/cast { Favor }
+import ./rules/cast { Favor }
+import ./viewpoint
 import ./rules/play { Play }
 import ./rules/yard { Block }
 
@@ -19,4 +21,21 @@ pub fn advance(ms: Size) {
   _ = @play.advance(ms)
   @seconds += F64(ms) / 1000.0
   @darkness = (@darkness + F64(if @is_night { ms } else { -ms }) / twilight_ms).clamp(0, 1)
+}
+
+pub fn toggle_pause() { @is_paused = not @is_paused }
+
+pub fn wind_to(favor: Favor) {
+  @play.wind_to(favor)
+  resume()
+}
+
+pub fn skip_to_night() {
+  @play.skip_to_night()
+  resume()
+}
+
+fn resume() {
+  @is_paused = false
+  viewpoint.let_go()
 }

@@ -1,0 +1,9 @@
+/* Its height is fixed, so that the picture doesn't jump when the caption changes. */
+.narrator { grid-area: narrator; display: flex; align-items: center; gap: 1rem; height: 5.2rem }
+p { flex: 1; margin: 0 0 0 0.3rem; font-size: clamp(0.95rem, 1.5vw, 1.3rem); font-weight: 700; line-height: 1.3 }
+.buttons { display: flex; gap: 0.5rem }
+
+@media (max-width: 56rem) {
+  .narrator { flex-direction: column; align-items: stretch; gap: 0.3rem; height: 7.2rem }
+  .buttons .primary { flex: 1 }
+}

@@ -1,0 +1,13 @@
+import ./yard { Swap, shuffled }
+
+test "the morning's end counts what went wrong, and who's the better for it" {
+  expect summary(Yard()).starts_with("Everything went where it always goes.")
+  expect summary(shuffled([Swap { first: :mustard, second: :rose }]))
+    == "3 mishaps, and nobody will admit to a thing."
+
+  first = Swap { first: :mustard, second: :bluebell }
+  expect summary(shuffled([first])) == "3 mishaps, but 2 lonely people had a better morning."
+  best =
+    shuffled([first, Swap { first: :rose, second: :plum }, Swap { first: :mustard, second: :rose }])
+  expect summary(best) == "Nobody in the courtyard is lonely today. That was well worth 3 mishaps."
+}
