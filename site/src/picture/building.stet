@@ -1,22 +1,43 @@
 // Draws a block's walls, windows and roof.
 import ../marker/colors { Color, crimson, green, ink, lamplight, navy, paper, sky, white, yellow }
 import ../marker/sketch { Sketch }
-import ../marker/surface { upright }
+import ../marker/surface { Point, Surface, is_inside, upright }
 import ../rules/cast { Resident }
 import ../rules/yard { Block, Floor }
 import ./camera { Lens }
-import ./stance { Stance, Wall, alley_wall, build, ground_floor_height, sill_height }
+import ./face { Face }
+import ./stance { Stance, Wall, alley_wall, build, ground_floor_height, hem_height, sill_height }
 
-pub fn draw(edit sketch: Sketch, lens: Lens, stance: Stance) {
+pub fn draw(edit sketch: Sketch, lens: Lens, stance: Stance, expression: Face) {
   for wall in Wall.all {
     sketch.begin(stance.wall(lens, wall), seed(stance.block, wall))
     if sketch.surface.is_facing() {
-      ground_floor(edit sketch, stance, wall)
       upper_floors(edit sketch, stance, wall)
+      ground_floor(edit sketch, stance, wall)
     }
   }
 
+  // A block has a face on both of its wide walls, so that it can't turn its back.
+  for wall in [Wall.street, Wall.courtyard] {
+    sketch.begin(stance.wall(lens, wall), seed(stance.block, wall))
+    if sketch.surface.is_facing() { face.draw(edit sketch, stance, expression) }
+  }
+
   roof(edit sketch, lens, stance)
+}
+
+pub fn covers(lens: Lens, stance: Stance, point: Point) -> Bool {
+  Wall.all.any(wall => {
+    is_inside(point, corners(stance.wall(lens, wall), wall.half_width, stance.height()))
+      or is_inside(
+        point,
+        corners(stance.slope(lens, wall), wall.half_width, build(stance.block).roof.height),
+      )
+  })
+}
+
+fn corners(panel: Surface, x: F64, y: F64) -> [Point; 4] {
+  [panel.at(-x, 0), panel.at(x, 0), panel.at(x, y), panel.at(-x, y)]
 }
 
 fn seed(block: Block, wall: Wall) -> Int { 100 + Int(block) * 4 + Int(wall) }
@@ -24,6 +45,18 @@ fn seed(block: Block, wall: Wall) -> Int { 100 + Int(block) * 4 + Int(wall) }
 fn ground_floor(edit sketch: Sketch, stance: Stance, wall: Wall) {
   look = build(stance.block)
   (x, top) = (wall.half_width, ground_floor_height)
+  hem = hem_height * stance.hitch
+  face.petticoat(edit sketch, x, stance.hitch)
+
+  // Hitching bunches up the whole ground floor, door and all.
+  (foot, waist) = (sketch.surface.at(0, hem), sketch.surface.at(0, top))
+  sketch.surface = Surface {
+    ..sketch.surface,
+    origin: foot,
+    up: (waist - foot) / top,
+    bend: Point {},
+  }
+
   sketch.color_in([(-x, 0), (x, 0), (x, top), (-x, top)], look.color.mixed(ink, 0.28))
   if wall is :left | :right {
     bricks(edit sketch, -4, 24)

@@ -41,7 +41,7 @@ pub data Lens { camera: Camera, size: Point, scale: F64, middle: Point }
 pub fn Lens.new(camera: Camera, size: Point) -> Lens {
   (above, below) = (340.0 * camera.tilt + 425.0, 490.0 * camera.tilt + 45.0)
   far_scale = min(size.x / 1000.0, size.y / (above + below))
-  near_scale = min(size.x / 370.0, size.y / 290.0)
+  near_scale = min(size.x / 370.0, size.y / 335.0)
   scale = blend(far_scale, near_scale, camera.closeness)
   far_drop = (above - below) / 2.0 * far_scale
   near_drop = (camera.aim - alley_distance * camera.tilt) * near_scale

@@ -1,75 +1,115 @@
 // The whole picture at one moment.
 import ../marker/sketch { Mark, Sketch }
+import ../marker/surface { Point }
 import ../rules/cast { Favor, Resident }
-import ../rules/yard { Block, Yard }
+import ../rules/night { Walk }
+import ../rules/yard { Block, Yard, lot_count }
 import ./building
 import ./camera { Lens, Place }
+import ./face { Face }
 import ./ground
 import ./morning { Morning }
 import ./sky
 import ./stance { Stance, standing }
+import ./tiptoe
 
 pub data Scene {
   yard: Yard,
   lens: Lens,
   morning_ms: Size? = none,
+  walk: Walk? = none,
+  // How far each block has been woken, from 0 to 1, and the one that the pointer is on.
+  rousing: [F64; lot_count] = [0.0; lot_count],
+  pointed_at: Block? = none,
   darkness: F64 = 0.0,
   // This moves only what has no part in the story, such as the clouds.
   seconds: F64 = 0.0,
 }
 
 // Things that stand up are drawn from the furthest to the nearest.
-type Subject = flower(Int) | block(Block) | resident(Resident) | favor(Favor)
+type Subject = flower(Int) | block(Block) | resident(Morning, Resident) | favor(Morning, Favor)
 data Layer { subject: Subject, place: Place }
 
 pub fn Scene.marks(self) -> List<Mark> {
   var sketch = Sketch(@lens.scale, tracing: (@seconds * 4.0).to_int_clamped() % 3)
   sky.draw(edit sketch, @lens, @darkness, @seconds)
+
+  // The marker doesn't grow quite as fast as the picture does, or it would blot out the faces.
+  sketch.scale = @lens.scale * (1.0 - 0.12 * @lens.camera.closeness)
   sketch.darkness = @darkness
-  sketch.haze = 0.5 * @haze(Place {})
+  sketch.haze = 0.7 * @haze(Place {})
   ground.draw(edit sketch, @lens)
+  for block in Block.all { tiptoe.shadow(edit sketch, @lens, @stance(block)) }
   for layer in @layers() { @draw_layer(edit sketch, layer) }
-  sketch.haze = 0.0
-  if @morning() is some(morning) { morning.draw_cry(edit sketch) }
+  @draw_speech(edit sketch)
   sketch.marks
+}
+
+// The nearest block that's drawn at a point.
+pub fn Scene.block_at(self, point: Point) -> Block? {
+  Block.all
+    .filter(block => building.covers(@lens, @stance(block), point))
+    .max_by(block => @lens.nearness(@stance(block).middle))
 }
 
 fn Scene.draw_layer(self, edit sketch: Sketch, layer: Layer) {
   sketch.haze = @haze(layer.place)
+  sketch.darkness = @darkness
   match layer.subject {
     :flower(index) => ground.flower(edit sketch, @lens, layer.place, index)
-    :block(block) => building.draw(edit sketch, @lens, @stance(block))
-    :favor(favor) => if @morning() is some(morning) { morning.draw_favor(edit sketch, favor) }
-    :resident(resident) => if @morning() is some(morning) {
-      morning.draw_resident(edit sketch, resident)
-    }
+    :block(block) => @draw_block(edit sketch, @stance(block))
+    :resident(morning, resident) => morning.draw_resident(edit sketch, resident)
+    :favor(morning, favor) => morning.draw_favor(edit sketch, favor)
+  }
+}
+
+// A block that's up catches the moonlight.
+fn Scene.draw_block(self, edit sketch: Sketch, stance: Stance) {
+  sketch.darkness = @darkness * max(0.15, 1.0 - 1.6 * stance.hitch)
+  tiptoe.legs(edit sketch, @lens, stance)
+  building.draw(edit sketch, @lens, stance, @face(stance))
+}
+
+fn Scene.draw_speech(self, edit sketch: Sketch) {
+  sketch.haze = 0.0
+  if @morning() is some(morning) { morning.draw_cry(edit sketch) }
+  if @remark() is some(remark) {
+    tiptoe.say(edit sketch, @lens, @stance(remark.block), remark)
   }
 }
 
 fn Scene.morning(self) -> Morning? { Morning { yard: @yard, lens: @lens, ms: try @morning_ms } }
 
+fn Scene.remark(self) -> tiptoe.Remark? { tiptoe.remark(try @walk) }
+
 fn Scene.haze(self, place: Place) -> F64 { @lens.haze(place) * (1.0 - @darkness) }
 
-fn Scene.stance(self, block: Block) -> Stance { standing(block, @yard.lot_of(block)) }
+fn Scene.stance(self, block: Block) -> Stance {
+  var stance = standing(block, @yard.lot_of(block))
+  if @walk is some(walk) and walk.swap.moves(block) { stance = tiptoe.walking(block, @yard, walk) }
+  tiptoe.roused(stance, @rousing[Int(block)])
+}
+
+fn Scene.face(self, stance: Stance) -> Face {
+  if @darkness < 0.5 { return :hidden }
+  if @remark() is some(remark) and remark.block == stance.block and remark.is_shush() {
+    return :shushing
+  }
+
+  if stance.hitch > 0.0 or @pointed_at == stance.block { :awake } else { :asleep }
+}
 
 // Of two layers at the same place, the one that's added later is on top.
 fn Scene.layers(self) -> List<Layer> {
-  var layers = List<Layer>()
-  for block in Block.all {
-    layers.push(Layer { subject: :block(block), place: @stance(block).middle })
-  }
-
-  for index, place in ground.flower_places() {
-    layers.push(Layer { subject: :flower(index), place })
-  }
-
+  var layers = Block.all.map(it => Layer { subject: :block(it), place: @stance(it).middle })
+  for i, place in ground.flower_places() { layers.push(Layer { subject: :flower(i), place }) }
   if @morning() is some(morning) {
     for it in Resident.all {
-      layers.push(Layer { subject: :resident(it), place: morning.layer_place(it) })
+      layers.push(Layer { subject: :resident(morning, it), place: morning.layer_place(it) })
     }
 
     for it in Favor.all {
-      layers.push(Layer { subject: :favor(it), place: morning.layer_place(it.sender) })
+      layers.push(Layer { subject: :favor(morning, it), place: morning.layer_place(it.sender) })
     }
   }
 

@@ -17,7 +17,6 @@ pub fn draw(edit sketch: Sketch, lens: Lens, darkness: F64, seconds: F64) {
   sketch.darkness = 1.6 * darkness
   sketch.haze = 0.6 * lens.camera.closeness * (1.0 - darkness)
   for index in 0..3 { cloud(edit sketch, lens, index, seconds) }
-  sketch.scale = lens.scale
 }
 
 fn wash(edit sketch: Sketch, size: Point, darkness: F64) {

@@ -9,6 +9,7 @@ import ./ground { lot_angle }
 
 pub const ground_floor_height = 66.0
 pub const floor_height = 82.0
+pub const hem_height = 36.0
 const half_width = 70.0
 const half_depth = 42.0
 
@@ -78,7 +79,16 @@ pub fn sill_height(floor: Floor) -> F64 {
   ground_floor_height + F64(floor - 1) * floor_height + 12.0
 }
 
-pub data Stance { block: Block, middle: Place, heading: F64, lean: Place }
+pub data Stance {
+  block: Block,
+  middle: Place,
+  heading: F64,
+  lean: Place,
+  // How far its ground floor is hitched up, from 0 to 1.
+  hitch: F64 = 0.0,
+  // This swings from -1 to 1 as it lifts one foot and then the other.
+  stride: F64 = 0.0,
+}
 
 pub fn standing(block: Block, lot: Lot) -> Stance {
   spot = lot_spot(lot)

@@ -6,7 +6,7 @@ fn reach(stance: Stance, inside: Place) -> F64 {
   offset.x.hypot(offset.z)
 }
 
-fn fits_its_circle(stance: Stance) -> Bool {
+pub fn fits_its_circle(stance: Stance) -> Bool {
   [(-1.0, -1.0), (-1.0, 1.0), (1.0, -1.0), (1.0, 1.0)].all(((x, z)) => {
     foot = reach(stance, Place { x, z })
     top = reach(stance, Place { x: x * eaves, y: stance.height(), z: z * eaves })
