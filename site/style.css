@@ -77,6 +77,7 @@ h1 .lettered:last-child { color: var(--accent) }
 
 .stage:has(canvas:focus-visible) { outline: 3px solid var(--accent); outline-offset: 2px }
 .stage canvas { position: absolute; width: 100%; height: 100%; touch-action: none; cursor: grab }
+.stage canvas.pointing { cursor: pointer }
 .follow { position: absolute; left: 0.6rem; bottom: 0.6rem; margin: 0; font-size: 0.85rem }
 
 p.follow {

@@ -1,4 +1,4 @@
-import test_tabs { BrowserTab, TestColor, css, open_tab, wait }
+import test_tabs { BrowserTab, TestColor, becomes_true, css, open_tab, wait }
 
 pub fn canvas() -> Text { css("#stage") }
 
@@ -23,4 +23,23 @@ pub fn diary(tab: BrowserTab) -> List<Text> { tab.texts(css(".diary button")) }
 pub fn watch(tab: BrowserTab, favor: Str) {
   tab.click(css(".diary button", showing: favor))
   wait(3s)
+}
+
+pub fn open_at_night() -> BrowserTab {
+  tab = open_courtyard()
+  tab.click("Skip to night")
+  wait(2s)
+  tab
+}
+
+pub fn pick(tab: BrowserTab, block: Str) { tab.click(css(".roster button", showing: block)) }
+
+pub fn swap(tab: BrowserTab, first: Str, second: Str) {
+  pick(tab, first)
+  pick(tab, second)
+}
+
+pub fn wake(tab: BrowserTab) {
+  tab.click("Bring the dawn")
+  expect becomes_true(30s, () => caption(tab).starts_with("Dawn."))
 }

@@ -2,10 +2,12 @@
 import ./rules/cast { Favor }
 import ./rules/cast { Favor }
 import ./viewpoint
+import ./rules/yard { Block, lot_count }
 import ./rules/play { Play }
 import ./rules/yard { Block }
 
 const twilight_ms = 1400.0
+const rousing_ms = 250.0
 
 pub var play = Play()
 pub var is_paused = false
@@ -14,13 +16,26 @@ pub var is_paused = false
 pub var darkness = 0.0
 pub var seconds = 0.0
 
+// How far each block has been woken, from 0 to 1.
+pub var rousing = [0.0; lot_count]
+
 pub live is_night = @play.is_night()
 
 pub fn advance(ms: Size) {
   if @is_paused { return }
+  was_night = @is_night
   _ = @play.advance(ms)
+  if was_night and not @is_night { viewpoint.let_go() }
+
   @seconds += F64(ms) / 1000.0
-  @darkness = (@darkness + F64(if @is_night { ms } else { -ms }) / twilight_ms).clamp(0, 1)
+  @darkness = faded(@darkness, @is_night, F64(ms) / twilight_ms)
+  for i, block in Block.all {
+    @rousing[i] = faded(@rousing[i], @play.night.is_waiting(block), F64(ms) / rousing_ms)
+  }
+}
+
+fn faded(level: F64, is_rising: Bool, step: F64) -> F64 {
+  (if is_rising { level + step } else { level - step }).clamp(0, 1)
 }
 
 pub fn toggle_pause() { @is_paused = not @is_paused }
@@ -34,6 +49,14 @@ pub fn skip_to_night() {
   @play.skip_to_night()
   resume()
 }
+
+pub fn pick(block: Block) { @play.pick(block) }
+
+pub fn drop_pick() { @play.drop_pick() }
+
+pub fn put_back() { @play.put_back() }
+
+pub fn ask_for_dawn() { @play.ask_for_dawn() }
 
 fn resume() {
   @is_paused = false

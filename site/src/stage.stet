@@ -5,6 +5,7 @@ import ./marker/paint
 import ./marker/surface { Point }
 import ./picture/camera { Lens }
 import ./picture/scene { Scene }
+import ./rules/yard { Block }
 import ./show
 import ./viewpoint
 
@@ -13,6 +14,7 @@ const longest_frame_ms = 250
 
 var pointers = gestures.Pointers()
 var flick = gestures.Flick()
+var pointed_at: Block? = none
 
 fn prefers_stillness() -> Bool { Window.matches_media("(prefers-reduced-motion: reduce)") }
 
@@ -21,6 +23,9 @@ fn current_scene(size: Point) -> Scene {
     yard: show.play.yard,
     morning_ms: show.play.morning_ms,
     lens: Lens(viewpoint.camera, size),
+    walk: show.play.walk(),
+    rousing: show.rousing,
+    pointed_at: @pointed_at,
     darkness: show.darkness,
     seconds: if prefers_stillness() { 0.0 } else { show.seconds },
   }
@@ -39,6 +44,12 @@ fn animate(canvas: HTMLCanvasElement) {
   }
 }
 
+fn block_under(event: PointerEvent) -> Block? {
+  if not show.is_night { return none }
+  current_scene(Point { x: event.width, y: event.height })
+    .block_at(Point { x: event.x, y: event.y })
+}
+
 fn press(event: PointerEvent) {
   if event.button != 0 { return }
   @pointers.press(event)
@@ -47,6 +58,7 @@ fn press(event: PointerEvent) {
 }
 
 fn move(event: PointerEvent) {
+  @pointed_at = block_under(event)
   if @pointers.move(event) is some(motion) {
     @flick.add(motion, event.time_stamp)
     viewpoint.handle(motion)
@@ -54,7 +66,10 @@ fn move(event: PointerEvent) {
 }
 
 fn lift(event: PointerEvent) {
-  @pointers.lift(event)
+  if @pointers.lift(event) {
+    if block_under(event) is some(block) { show.pick(block) } else { show.drop_pick() }
+  }
+
   if @flick.speed(event.time_stamp) is some((across, _)) { viewpoint.coast(across) }
 }
 
@@ -70,6 +85,7 @@ pub view Stage() {
   <div class="stage">
     <canvas
       id="stage"
+      class.pointing={@pointed_at is not none}
       role="img"
       tabindex="0"
       aria-label="A ring of six blocks: {@order}. The arrow keys turn it."
@@ -77,6 +93,7 @@ pub view Stage() {
       on.pointerdown={press(event)}
       on.pointermove={move(event)}
       on.pointerup={lift(event)}
+      on.pointerleave={@pointed_at = none}
       on.pointercancel={@pointers.cancel(event)}
       on.wheel.prevent={viewpoint.handle(gestures.wheel(event, always_zooms: true))}
       on.keydown={steer(event)}

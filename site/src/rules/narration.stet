@@ -49,5 +49,5 @@ fn at_night(play: Play) -> Text {
     return "Night. Every block is asleep in its usual place. Pick two to swap."
   }
 
-  "Nobody heard a thing. Swap some more, or bring on the dawn."
+  "Nobody heard a thing. Swap some more, or bring the dawn."
 }

@@ -29,6 +29,12 @@ pub fn Night.pick(edit self, block: Block) {
 
 pub fn Night.drop_pick(edit self) { @picked = none }
 
+// Whether a block has been picked, and hasn't yet got to its feet.
+pub fn Night.is_waiting(self, block: Block) -> Bool {
+  started = if @walked_ms < hitching_ms { 0 } else { 1 }
+  @picked == block or @swaps[started..].any(swap => swap.moves(block))
+}
+
 pub fn Night.walk(self, yard: Yard) -> Walk? {
   swap = try @swaps.first()
   legs = route(yard, swap, swap.first).leg_count()

@@ -1,0 +1,89 @@
+import test_tabs { BrowserTab, css, wait }
+import ./helpers { canvas, caption, diary, open_at_night, pick, swap, wake, watch }
+
+with test_tabs
+
+// At night, the nearest block stands just left of the middle of the picture.
+const front_x = 400.0
+const front_y = 548.0
+
+fn is_front_block_red(tab: BrowserTab) -> Bool {
+  wall = List.filled_by(9, i => tab.color_at(canvas(), front_x, front_y - 9.0 * F64(i)))
+  wall.sum(it => it.r) > wall.sum(it => it.b)
+}
+
+test "a swap sends the coffee into the trombone, and putting it back sends it to the cup" {
+  tab = open_at_night()
+  expect tab.is_disabled("Put them back")
+  swap(tab, "Mustard House", "Rose Villa")
+  wake(tab)
+  watch(tab, "Coffee")
+  expect diary(tab)[0] == "7:00 Coffee to Otis's trombone oops!"
+
+  tab.click("Skip to night")
+  tab.click("Put them back")
+  wake(tab)
+  watch(tab, "Coffee")
+  expect diary(tab)[0] == "7:00 Coffee to Mr. Grunt's cup as usual"
+}
+
+test "a tap picks the block that's drawn there, before and after a swap" {
+  tab = open_at_night()
+  expect is_front_block_red(tab)
+  tab.finger_down(canvas(), front_x, front_y)
+  tab.finger_up()
+  expect caption(tab).starts_with("Tomato Towers is awake.")
+  pick(tab, "Bluebell Court")
+  wait(6s)
+  expect not is_front_block_red(tab)
+  tab.finger_down(canvas(), front_x, front_y)
+  tab.finger_up()
+  expect caption(tab).starts_with("Bluebell Court is awake.")
+}
+
+test "neither a drag nor an interrupted touch picks a block" {
+  tab = open_at_night()
+  tab.finger_down(canvas(), front_x, front_y)
+  tab.cancel_touch()
+  tab.finger_down(canvas(), front_x, front_y)
+  tab.finger_move(canvas(), front_x + 30.0, front_y)
+  tab.finger_up()
+  expect caption(tab).starts_with("Night.")
+}
+
+test "a second click, Escape or a tap on the sky lets a block go back to sleep" {
+  tab = open_at_night()
+  pick(tab, "Rose Villa")
+  expect tab.count(css(".roster [aria-pressed=true]")) == 1
+  match each(0..3) {
+    0 => pick(tab, "Rose Villa")
+    1 => tab.press("escape")
+    else => {
+      tab.finger_down(canvas(), 30, 30)
+      tab.finger_up()
+    }
+  }
+
+  expect tab.count(css(".roster [aria-pressed=true]")) == 0 and caption(tab).starts_with("Night.")
+}
+
+test "a pair that's picked during a walk waits its turn, and so does the dawn" {
+  tab = open_at_night()
+  swap(tab, "Mustard House", "Mint Cottage")
+  swap(tab, "Tomato Towers", "Plum Mansions")
+  expect caption(tab) == "Mustard House and Mint Cottage are changing places. Shhh."
+  wait(3s)
+  expect caption(tab) == "Tomato Towers and Plum Mansions are changing places. Shhh."
+  wake(tab)
+  watch(tab, "Kiss")
+  watch(tab, "Coffee")
+  expect diary(tab)[..2]
+    == ["7:00 Coffee to Gerald the goldfish oops!", "7:05 Kiss to Winston the bulldog oops!"]
+}
+
+test "a double click on Skip to night doesn't skip the night too" {
+  tab = helpers.open_courtyard()
+  tab.double_click("Skip to night")
+  wait(1s)
+  expect caption(tab).starts_with("Night.")
+}
