@@ -119,11 +119,6 @@ fn Sketch.add(edit self, points: [Xy], is_smooth: Bool, fill: Color?, stroke: Co
 }
 
 fn Sketch.lit(self, color: Color) -> Color {
-  dimmed = if color == ink {
-    ink * (1.0 - 0.5 * @darkness)
-  } else {
-    color.mixed(midnight, 0.45 * @darkness)
-  }
-
-  dimmed.mixed(paper, @haze)
+  moonlit = Color { r: color.r * 0.64, g: color.g * 0.62, b: color.b * 0.8 + 8.0 }
+  color.mixed(moonlit, @darkness).mixed(paper, @haze)
 }

@@ -16,8 +16,6 @@ import ./easing { pop }
 import ./ground { lot_angle }
 import ./stance { Stance, sill_height, standing }
 
-const figure_size = 0.97
-
 // How far from the courtyard's middle two neighbors' center lines cross.
 const corner_distance = 392.0
 
@@ -46,23 +44,15 @@ pub fn Morning.layer_place(self, resident: Resident) -> Place {
 
 // Residents pop out one by one at dawn, and go back in at the morning's end.
 fn Morning.emergence(self, resident: Resident) -> F64 {
+  if resident.is_on_roof() { return 1 }
   delay = 0.9 + F64(Int(resident) * 7 % 24) * 0.06
   left = F64(timetable.morning_ms) / 1000.0 - @seconds()
   pop(@seconds(), delay, delay + 0.45) * pop(left, 0, 0.5)
 }
 
-// Figures are flat, like paper puppets. They always face the viewer, and flip to point outward.
-pub fn Morning.sill(self, resident: Resident) -> Surface {
-  home = @home(resident)
-  out = F64(resident.side.step)
-  inside = Place {
-    x: if resident.is_on_roof() { 0.62 * out } else { out },
-    y: sill_height(resident.floor),
-  }
-
-  facing = if (home.heading - @lens.camera.turn).cos() >= 0.0 { out } else { -out }
-  size = @lens.scale * figure_size * @emergence(resident)
-  upright(@lens.project(home.place(inside)), size).scaled(facing, 1)
+fn Morning.sill(self, resident: Resident) -> Surface {
+  size = @emergence(resident)
+  @home(resident).sill(@lens, resident).scaled(size, size)
 }
 
 fn Morning.cue(self, resident: Resident) -> Cue {

@@ -1,4 +1,6 @@
 // The whole picture at one moment.
+import ../figures/cue { Cue }
+import ../figures/resident as figure
 import ../marker/sketch { Mark, Sketch }
 import ../marker/surface { Point }
 import ../rules/cast { Favor, Resident }
@@ -36,7 +38,7 @@ pub fn Scene.marks(self) -> List<Mark> {
 
   // The marker doesn't grow quite as fast as the picture does, or it would blot out the faces.
   sketch.scale = @lens.scale * (1.0 - 0.12 * @lens.camera.closeness)
-  sketch.darkness = @darkness
+  sketch.darkness = 1.3 * @darkness
   sketch.haze = 0.7 * @haze(Place {})
   ground.draw(edit sketch, @lens)
   for block in Block.all { tiptoe.shadow(edit sketch, @lens, @stance(block)) }
@@ -65,9 +67,16 @@ fn Scene.draw_layer(self, edit sketch: Sketch, layer: Layer) {
 
 // A block that's up catches the moonlight.
 fn Scene.draw_block(self, edit sketch: Sketch, stance: Stance) {
-  sketch.darkness = @darkness * max(0.15, 1.0 - 1.6 * stance.hitch)
+  sketch.darkness = @darkness * max(0.1, 0.85 - 1.4 * stance.hitch)
   tiptoe.legs(edit sketch, @lens, stance)
   building.draw(edit sketch, @lens, stance, @face(stance))
+  if @morning_ms is not none { return }
+
+  // Everyone else has gone in for the night.
+  for resident in Resident.all.filter(it => it.home == stance.block and it.is_on_roof()) {
+    sketch.begin(stance.sill(@lens, resident), Int(resident))
+    figure.draw(edit sketch, resident, Cue { seconds: @seconds })
+  }
 }
 
 fn Scene.draw_speech(self, edit sketch: Sketch) {
@@ -86,7 +95,10 @@ fn Scene.haze(self, place: Place) -> F64 { @lens.haze(place) * (1.0 - @darkness)
 
 fn Scene.stance(self, block: Block) -> Stance {
   var stance = standing(block, @yard.lot_of(block))
-  if @walk is some(walk) and walk.swap.moves(block) { stance = tiptoe.walking(block, @yard, walk) }
+  if @walk is some(walk) and walk.swap.moves(block) {
+    stance = tiptoe.facing(tiptoe.walking(block, @yard, walk), @lens.camera.turn)
+  }
+
   tiptoe.roused(stance, @rousing[Int(block)])
 }
 

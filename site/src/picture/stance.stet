@@ -2,6 +2,7 @@
 import math { pi }
 import ../marker/colors { Color }
 import ../marker/surface { Point, Surface }
+import ../rules/cast { Resident }
 import ../rules/walk { lot_spot }
 import ../rules/yard { Block, Floor, Lot, Side }
 import ./camera { Lens, Place }
@@ -12,6 +13,8 @@ pub const floor_height = 82.0
 pub const hem_height = 36.0
 const half_width = 70.0
 const half_depth = 42.0
+
+const figure_size = 0.97
 
 // A block's top is this much wider than its foot, and its eaves are wider again.
 const flare = 0.06
@@ -161,4 +164,15 @@ pub fn Stance.rooftop_size(self) -> (F64, F64) {
   roof = build(@block).roof
   widening = eaves * (1.0 + flare)
   (half_width * widening * roof.top_width, half_depth * widening * roof.top_depth)
+}
+
+// Where a resident is drawn. Figures are flat, like paper puppets. They always face the viewer, and
+// flip to point across their alley.
+pub fn Stance.sill(self, lens: Lens, resident: Resident) -> Surface {
+  out = F64(resident.side.step)
+  x = if resident.is_on_roof() { 0.62 * out } else { out }
+  origin = lens.project(@place(Place { x, y: sill_height(resident.floor) }))
+  is_alley_near = (@heading + out * pi / 6.0 - lens.camera.turn).cos() >= 0.0
+  surface.upright(origin, lens.scale * figure_size)
+    .scaled(if is_alley_near { out } else { -out }, 1)
 }

@@ -13,7 +13,7 @@ import ./ground { lot_angle }
 import ./stance { Stance, build, hem_height, standing }
 
 const ticks_per_step = 50.0
-const leg_lift = 36.0
+const leg_lift = 54.0
 
 // A block that has been woken gets halfway up. `rousing` is from 0 to 1.
 pub fn roused(stance: Stance, rousing: F64) -> Stance {
@@ -55,6 +55,16 @@ pub fn walking(block: Block, yard: Yard, walk: Walk) -> Stance {
     hitch,
     stride,
   }
+}
+
+// Like any actor, a walker favors the audience, and whisks through the angles that hide its face.
+pub fn facing(stance: Stance, viewer: F64) -> Stance {
+  var heading = stance.heading
+  for _ in 0..3 {
+    heading -= 0.45 * stance.hitch * (2.0 * (heading - viewer - 0.25)).sin()
+  }
+
+  Stance { ..stance, heading }
 }
 
 pub fn shadow(edit sketch: Sketch, lens: Lens, stance: Stance) {
@@ -108,8 +118,8 @@ pub fn Remark.is_shush(self) -> Bool { @text.starts_with("SH") }
 pub fn say(edit sketch: Sketch, lens: Lens, stance: Stance, said: Remark) {
   mouth = lens.project(stance.place(Place { y: stance.height() - 70.0 }))
 
-  // The bubble goes on the side that has more room.
-  side = if mouth.x < lens.size.x / 2.0 { -1.0 } else { 1.0 }
-  sketch.begin(upright(mouth, lens.scale).scaled(side, 1).moved(-135, 0), 302)
-  bubble.say(edit sketch, said.text, 1.6 * pop(said.age, -0.02, 0.25))
+  // The bubble goes on the side that's away from the other walker.
+  side = if mouth.x < lens.size.x / 2.0 { 1.0 } else { -1.0 }
+  sketch.begin(upright(mouth, lens.scale).scaled(side, 1).moved(-112, 30), 302)
+  bubble.say(edit sketch, said.text, 1.7 * pop(said.age, -0.02, 0.25))
 }
