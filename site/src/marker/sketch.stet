@@ -119,6 +119,6 @@ fn Sketch.add(edit self, points: [Xy], is_smooth: Bool, fill: Color?, stroke: Co
 }
 
 fn Sketch.lit(self, color: Color) -> Color {
-  moonlit = Color { r: color.r * 0.64, g: color.g * 0.62, b: color.b * 0.8 + 8.0 }
+  moonlit = Color { r: color.r * 0.62, g: color.g * 0.64, b: color.b * 0.8 + 8.0 }
   color.mixed(moonlit, @darkness).mixed(paper, @haze)
 }

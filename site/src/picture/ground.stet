@@ -9,7 +9,6 @@ import ./camera { Lens, Place }
 
 const lawn_radius = 480.0
 const paving_radius = 275.0
-const flower_count = 18
 
 pub fn lot_angle(lot: Lot) -> F64 { F64(lot) * tau / F64(lot_count) }
 
@@ -49,7 +48,7 @@ fn hopscotch(edit sketch: Sketch) {
   }
 }
 
-// What's found under a block when it gets up, and the doormat that it leaves behind.
+// What's found under a block when it gets up, and the steps that it leaves behind.
 fn bare_lot(edit sketch: Sketch, lens: Lens, lot: Lot) {
   spot = lot_spot(lot)
   sketch.begin(lens.ground(Place { x: F64(spot.x), z: F64(spot.z) }, lot_angle(lot)), 12 + lot)
@@ -58,15 +57,18 @@ fn bare_lot(edit sketch: Sketch, lens: Lens, lot: Lot) {
   for y in [-68.0, -98.0] { sketch.oval(0, y, 22, 11, gray.mixed(paper, 0.5)) }
 }
 
+// Between one lot's steps and the next there's a flower, a bush and another flower.
 pub fn flower_places() -> List<Place> {
-  List.filled_by(flower_count, i => {
-    Place { z: if i % 3 == 1 { 400.0 } else { 452.0 } }.turned(
-      (F64(i) + 0.5) * tau / F64(flower_count)
-    )
-  })
+  var places = List<Place>()
+  for lot in 0..lot_count {
+    for (distance, angle) in [(455.0, 0.1), (350.0, 0.52), (455.0, 0.95)] {
+      places.push(Place { z: distance }.turned(lot_angle(lot) + angle))
+    }
+  }
+
+  places
 }
 
-// The plant in front of each alley is a whole bush.
 pub fn flower(edit sketch: Sketch, lens: Lens, place: Place, index: Int) {
   petals = [crimson, white, yellow, pink][index % 4]
   sketch.begin(upright(lens.project(place), lens.scale), 20 + index)

@@ -8,6 +8,7 @@ import ../rules/night { Walk }
 import ../rules/yard { Block, Yard, lot_count }
 import ./building
 import ./camera { Lens, Place }
+import ./arrows
 import ./face { Face }
 import ./ground
 import ./morning { Morning }
@@ -38,10 +39,11 @@ pub fn Scene.marks(self) -> List<Mark> {
 
   // The marker doesn't grow quite as fast as the picture does, or it would blot out the faces.
   sketch.scale = @lens.scale * (1.0 - 0.12 * @lens.camera.closeness)
-  sketch.darkness = 1.3 * @darkness
+  sketch.darkness = @darkness
   sketch.haze = 0.7 * @haze(Place {})
   ground.draw(edit sketch, @lens)
   for block in Block.all { tiptoe.shadow(edit sketch, @lens, @stance(block)) }
+  if @morning_ms is none { @draw_arrows(edit sketch) }
   for layer in @layers() { @draw_layer(edit sketch, layer) }
   @draw_speech(edit sketch)
   sketch.marks
@@ -52,6 +54,14 @@ pub fn Scene.block_at(self, point: Point) -> Block? {
   Block.all
     .filter(block => building.covers(@lens, @stance(block), point))
     .max_by(block => @lens.nearness(@stance(block).middle))
+}
+
+fn Scene.draw_arrows(self, edit sketch: Sketch) {
+  sketch.darkness = 0.2
+  for favor in Favor.all {
+    is_away = @walk is some(walk) and walk.swap.moves(favor.sender.home)
+    if not is_away { arrows.draw(edit sketch, @lens, @yard, favor) }
+  }
 }
 
 fn Scene.draw_layer(self, edit sketch: Sketch, layer: Layer) {
