@@ -99,6 +99,11 @@ h2 { display: flex; margin: 0; font-size: 1.2rem }
 .tiles small { color: var(--soft-text); font-size: 0.85rem; font-weight: 400 }
 .tiles .lit { --soft-text: var(--ink); color: var(--ink); background: var(--highlight) }
 
+.hint { display: flex; align-items: center; gap: 0.5rem; margin: auto 0 0; font-size: 0.95rem; font-style: italic; line-height: 1.3 }
+.hint svg { flex: none; fill: #f0588a }
+.extras { display: flex; gap: 0.5rem }
+.extras > :first-child { flex: 1 }
+
 @media (max-width: 56rem) {
   main {
     grid-template: "title" auto "stage" min(100vw, 62svh) "narrator" auto "notes" 1fr / minmax(0, 1fr);

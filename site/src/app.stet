@@ -1,4 +1,7 @@
+import icons { Icon }
 import ./heading { Lettered }
+import ./album { Album }
+import ./rules/scrapbook { story_count }
 import ./diary { Diary }
 import ./narrator { Narrator }
 import ./roster { Roster }
@@ -14,6 +17,17 @@ view Page() {
     <Narrator/>
     <aside>
       if show.is_night { <Roster/> } else { <Diary/> }
+      <Extras/>
     </aside>
+    if show.is_reading { <Album/> }
   </main>
+}
+
+view Extras() {
+  <p class="hint"><Icon name={icons.heart}/>{show.scrapbook.hint()}</p>
+  <div class="extras">
+    <button on.click={show.set_reading(true)}>
+      <Icon name={icons.book_open}/>"Scrapbook: {show.scrapbook.count()} of {story_count}"
+    </button>
+  </div>
 }

@@ -1,8 +1,10 @@
 // The play that's on, and what the viewer can do to it.
+import storage
 import ./rules/cast { Favor }
 import ./rules/cast { Favor }
 import ./viewpoint
 import ./rules/yard { Block, lot_count }
+import ./rules/scrapbook { Scrapbook }
 import ./rules/play { Play }
 import ./rules/yard { Block }
 
@@ -11,6 +13,11 @@ const rousing_ms = 250.0
 
 pub var play = Play()
 pub var is_paused = false
+
+// The play waits while the scrapbook is open.
+pub var is_reading = false
+live saved = storage.slot("scrapbook", Scrapbook {})
+pub live scrapbook = @saved.value
 
 // How dark it is, from 0 to 1, and a clock for whatever merely drifts or quivers.
 pub var darkness = 0.0
@@ -22,9 +29,9 @@ pub var rousing = [0.0; lot_count]
 pub live is_night = @play.is_night()
 
 pub fn advance(ms: Size) {
-  if @is_paused { return }
+  if @is_paused or @is_reading { return }
   was_night = @is_night
-  _ = @play.advance(ms)
+  for delivery in @play.advance(ms) { @saved.change(it => it.keep(delivery)) }
   if was_night and not @is_night { viewpoint.let_go() }
 
   @seconds += F64(ms) / 1000.0
@@ -39,6 +46,8 @@ fn faded(level: F64, is_rising: Bool, step: F64) -> F64 {
 }
 
 pub fn toggle_pause() { @is_paused = not @is_paused }
+
+pub fn set_reading(is_open: Bool) { @is_reading = is_open }
 
 pub fn wind_to(favor: Favor) {
   @play.wind_to(favor)

@@ -39,8 +39,7 @@ fn animate(canvas: HTMLCanvasElement) {
     last_frame = now
     show.advance(ms)
     viewpoint.advance(show.play, ms, prefers_stillness())
-    size = paint.size_of(canvas)
-    if size.x > 0.0 and size.y > 0.0 { paint.paint(canvas, current_scene(size).marks()) }
+    paint.paint(canvas, current_scene(paint.size_of(canvas)).marks())
   }
 }
 

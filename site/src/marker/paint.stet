@@ -3,9 +3,10 @@ import browser
 import ./sketch { Mark }
 import ./surface { Point }
 
-// The canvas's size on the page, which is what marks are measured in.
+// The canvas's size on the page, which is what marks are measured in. It's never 0, which no
+// picture could be fitted to.
 pub fn size_of(canvas: HTMLCanvasElement) -> Point {
-  Point { x: F64(canvas.client_width), y: F64(canvas.client_height) }
+  Point { x: F64(max(1, canvas.client_width)), y: F64(max(1, canvas.client_height)) }
 }
 
 pub fn paint(canvas: HTMLCanvasElement, marks: [Mark]) {

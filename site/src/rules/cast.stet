@@ -1,4 +1,5 @@
 // Who lives where, what they send, and whom it reaches.
+import json { Json }
 import ./yard { Block, Floor, Side, Yard, lot_beside }
 
 // Everyone and everything that a favor can reach. The two short blocks have no third floor, so what
@@ -49,8 +50,11 @@ pub table Favor | title: Str | sender: Resident | clock: Str {
   hat           | "Hat"      | :hatter          | "7:25"
 }
 
+pub Favor is Json
+
 // A favor, and the block at which it arrives.
 pub data Delivery { favor: Favor, block: Block } where block != favor.sender.home
+pub Delivery is Json
 
 // Whoever is at the window that faces the sender's.
 pub fn Delivery.receiver(self) -> Resident {

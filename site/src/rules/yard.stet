@@ -1,4 +1,5 @@
 // Which block stands where. The six lots make a ring, and a block always faces its middle.
+import json { Json }
 
 pub const lot_count = 6
 
@@ -16,6 +17,8 @@ pub table Block | title: Str       | floors: Floor {
   mint          | "Mint Cottage"   | 2
   plum          | "Plum Mansions"  | 3
 }
+
+pub Block is Json
 
 // One of a block's two alley walls, as it's seen from the street.
 pub table Side | step: Int {
