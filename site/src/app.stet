@@ -6,6 +6,7 @@ import ./diary { Diary }
 import ./narrator { Narrator }
 import ./roster { Roster }
 import ./show
+import ./sound/speaker
 import ./stage { Stage }
 
 view Page() {
@@ -28,6 +29,9 @@ view Extras() {
   <div class="extras">
     <button on.click={show.set_reading(true)}>
       <Icon name={icons.book_open}/>"Scrapbook: {show.scrapbook.count()} of {story_count}"
+    </button>
+    <button aria-label="Sound" aria-pressed={speaker.is_on} on.click={speaker.toggle()}>
+      <Icon name={if speaker.is_on { icons.volume_2 } else { icons.volume_x }}/>
     </button>
   </div>
 }

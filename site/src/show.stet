@@ -2,6 +2,8 @@
 import storage
 import ./rules/cast { Favor }
 import ./rules/cast { Favor }
+import ./sound/score
+import ./sound/speaker
 import ./viewpoint
 import ./rules/yard { Block, lot_count }
 import ./rules/scrapbook { Scrapbook }
@@ -30,14 +32,28 @@ pub live is_night = @play.is_night()
 
 pub fn advance(ms: Size) {
   if @is_paused or @is_reading { return }
-  was_night = @is_night
-  for delivery in @play.advance(ms) { @saved.change(it => it.keep(delivery)) }
-  if was_night and not @is_night { viewpoint.let_go() }
-
+  advance_play(ms)
   @seconds += F64(ms) / 1000.0
   @darkness = faded(@darkness, @is_night, F64(ms) / twilight_ms)
   for i, block in Block.all {
     @rousing[i] = faded(@rousing[i], @play.night.is_waiting(block), F64(ms) / rousing_ms)
+  }
+}
+
+fn advance_play(ms: Size) {
+  (was_night, earlier_walk) = (@is_night, @play.walk())
+  for delivery in @play.advance(ms) {
+    @saved.change(it => it.keep(delivery))
+    speaker.play(score.landing(delivery))
+  }
+
+  if earlier_walk is some(before) and @play.walk() is some(after) {
+    speaker.play(score.tiptoeing(before, after))
+  }
+
+  if was_night and not @is_night {
+    viewpoint.let_go()
+    speaker.play(score.birdsong())
   }
 }
 

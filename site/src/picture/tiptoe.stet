@@ -32,6 +32,8 @@ fn sneaking_tick(walk: Walk) -> Size {
   (tick - 6.0 * (tick * 2.0 * pi / ticks_per_step).sin()).round().to_int_clamped(0, 10_000)
 }
 
+pub fn steps_taken(walk: Walk) -> Int { (F64(walk.tick()) / ticks_per_step).to_int_clamped() }
+
 pub fn walking(block: Block, yard: Yard, walk: Walk) -> Stance {
   path = route(yard, walk.swap, block)
   tick = sneaking_tick(walk)
