@@ -88,11 +88,11 @@ p.follow {
   pointer-events: none;
 }
 
-aside { grid-area: notes; display: flex; flex-direction: column; gap: 0.6rem; padding: 4px; overflow-y: auto }
+aside { grid-area: notes; display: flex; flex-direction: column; gap: 0.5rem; outline: none }
 h2 { display: flex; margin: 0; font-size: 1.2rem }
 
 /* The diary by day and the blocks by night are both lists of wide buttons. */
-.tiles { display: grid; gap: 0.45rem; margin: 0; padding: 0; list-style: none }
+.tiles { display: grid; gap: 0.45rem; margin: 0 -4px; padding: 4px; overflow-y: auto; list-style: none }
 .tiles li { margin: 0 }
 .tiles button { display: flex; gap: 0.7rem; width: 100%; min-height: 3.7rem; padding-inline: 0.7rem; text-align: start; white-space: normal }
 .tiles .words { display: grid; flex: 1; line-height: 1.25 }
@@ -113,4 +113,8 @@ h2 { display: flex; margin: 0; font-size: 1.2rem }
   }
 
   h1 { font-size: 1.25rem }
+
+  /* The picture stays in sight while the list below it is used. */
+  .stage { position: sticky; top: 0; z-index: 1 }
+  html { scroll-padding-top: min(100vw, 62svh) }
 }

@@ -11,7 +11,8 @@
 
 header { display: flex; align-items: center; justify-content: space-between }
 h2 { font-size: 1.8rem }
-.album :global([role="tab"]) { border: 0; color: var(--text); background: none }
+.album :global([role="tablist"]) { flex-wrap: wrap; gap: 0.2rem }
+.album :global([role="tab"]) { padding-inline: 0.6rem; border: 0; box-shadow: none; color: var(--text); background: none }
 .album :global([aria-selected="true"]) { color: var(--ink); background: var(--highlight) }
 
 ul {

@@ -16,7 +16,7 @@ view Page() {
     </header>
     <Stage/>
     <Narrator/>
-    <aside>
+    <aside tabindex="-1">
       if show.is_night { <Roster/> } else { <Diary/> }
       <Extras/>
     </aside>

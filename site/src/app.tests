@@ -13,3 +13,13 @@ test "a night and a morning play through with the sound on" {
   watch(tab, "Shave")
   expect caption(tab).starts_with("Figaro soaps the trombone.")
 }
+
+test "on a phone, nothing spills sideways, and the picture stays in sight of the list" {
+  tab = open_at_night()
+  tab.resize(360, 700)
+  swap(tab, "Mint Cottage", "Plum Mansions")
+  expect tab.bounding_box(canvas()).y >= 0.0
+  expect not tab.overflows_horizontally(css("html"))
+  tab.click("Scrapbook: 0 of 30")
+  expect not tab.overflows_horizontally(css("dialog, [role=tablist]"))
+}

@@ -84,7 +84,7 @@ pub view Stage() {
   <div class="stage">
     <canvas
       id="stage"
-      class.pointing={@pointed_at is not none}
+      class.pointing={show.is_night and @pointed_at is not none}
       role="img"
       tabindex="0"
       aria-label="A ring of six blocks: {@order}. The arrow keys turn it."

@@ -52,7 +52,7 @@ pub fn goldfish(edit sketch: Sketch, cue: Cue) {
     // After an espresso, he loops the loop.
     loop_size = 30.0 * pop(cue.since, 0.2, 1)
     sketch.surface = sketch.surface.moved(26.0 + 1.2 * loop_size, 22.0 + 0.6 * loop_size)
-      .turned(cue.since * 9.0)
+      .turned(cue.since * 7.0)
       .moved(0, -loop_size)
   } else {
     sketch.surface = sketch.surface.moved(27.0 + 3.0 * cue.seconds.sin(), 26)

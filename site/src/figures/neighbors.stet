@@ -33,8 +33,8 @@ pub fn trombonist(edit sketch: Sketch, cue: Cue) {
   sill = sketch.surface
   slide = 76.0 + 9.0 * (cue.seconds * 3.0).sin() + 14.0 * cue.jolt()
   arm(edit sketch, look, (slide - 22.0, 24))
-  lean_out(edit sketch, look, if cue.got == :coffee { :startled } else { :dozing }, cue.seconds)
-  sketch.oval(3, -9, 9, 8, cocoa, width: 2.2)
+  lean_out(edit sketch, look, :dozing, cue.seconds)
+  sketch.blob([(-21, 12), (-12, 24), (10, 25), (15, 17), (-4, 16)], crimson)
   sketch.surface = sill
   sketch.tube(
     [(37, 40), (52, 33), (slide, 24), (slide, 16), (50, 23), (45, 30), (55, 44)],

@@ -39,7 +39,8 @@ pub const alley_distance = 294.0
 pub data Lens { camera: Camera, size: Point, scale: F64, middle: Point }
 
 pub fn Lens.new(camera: Camera, size: Point) -> Lens {
-  (above, below) = (340.0 * camera.tilt + 425.0, 490.0 * camera.tilt + 45.0)
+  // A far view has room for the furthest block's flag, and for the near edge of the lawn.
+  (above, below) = (340.0 * camera.tilt + 436.0, 490.0 * camera.tilt + 45.0)
   far_scale = min(size.x / 1000.0, size.y / (above + below))
   near_scale = min(size.x / 370.0, size.y / 335.0)
   scale = blend(far_scale, near_scale, camera.closeness)

@@ -45,7 +45,7 @@ pub fn Morning.layer_place(self, resident: Resident) -> Place {
 // Residents pop out one by one at dawn, and go back in at the morning's end.
 fn Morning.emergence(self, resident: Resident) -> F64 {
   if resident.is_on_roof() { return 1 }
-  delay = 0.9 + F64(Int(resident) * 7 % 24) * 0.06
+  delay = 0.5 + F64(Int(resident) * 7 % 24) * 0.06
   left = F64(timetable.morning_ms) / 1000.0 - @seconds()
   pop(@seconds(), delay, delay + 0.45) * pop(left, 0, 0.5)
 }

@@ -43,7 +43,7 @@ pub fn build(block: Block) -> Build {
       color: colors.pink,
       door: colors.mint,
       lean: Place { x: 13, z: 6 },
-      roof: Roof { color: colors.mint, height: 84, top_width: 0, top_depth: 0 },
+      roof: Roof { color: colors.mint, height: 72, top_width: 0, top_depth: 0 },
     }
     :bluebell => Build {
       color: colors.blue,
