@@ -23,8 +23,12 @@ fn count(yard: Yard, ending: Ending) -> Int {
 
 fn summary(yard: Yard) -> Text {
   (mishaps, better) = (count(yard, :mishap), count(yard, :better))
-  if mishaps + better == 0 {
+  if yard == Yard() {
     return "Everything went where it always goes. It would be a shame if anything moved."
+  }
+
+  if mishaps + better == 0 {
+    return "Every block has moved, but each has kept its neighbors. Nobody notices."
   }
 
   mishap_words = mishaps.with_noun("mishap", "mishaps")

@@ -1,4 +1,4 @@
-import ./yard { Swap, shuffled }
+import ./yard { Block, Swap, shuffled }
 
 test "the morning's end counts what went wrong, and who's the better for it" {
   expect summary(Yard()).starts_with("Everything went where it always goes.")
@@ -10,4 +10,9 @@ test "the morning's end counts what went wrong, and who's the better for it" {
   best =
     shuffled([first, Swap { first: :rose, second: :plum }, Swap { first: :mustard, second: :rose }])
   expect summary(best) == "Nobody in the courtyard is lonely today. That was well worth 3 mishaps."
+}
+
+test "moving the whole ring along by one lot changes nobody's morning" {
+  yard = shuffled(Block.all[1..].map(second => Swap { first: :tomato, second }))
+  expect summary(yard).starts_with("Every block has moved")
 }
