@@ -1,5 +1,8 @@
 import test_tabs { css, open_blank_tab, wait }
-import ./helpers { canvas, caption, glimpse, open_at_night, open_courtyard, swap, wake, watch }
+import ./helpers {
+  canvas, caption, glimpse, open_courtyard, glimpse, open_at_night, open_courtyard, swap, wake,
+  watch,
+}
 
 with test_tabs
 
@@ -22,4 +25,28 @@ test "on a phone, nothing spills sideways, and the picture stays in sight of the
   expect not tab.overflows_horizontally(css("html"))
   tab.click("Scrapbook: 0 of 30")
   expect not tab.overflows_horizontally(css("dialog, [role=tablist]"))
+}
+
+test "with less motion, a morning that's put back is the first one again, pixel for pixel" {
+  tab = open_courtyard()
+  tab.set_reduced_motion(true)
+  watch(tab, "Kiss")
+  first = glimpse(tab)
+
+  tab.click("Skip to night")
+  swap(tab, "Mustard House", "Mint Cottage")
+  wake(tab)
+  watch(tab, "Kiss")
+  expect glimpse(tab) != first
+
+  tab.click("Skip to night")
+  swap(tab, "Mint Cottage", "Mustard House")
+  wake(tab)
+  watch(tab, "Kiss")
+  expect glimpse(tab) == first
+}
+
+test "the page survives someone who presses everything" {
+  set_time_limit(120s)
+  open_courtyard().run_random_steps(60)
 }

@@ -87,3 +87,32 @@ test "a double click on Skip to night doesn't skip the night too" {
   wait(1s)
   expect caption(tab).starts_with("Night.")
 }
+
+test "dragging the courtyard half way round brings the opposite block to the front" {
+  tab = open_at_night()
+  tab.finger_down(canvas(), 100, 100)
+  tab.finger_move(canvas(), 624, 100)
+  wait(1s)
+  tab.finger_up()
+  tab.finger_down(canvas(), front_x, front_y)
+  tab.finger_up()
+  expect caption(tab).starts_with("Bluebell Court is awake.")
+}
+
+test "putting them back in the middle of a walk lets it finish, and then undoes it" {
+  tab = open_at_night()
+  swap(tab, "Tomato Towers", "Bluebell Court")
+  wait(2s)
+  tab.click("Put them back")
+  expect tab.is_disabled("Put them back")
+  wait(8s)
+  expect caption(tab).starts_with("Night.") and is_front_block_red(tab)
+}
+
+test "the list says what each block sends, and who's there to be reached" {
+  tab = open_at_night()
+  expect tab.texts(css(".roster button"))[1..3] == [
+    "Mustard House Mr. Grunt's cup, Rollo, a chimney",
+    "Rose Villa Sends the kiss left, the cat right. Otis's trombone, a gramophone, the Great Zucchini",
+  ]
+}
