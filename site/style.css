@@ -11,7 +11,7 @@
   --text: var(--ink);
   --soft-text: #675c6e;
   --tile: #fffffb;
-  --accent: #d9401f;
+  --marker: #d9401f;
   --highlight: #ffe680;
   --wobbly: 18px 7px 16px 8px / 8px 16px 7px 18px;
 }
@@ -33,7 +33,7 @@ main.night {
   --text: #fff3d1;
   --soft-text: #c3c2e4;
   --tile: #2c3166;
-  --accent: #ffd84d;
+  --marker: #ffd84d;
 }
 
 button {
@@ -65,7 +65,7 @@ button.primary { color: var(--ink); background: #f7c22f }
 
 main > header { grid-area: title }
 h1 { display: grid; justify-items: start; gap: 0.1em; margin: 0.3rem 0; font-size: 2.1rem; rotate: -2deg }
-h1 .lettered:last-child { color: var(--accent) }
+h1 .lettered:last-child { color: var(--marker) }
 
 .stage {
   grid-area: stage;
@@ -75,7 +75,7 @@ h1 .lettered:last-child { color: var(--accent) }
   border-radius: var(--wobbly);
 }
 
-.stage:has(canvas:focus-visible) { outline: 3px solid var(--accent); outline-offset: 2px }
+.stage:has(canvas:focus-visible) { outline: 3px solid var(--marker); outline-offset: 2px }
 .stage canvas { position: absolute; width: 100%; height: 100%; touch-action: none; cursor: grab }
 .stage canvas.pointing { cursor: pointer }
 .follow { position: absolute; left: 0.6rem; bottom: 0.6rem; margin: 0; font-size: 0.85rem }

@@ -1,10 +1,10 @@
 import icons { Icon }
-import ./heading { Lettered }
 import ./album { Album }
-import ./rules/scrapbook { story_count }
 import ./diary { Diary }
+import ./heading { Lettered }
 import ./narrator { Narrator }
 import ./roster { Roster }
+import ./rules/scrapbook { story_count }
 import ./show
 import ./sound/speaker
 import ./stage { Stage }

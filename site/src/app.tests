@@ -1,8 +1,5 @@
-import test_tabs { css, open_blank_tab, wait }
-import ./helpers {
-  canvas, caption, glimpse, open_courtyard, glimpse, open_at_night, open_courtyard, swap, wake,
-  watch,
-}
+import test_tabs { css }
+import ./helpers { canvas, caption, glimpse, open_courtyard, open_at_night, swap, wake, watch }
 
 with test_tabs
 

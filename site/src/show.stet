@@ -2,13 +2,13 @@
 import storage
 import ./rules/cast { Favor }
 import ./rules/cast { Favor }
+import ./rules/play { Play }
+import ./rules/scrapbook { Scrapbook }
+import ./rules/yard { Block }
+import ./rules/yard { Block, lot_count }
 import ./sound/score
 import ./sound/speaker
 import ./viewpoint
-import ./rules/yard { Block, lot_count }
-import ./rules/scrapbook { Scrapbook }
-import ./rules/play { Play }
-import ./rules/yard { Block }
 
 const twilight_ms = 1400.0
 const rousing_ms = 250.0

@@ -1,12 +1,10 @@
 // Pip sends the cat over on a plank.
 import ../figures/fixtures { spin }
 import ../figures/person { Look, arm, lean_out }
-import ../marker/colors {
-  Color, cocoa, crimson, ink, orange, pink, slate, soot, tan, white, yellow,
-}
+import ../marker/colors { Color, cocoa, crimson, orange, soot, tan, white, yellow }
 import ../marker/sketch { Sketch, ring }
 import ../marker/wobble { Xy }
-import ../picture/easing { ease, hump, ramp }
+import ../picture/easing { ease, ramp }
 import ./act { Act, lob }
 
 const look = Look { skin: cocoa, shirt: yellow, hair: :bun, hair_color: soot, nose: 3 }

@@ -1,6 +1,6 @@
 // Mrs. Bellini pours the coffee.
 import ../figures/person { Look, arm, lean_out }
-import ../marker/colors { blue, brown, gray, olive, pink, slate, white }
+import ../marker/colors { blue, brown, olive, pink, slate, white }
 import ../marker/sketch { Sketch }
 import ../marker/wobble { Xy }
 import ../picture/easing { blend, cycle, ease, ramp }

@@ -24,9 +24,9 @@ pub fn draw(edit sketch: Sketch, favor: Favor, act: Act) {
 }
 
 fn hearts(edit sketch: Sketch, act: Act) {
-  for i in 0..6 {
+  for i, across in [0.2, 0.5, 0.3, 0.6, 0.25, 0.45] {
     along = cycle(act.since * 0.3, i, 6)
-    x = act.far_sill.0 * (0.18 + 0.07 * F64(i * 5 % 6)) + 8.0 * (along * 8.0).sin()
+    x = act.far_sill.0 * across + 8.0 * (along * 8.0).sin()
     heart(edit sketch, x, 60.0 + 85.0 * along, 1.2 * hump(along, 0, 1) * ramp(act.since, 0.9, 1.4))
   }
 }

@@ -12,7 +12,8 @@ const resting: Xy = (24, 50)
 pub fn draw(edit sketch: Sketch, act: Act) {
   (target_x, target_y) = act.target
   if act.since > 0.0 {
-    person.lips(edit sketch, target_x + lipstick_depth(act), target_y - 1.0)
+    (behind, above) = lipstick_offset(act)
+    person.lips(edit sketch, target_x + behind, target_y + above)
   }
 
   if 0.0 < act.since < 2.0 {
@@ -32,12 +33,12 @@ pub fn draw(edit sketch: Sketch, act: Act) {
   if act.since > 0.0 and act.receiver == :cactus { spines(edit sketch) }
 }
 
-// The print is left on the receiver's cheek, which is this far behind the spot that she kissed.
-fn lipstick_depth(act: Act) -> F64 {
+// The print is left where it will show, which is a little way from the spot that she kissed.
+fn lipstick_offset(act: Act) -> Xy {
   match act.receiver {
-    :cactus => 7
-    :bulldog => 34
-    else => 24
+    :cactus => (7, -1)
+    :bulldog => (33, 9)
+    else => (24, -1)
   }
 }
 

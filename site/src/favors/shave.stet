@@ -1,6 +1,6 @@
 // Figaro reaches over with a shaving brush on a pair of lazy tongs.
 import ../figures/person { Look, arm, lean_out }
-import ../marker/colors { crimson, olive, slate, soot, tan, white }
+import ../marker/colors { crimson, olive, soot, tan, white }
 import ../marker/sketch { Sketch }
 import ../marker/wobble { Xy }
 import ../picture/easing { ease, hump, pop }

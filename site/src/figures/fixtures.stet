@@ -1,6 +1,6 @@
 // The things that stand on sills and roofs.
 import ../marker/colors {
-  brown, crimson, gray, green, ink, orange, pink, red, slate, soot, tan, white, yellow,
+  brown, crimson, gray, green, orange, pink, red, slate, soot, tan, white, yellow,
 }
 import ../marker/sketch { Sketch }
 import ../picture/easing { cycle, hump, pop }

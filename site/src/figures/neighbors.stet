@@ -1,6 +1,6 @@
 // The people who wait at their windows.
 import ../marker/colors {
-  Color, brown, cocoa, crimson, gray, green, ink, mint, navy, olive, orange, peach, pink, plum, sky,
+  Color, brown, cocoa, crimson, gray, green, mint, navy, olive, orange, peach, pink, plum, sky,
   slate, soot, tan, white, yellow,
 }
 import ../marker/sketch { Sketch, ring }

@@ -1,6 +1,6 @@
 // A drawing in fat, wobbly marker. It's only a list of marks, so a test can read it.
 import math { tau }
-import ./colors { Color, ink, midnight, paper }
+import ./colors { Color, ink, paper }
 import ./surface { Point, Surface }
 import ./wobble { Hand, Xy }
 

@@ -1,7 +1,7 @@
 // The face, arms and petticoat that a block has at night. They're drawn on its walls.
-import ../marker/colors { crimson, ink, white }
+import ../marker/colors { crimson, white }
 import ../marker/sketch { Sketch }
-import ./stance { Stance, build, ground_floor_height, hem_height, sill_height }
+import ./stance { Stance, build, hem_height, sill_height }
 
 pub type Face = hidden | asleep | awake | shushing
 
@@ -45,7 +45,7 @@ pub fn draw(edit sketch: Sketch, stance: Stance, face: Face) {
 fn hold_hem(edit sketch: Sketch, stance: Stance, side: F64) {
   hem = hem_height * stance.hitch + 8.0
   sketch.tube(
-    [(68.0 * side, 128), (88.0 * side, 92), (70.0 * side, hem)],
+    [(68.0 * side, 128), (82.0 * side, 92), (70.0 * side, hem)],
     build(stance.block).color,
     7,
   )

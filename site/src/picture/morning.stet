@@ -2,19 +2,19 @@
 import math { pi }
 import ../favors/act { Act, landing_spot }
 import ../favors/favor as performance
-import ../marker/bubble
-import ../rules/stories { story }
 import ../figures/cue { Cue }
 import ../figures/resident as figure
+import ../marker/bubble
 import ../marker/sketch { Sketch }
-import ../marker/surface { Surface, upright }
+import ../marker/surface { Surface }
 import ../rules/cast { Favor, Resident }
+import ../rules/stories { story }
 import ../rules/timetable
 import ../rules/yard { Yard, lot_beside }
 import ./camera { Lens, Place }
 import ./easing { pop }
 import ./ground { lot_angle }
-import ./stance { Stance, sill_height, standing }
+import ./stance { Stance, standing }
 
 // How far from the courtyard's middle two neighbors' center lines cross.
 const corner_distance = 392.0

@@ -1,10 +1,10 @@
 import ../marker/colors { brown }
 import ../marker/letters { can_write }
-import ../rules/cast { Delivery }
-import ./director { close_shot }
 import ../marker/surface { Point }
+import ../rules/cast { Delivery }
 import ../rules/yard { Swap, shuffled }
 import ./camera { Camera }
+import ./director { close_shot }
 
 fn seen_from(turn: F64, yard: Yard, ms: Size) -> Morning {
   Morning { yard, lens: Lens(Camera { turn }, Point { x: 900, y: 700 }), ms }

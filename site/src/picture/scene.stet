@@ -6,9 +6,9 @@ import ../marker/surface { Point }
 import ../rules/cast { Favor, Resident }
 import ../rules/night { Walk }
 import ../rules/yard { Block, Yard, lot_count }
+import ./arrows
 import ./building
 import ./camera { Lens, Place }
-import ./arrows
 import ./face { Face }
 import ./ground
 import ./morning { Morning }

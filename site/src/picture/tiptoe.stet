@@ -1,16 +1,16 @@
 // How a block gets up, tiptoes and shushes.
 import math { pi }
 import ../marker/bubble
-import ../marker/colors { crimson, ink, midnight, pink, white }
+import ../marker/colors { crimson, white }
 import ../marker/sketch { Sketch, ring }
 import ../marker/surface { upright }
 import ../rules/night { Walk, hitching_ms }
 import ../rules/walk { route, ticks_per_leg }
 import ../rules/yard { Block, Yard }
 import ./camera { Lens, Place }
-import ./easing { ease, pop, ramp, turn_between }
+import ./easing { ease, pop, turn_between }
 import ./ground { lot_angle }
-import ./stance { Stance, build, hem_height, standing }
+import ./stance { Stance, build, hem_height }
 
 const ticks_per_step = 50.0
 const leg_lift = 54.0

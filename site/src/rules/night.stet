@@ -50,6 +50,8 @@ pub fn Night.planned(self, yard: Yard) -> Yard {
 
 // The pair that's already out finishes its walk first.
 pub fn Night.send_home(edit self, yard: Yard) {
+  claim @planned(yard) == Yard()
+
   @picked = none
   @swaps.truncate(1)
   while @planned(yard).swap_toward_home() is some(swap) { @swaps.push(swap) }

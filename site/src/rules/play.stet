@@ -57,6 +57,13 @@ pub fn Play.wind_to(edit self, favor: Favor) {
 pub fn Play.advance(edit self, ms: Size) -> List<Delivery> {
   claim if not old @is_night() { @yard == old @yard }
   claim every delivery in result { delivery == delivery.favor.delivery(@yard) }
+  claim if old @morning_ms is some(from) {
+    every favor: Favor {
+      result.has(favor.delivery(@yard)) == (from < timetable.landing_ms(favor) <= from + ms)
+    }
+  } else {
+    result.is_empty()
+  }
 
   before = @morning_ms else {
     @advance_night(ms)

@@ -1,8 +1,8 @@
 // Which of the thirty stories the viewer has seen.
 import json { Json }
 import ./cast { Delivery, Favor }
-import ./yard
 import ./stories
+import ./yard
 
 pub data Scrapbook { kept: List<Delivery> = [] }
 pub Scrapbook is Json

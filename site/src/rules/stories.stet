@@ -132,7 +132,7 @@ fn pancake_story(receiver: Resident) -> Story? {
       "Rollo gets a hot pancake full in the face. It's the warmest kiss of his life.",
     )
     :gramophone =>
-      mishap("LA LA FLUP!", "The pancake drops on a gramophone. It turns out to be a waltz.")
+      mishap("OOM-PAH!", "The pancake drops on a gramophone. It turns out to be a waltz.")
     :widower => better(
       "JOIN ME?",
       "Mr. Finch still lays the table for two. Today there's a pancake on it, and a chef coming round with the syrup.",
@@ -149,7 +149,7 @@ fn hat_story(receiver: Resident) -> Story? {
       "Granny Oona strokes the hat for an hour. It has never been so well behaved.",
     )
     :chimney => mishap(
-      "PUFF PUFF.",
+      "PUFF!",
       "The hat lands on a chimney, which raises it politely to everyone who passes.",
     )
     :weathercock => mishap(
