@@ -85,9 +85,7 @@ proof fn fence_keeps_clear(a: Spot, a_end: Spot, b: Spot, b_end: Spot, ticks: In
     }
   } by {
     prove x * facing.x + z * facing.z
-        == gap(a, b, facing) * (ticks_per_leg - ticks) + gap(a_end, b_end, facing) * ticks by {
-      cases facing
-    }
+      == gap(a, b, facing) * (ticks_per_leg - ticks) + gap(a_end, b_end, facing) * ticks
 
     gap_is_at_most_distance(x, z, facing)
   }
@@ -97,8 +95,8 @@ proof fn gap_is_at_most_distance(x: Int, z: Int, facing: Facing) {
   spec least = 2 * block_radius * ticks_per_leg
   claim if x * facing.x + z * facing.z >= 1000 * least { x * x + z * z >= least * least }
 
+  // This is Pythagoras, with the fence as one of the axes.
   (along, across) = (x * facing.x + z * facing.z, x * facing.z - z * facing.x)
-  prove along * along + across * across <= 1_000_000 * (x * x + z * z) by { cases facing }
-  prove if along >= 1000 * least { along * along >= 1_000_000 * least * least }
+  prove along * along + across * across <= 1_000_000 * (x * x + z * z)
   prove across * across >= 0
 }
