@@ -12,6 +12,19 @@ fn is_front_block_red(tab: BrowserTab) -> Bool {
   wall.sum(it => it.r) > wall.sum(it => it.b)
 }
 
+fn tap_front(tab: BrowserTab) {
+  tab.finger_down(canvas(), front_x, front_y)
+  tab.finger_up()
+}
+
+// The finger rests before it lifts, so that the courtyard doesn't coast.
+fn drag_by(tab: BrowserTab, pixels: F64) {
+  tab.finger_down(canvas(), 100, 100)
+  tab.finger_move(canvas(), 100.0 + pixels, 100)
+  wait(1s)
+  tab.finger_up()
+}
+
 test "a swap sends the coffee into the trombone, and putting it back sends it to the cup" {
   tab = open_at_night()
   expect tab.is_disabled("Put them back")
@@ -30,14 +43,12 @@ test "a swap sends the coffee into the trombone, and putting it back sends it to
 test "a tap picks the block that's drawn there, before and after a swap" {
   tab = open_at_night()
   expect is_front_block_red(tab)
-  tab.finger_down(canvas(), front_x, front_y)
-  tab.finger_up()
+  tap_front(tab)
   expect caption(tab).starts_with("Tomato Towers is awake.")
   pick(tab, "Bluebell Court")
   wait(6s)
   expect not is_front_block_red(tab)
-  tab.finger_down(canvas(), front_x, front_y)
-  tab.finger_up()
+  tap_front(tab)
   expect caption(tab).starts_with("Bluebell Court is awake.")
 }
 
@@ -90,12 +101,8 @@ test "a double click on Skip to night doesn't skip the night too" {
 
 test "dragging the courtyard half way round brings the opposite block to the front" {
   tab = open_at_night()
-  tab.finger_down(canvas(), 100, 100)
-  tab.finger_move(canvas(), 624, 100)
-  wait(1s)
-  tab.finger_up()
-  tab.finger_down(canvas(), front_x, front_y)
-  tab.finger_up()
+  drag_by(tab, 524)
+  tap_front(tab)
   expect caption(tab).starts_with("Bluebell Court is awake.")
 }
 
@@ -115,4 +122,19 @@ test "the list says what each block sends, and who's there to be reached" {
     "Mustard House Mr. Grunt's cup, Rollo, a chimney",
     "Rose Villa Sends the kiss left, the cat right. Otis's trombone, a gramophone, the Great Zucchini",
   ]
+}
+
+test "dragging to the right brings round the block from the left" {
+  tab = open_at_night()
+  drag_by(tab, 175)
+  tap_front(tab)
+  expect caption(tab).starts_with("Plum Mansions is awake.")
+}
+
+test "a block that's out walking has left its lot empty" {
+  tab = open_at_night()
+  swap(tab, "Tomato Towers", "Bluebell Court")
+  wait(2500ms)
+  tap_front(tab)
+  expect caption(tab).ends_with("Shhh.")
 }

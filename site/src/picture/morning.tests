@@ -1,6 +1,6 @@
-import ../marker/colors { brown }
+import ../marker/colors { brown, orange }
 import ../marker/letters { can_write }
-import ../marker/surface { Point }
+import ../marker/surface { Point, is_inside }
 import ../rules/cast { Delivery }
 import ../rules/yard { Swap, shuffled }
 import ./camera { Camera }
@@ -51,4 +51,13 @@ test "the stream of coffee ends in the bell of the trombone, from any angle" (de
 
 test "the marker has a letter for everything that's cried" (delivery: Delivery) {
   expect can_write(story(delivery).cry)
+}
+
+test "the cat is drawn on Mr. Dunn's head when he's the one across the alley" {
+  yard = shuffled([Swap { first: :tomato, second: :bluebell }])
+  morning = seen_from(close_shot(:cat, yard).turn, yard, 20_000)
+  var sketch = Sketch(1.0)
+  morning.draw_favor(edit sketch, :cat)
+  crown = morning.sill(:banker).at(24, 72)
+  expect sketch.marks.any(mark => mark.fill == orange and is_inside(crown, mark.points))
 }

@@ -57,3 +57,14 @@ test "every mark of a morning is somewhere" (swaps: List<Swap>, ms: u16, degrees
   expect scene.marks()
     .all(mark => mark.points.all(point => point.x.is_finite() and point.y.is_finite()))
 }
+
+test "the nearest alley's favor is drawn over its blocks, and they're drawn over the far ones" {
+  scene = Scene { ..scene_of(Yard(), turn: 0.4), morning_ms: 6000 }
+  order = scene.layers().filter_map(layer => match layer.subject {
+    :block(block) => some(block.name)
+    :favor(_, :coffee) => some("coffee")
+    else => none
+  })
+
+  expect order == ["bluebell", "mint", "rose", "plum", "mustard", "tomato", "coffee"]
+}
