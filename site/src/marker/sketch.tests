@@ -19,3 +19,7 @@ test "a scribble covers its shape, and strays only a little outside it" (seed: u
   expect zigzag.size >= 16
   expect zigzag.all(point => -8.0 < point.x < 108.0 and -108.0 < point.y < 8.0)
 }
+
+test "a scribble that turns near a corner doesn't shoot out of the far side" {
+  expect drawn(23_813, 0)[1].points.all(point => -8.0 < point.x < 108.0)
+}

@@ -57,8 +57,8 @@ pub fn Hand.scribble(edit self, outline: [Xy], spacing: F64) -> List<Xy> {
     ends = crossings(outline, height)
     end = if points.size % 2 == 0 { ends.min() } else { ends.max() }
     if end is some((x, y)) {
-      inward = if points.size % 2 == 0 { 0.6 } else { -0.6 }
-      points.push((x + spacing * (inward + @shake(0.9)), y + @shake(spacing * 0.6)))
+      inward = if points.size % 2 == 0 { 0.5 } else { -0.5 }
+      points.push((x + spacing * (inward + @shake(0.75)), y + @shake(spacing * 0.6)))
     }
 
     height += spacing * (1.0 + @shake(0.4))
