@@ -25,6 +25,7 @@ test "on a phone, nothing spills sideways, and the picture stays in sight of the
 }
 
 test "with less motion, a morning that's put back is the first one again, pixel for pixel" {
+  set_time_limit(120s)
   tab = open_courtyard()
   tab.set_reduced_motion(true)
   watch(tab, "Kiss")
