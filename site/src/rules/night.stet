@@ -16,11 +16,21 @@ pub type Night {
   pub readonly swaps: List<Swap> = [],
   walked_ms: Size = 0,
 }
+  // So a pair that's picked starts from its lots, and not part of the way round.
+  claim if @swaps.is_empty() { @walked_ms == 0 }
 
 pub fn Night.new() -> Night { Night {} }
 
 // A second block makes a pair, and picking the same one again lets it go.
 pub fn Night.pick(edit self, block: Block) {
+  claim @walked_ms == old @walked_ms
+  claim @picked == (if old @picked is none { some(block) } else { none })
+  claim if old @picked is some(first) and first != block {
+    @swaps == old @swaps + [Swap { first, second: block }]
+  } else {
+    @swaps == old @swaps
+  }
+
   match @picked.take() {
     none => @picked = block
     some(first) => if first != block { @swaps.push(Swap { first, second: block }) }
@@ -41,8 +51,22 @@ pub fn Night.walk(self, yard: Yard) -> Walk? {
   Walk { swap, ms: @walked_ms, whole_ms: 2 * hitching_ms + legs * leg_ms }
 }
 
+pub spec fn after_all(yard: Yard, swaps: [Swap]) -> Yard {
+  last = swaps.last() else return yard
+  after_all(yard, swaps[..swaps.size - 1]).after(last)
+}
+
+proof fn first_swap_keeps_the_plan(yard: Yard, swaps: [Swap]) {
+  require swaps.size > 0
+  claim after_all(yard.after(swaps[0]), swaps[1..]) == after_all(yard, swaps)
+
+  if swaps.size > 1 { first_swap_keeps_the_plan(yard, swaps[..swaps.size - 1]) }
+}
+
 // The courtyard as it will be when every pair has walked.
 pub fn Night.planned(self, yard: Yard) -> Yard {
+  claim result == after_all(yard, @swaps)
+
   var planned = yard
   for swap in @swaps { planned = planned.after(swap) }
   planned
@@ -50,18 +74,38 @@ pub fn Night.planned(self, yard: Yard) -> Yard {
 
 // The pair that's already out finishes its walk first.
 pub fn Night.send_home(edit self, yard: Yard) {
-  claim @planned(yard) == Yard()
+  claim terminates
+  claim @planned(yard) == Yard() and @picked is none
+  claim @walked_ms == old @walked_ms
+  claim if old @swaps.first() is some(swap) { @swaps.first() == swap }
 
   @picked = none
   @swaps.truncate(1)
-  while @planned(yard).swap_toward_home() is some(swap) { @swaps.push(swap) }
+  while @planned(yard).swap_toward_home() is some(swap) {
+    decreases @planned(yard).stray_count()
+
+    @swaps.push(swap)
+  }
 }
 
 // The courtyard changes only when a pair has sat down. A pair hurries if others are waiting.
 pub fn Night.advance(edit self, edit yard: Yard, ms: Size) {
+  claim @planned(yard) == old @planned(yard) and @picked == old @picked
+  claim if old @walk(yard) is some(walk) {
+    walked = walk.ms + (if old @swaps.size > 1 { 2 * ms } else { ms })
+    if walked < walk.whole_ms {
+      yard == old yard and @swaps == old @swaps and @walked_ms == walked
+    } else {
+      yard == (old yard).after(walk.swap) and @swaps == (old @swaps)[1..] and @walked_ms == 0
+    }
+  } else {
+    yard == old yard and self == old self
+  }
+
   @walked_ms += if @swaps.size > 1 { 2 * ms } else if @swaps.size == 1 { ms } else { 0 }
   walk = @walk(yard) else return
   if walk.ms < walk.whole_ms { return }
+  proof first_swap_keeps_the_plan(yard, @swaps)
   yard = yard.after(@swaps.remove(0))
   @walked_ms = 0
 }

@@ -2,7 +2,7 @@
 import ./cast { Delivery, Favor }
 import ./night { Night, Walk }
 import ./timetable
-import ./yard { Block, Yard }
+import ./yard { Block, Swap, Yard }
 
 pub type Play {
   pub readonly yard: Yard = Yard(),
@@ -17,6 +17,11 @@ pub type Play {
 }
   // The sun never catches a block out walking.
   claim @morning_ms is none or @night.swaps.is_empty()
+  // Nothing is left over from one night to the next, which would then end or begin by itself.
+  claim @morning_ms is none or (@night.picked is none and not @is_dawn_due)
+  // The diary never tells of another morning's courtyard.
+  claim @morning_ms is none
+    or every delivery in @seen { delivery == delivery.favor.delivery(@yard) }
 
 pub fn Play.new() -> Play { Play {} }
 
@@ -29,32 +34,60 @@ pub fn Play.planned_yard(self) -> Yard { @night.planned(@yard) }
 pub fn Play.current_favor(self) -> Favor? { timetable.favor_at(try @morning_ms) }
 
 pub fn Play.pick(edit self, block: Block) {
+  claim identical(self, Play { ..old self, night: @night, is_dawn_due: false })
+  claim @night.picked
+    == (if @is_night() and old @night.picked is none { some(block) } else { none })
+  claim if old @night.picked is some(first) and first != block {
+    @planned_yard() == (old @planned_yard()).after(Swap { first, second: block })
+  } else {
+    @planned_yard() == old @planned_yard()
+  }
+
   if @is_night() {
     @is_dawn_due = false
     @night.pick(block)
   }
 }
 
-pub fn Play.drop_pick(edit self) { @night.drop_pick() }
+pub fn Play.drop_pick(edit self) {
+  claim identical(self, Play { ..old self, night: @night })
+  claim @night.picked is none and @planned_yard() == old @planned_yard()
+
+  @night.drop_pick()
+}
 
 pub fn Play.put_back(edit self) {
+  claim identical(self, Play { ..old self, night: @night })
+  claim if @is_night() { @planned_yard() == Yard() }
+
   if @is_night() { @night.send_home(@yard) }
 }
 
-pub fn Play.skip_to_night(edit self) { @morning_ms = none }
+pub fn Play.skip_to_night(edit self) {
+  claim identical(self, Play { ..old self, morning_ms: none })
+
+  @morning_ms = none
+}
 
 pub fn Play.ask_for_dawn(edit self) {
+  claim identical(self, Play { ..old self, night: @night, is_dawn_due: @is_night() })
+  claim @planned_yard() == old @planned_yard()
+
   @is_dawn_due = @is_night()
   @night.drop_pick()
 }
 
 // Winds the morning back or forward to a favor's turn.
 pub fn Play.wind_to(edit self, favor: Favor) {
+  claim identical(self, Play { ..old self, morning_ms: @morning_ms })
+  claim if old @is_night() { @is_night() } else { @morning_ms == timetable.start_ms(favor) }
+
   if not @is_night() { @morning_ms = timetable.start_ms(favor) }
 }
 
 // Lets time pass, and returns what landed meanwhile.
 pub fn Play.advance(edit self, ms: Size) -> List<Delivery> {
+  claim @planned_yard() == old @planned_yard()
   claim if not old @is_night() { @yard == old @yard }
   claim every delivery in result { delivery == delivery.favor.delivery(@yard) }
   claim if old @morning_ms is some(from) {
@@ -63,6 +96,20 @@ pub fn Play.advance(edit self, ms: Size) -> List<Delivery> {
     }
   } else {
     result.is_empty()
+  }
+
+  // A morning's clock keeps time until night falls.
+  claim if old @morning_ms is some(from) {
+    if from + ms < timetable.morning_ms { @morning_ms == from + ms } else { @is_night() }
+  }
+
+  // Dawn comes just when it has been asked for and everyone has sat down, on the planned courtyard.
+  claim if old @is_night() {
+    if old @is_dawn_due and @night.swaps.is_empty() {
+      self == Play { yard: old @planned_yard(), day: @day } and @day == old @day + 1
+    } else {
+      @is_night() and @is_dawn_due == old @is_dawn_due
+    }
   }
 
   before = @morning_ms else {

@@ -1,0 +1,37 @@
+// The proof that a night's plan is carried out. Nothing here runs on the page.
+import ./play { Play }
+
+// How much is left of the walk that's under way.
+spec fn walking_ms_left(play: Play) -> Int {
+  walk = play.walk() else return 0
+  max(0, walk.whole_ms - walk.ms)
+}
+
+// Dawn does come, however long or short the frames are, and on the courtyard that was planned.
+fn wait_for_dawn(edit play: Play, frame_ms: Size) {
+  require play.is_night() and frame_ms > 0
+  claim terminates
+  claim play.yard == old play.planned_yard()
+  claim play.morning_ms == 0 and play.seen.is_empty()
+
+  play.ask_for_dawn()
+  while play.is_night() {
+    invariant play.planned_yard() == old play.planned_yard()
+    invariant play.is_dawn_due or (play.morning_ms == 0 and play.seen.is_empty())
+    decreases (if play.is_night() { play.night.swaps.size + 1 } else { 0 }, walking_ms_left(play))
+
+    _ = play.advance(frame_ms)
+  }
+}
+
+// After any night at all, only the day's number tells this dawn from the first.
+pub fn putting_back_restores_the_first_dawn(edit play: Play, frame_ms: Size) {
+  require play.is_night() and frame_ms > 0
+  spec first = Play()
+  claim terminates
+  claim play.yard == first.yard and play.morning_ms == first.morning_ms and play.seen == first.seen
+  claim play.night == first.night and play.is_dawn_due == first.is_dawn_due
+
+  play.put_back()
+  wait_for_dawn(edit play, frame_ms)
+}
