@@ -5,14 +5,13 @@ import ../marker/colors { crimson, white }
 import ../marker/sketch { Sketch, ring }
 import ../marker/surface { upright }
 import ../rules/night { Walk, hitching_ms }
-import ../rules/walk { route, ticks_per_leg }
+import ../rules/walk { route, ticks_per_leg, ticks_per_step }
 import ../rules/yard { Block, Yard }
 import ./camera { Lens, Place }
 import ./easing { ease, pop, turn_between }
 import ./ground { lot_angle }
 import ./stance { Stance, build, hem_height }
 
-const ticks_per_step = 50.0
 const leg_lift = 54.0
 
 // A block that has been woken gets halfway up. `rousing` is from 0 to 1.
@@ -25,28 +24,21 @@ fn hitched(stance: Stance, least: F64) -> Stance {
   Stance { ..stance, hitch, middle: Place { ..stance.middle, y: leg_lift * hitch } }
 }
 
-// A walker darts and then hesitates at each step. Both walkers keep to this same tick, so they're
-// only ever drawn at a pair of positions that the proof covers.
-fn sneaking_tick(walk: Walk) -> Size {
-  tick = F64(walk.tick())
-  (tick - 6.0 * (tick * 2.0 * pi / ticks_per_step).sin()).round().to_int_clamped(0, 10_000)
-}
-
-pub fn steps_taken(walk: Walk) -> Int { (F64(walk.tick()) / ticks_per_step).to_int_clamped() }
+pub fn steps_taken(walk: Walk) -> Int { walk.tick() / ticks_per_step }
 
 pub fn walking(block: Block, yard: Yard, walk: Walk) -> Stance {
   path = route(yard, walk.swap, block)
-  tick = sneaking_tick(walk)
+  tick = walk.sneaking_tick()
   (sets_off, arrives) = (path.waiting_legs(), path.leg_count() - path.waiting_legs())
   legs = F64(tick) / F64(ticks_per_leg)
   stride = if F64(sets_off) < legs < F64(arrives) {
-    (F64(tick) * pi / ticks_per_step).sin()
+    (F64(tick) * pi / F64(ticks_per_step)).sin()
   } else {
     0.0
   }
 
   hitch = ease(F64(min(walk.ms, walk.whole_ms - walk.ms)), 0, F64(hitching_ms))
-  position = path.position(tick)
+  position = walk.position(yard, block)
   (from, to) = (lot_angle(path.from), lot_angle(path.to))
   Stance {
     block,

@@ -1,5 +1,5 @@
 // A night's picking and walking. Only one pair walks at a time, and any others wait in line.
-import ./walk { route, ticks_per_leg }
+import ./walk { Position, route, sneaking, ticks_per_leg }
 import ./yard { Block, Swap, Yard }
 
 // Hitching up a ground floor takes this long, and so does letting it down again.
@@ -10,6 +10,13 @@ const leg_ms = 750
 pub data Walk { swap: Swap, ms: Size, whole_ms: Size }
 
 pub fn Walk.tick(self) -> Size { max(0, @ms - hitching_ms) * ticks_per_leg / leg_ms }
+
+pub fn Walk.sneaking_tick(self) -> Size { sneaking(@tick()) }
+
+// Where a block is drawn. Both walkers keep to the same tick, which is what keeps them apart.
+pub fn Walk.position(self, yard: Yard, block: Block) -> Position {
+  route(yard, @swap, block).position(@sneaking_tick())
+}
 
 pub type Night {
   pub readonly picked: Block? = none,

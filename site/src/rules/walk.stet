@@ -9,6 +9,7 @@ pub const block_radius = 107
 
 // A walk is made of straight legs, and each is counted out in ticks.
 pub const ticks_per_leg = 100
+pub const ticks_per_step = 50
 
 // A place on the ground, from the middle of the courtyard. Lot 0 lies along z.
 pub data Spot { x: i16, z: i16 }
@@ -67,4 +68,22 @@ pub fn between(start: Spot, end: Spot, ticks: Int) -> Position {
     x: Int(start.x) * (ticks_per_leg - ticks) + Int(end.x) * ticks,
     z: Int(start.z) * (ticks_per_leg - ticks) + Int(end.z) * ticks,
   }
+}
+
+// A walker hesitates and then darts at each step. This is the tick that it has got to, when a
+// steady walker would be at `tick`.
+pub fn sneaking(tick: Size) -> Size {
+  (phase, half) = (tick % ticks_per_step, ticks_per_step / 2)
+  if phase < half { tick - sway(phase) } else { tick + sway(phase - half) }
+}
+
+// Half a sine wave, in whole ticks so that a proof can follow it.
+table sway(phase: Int) -> Int {
+  0                => 0
+  1..=2 or 23..=24 => 1
+  3 or 22          => 2
+  4 or 21          => 3
+  5..=6 or 19..=20 => 4
+  7..=9 or 16..=18 => 5
+  else             => 6
 }
