@@ -33,9 +33,11 @@ pub proof fn walks_go_from_lot_to_lot(path: Route) {
 }
 
 // A block could otherwise get past another by jumping between two ticks.
-pub proof fn blocks_never_jump(path: Route, tick: u32) {
-  spec before = path.position(tick)
-  spec after = path.position(tick + 1)
+pub proof fn blocks_never_jump(path: Route, tick: Size) {
+  require tick > 0
+
+  spec before = path.position(tick - 1)
+  spec after = path.position(tick)
   claim (after.x - before.x).abs() <= 3 * ticks_per_leg
   claim (after.z - before.z).abs() <= 3 * ticks_per_leg
 }
