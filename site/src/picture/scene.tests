@@ -1,5 +1,7 @@
+import ../rules/motion { whereabouts }
 import ../rules/night { Night }
-import ../rules/walk { block_radius }
+import ../rules/play { Step, played }
+import ../rules/walk { block_radius, ticks_per_leg }
 import ../rules/yard { Swap, shuffled }
 import ./camera { Camera }
 import ./stance { fits_its_circle }
@@ -38,6 +40,51 @@ test "a walk starts and ends just as the blocks stand" (swap: Swap, block: Block
     gap = during(Yard(), swap, progress).stance(block).place(corner)
       - scene_of(yard).stance(block).place(corner)
     expect gap.x.abs() + gap.y.abs() + gap.z.abs() < 0.001
+  }
+}
+
+// A wall that's inside a circle from every angle is inside it.
+test "walls and roofs are drawn round the place that the proofs are about" (
+  steps: List<Step>,
+  swap: Swap,
+  progress: u8,
+  degrees: u16,
+) {
+  var play = played(steps + [:night, :drop_pick, :pick(swap.first), :pick(swap.second)])
+  _ = play.advance(Int(progress) * 26)
+  scene = Scene { ..scene_of(play.yard, turn: F64(degrees).to_radians()), walk: play.walk() }
+  for layer in scene.layers() {
+    :block(block) = layer.subject else continue
+    position = whereabouts(play, block)
+    middle = Place { x: F64(position.x), z: F64(position.z) } / F64(ticks_per_leg)
+    expect Place { ..layer.place, y: 0 } == middle
+
+    // Only walls and roofs have a wash, which has no outline. The marker strays by up to 3.
+    var sketch = Sketch(1.0)
+    scene.draw_layer(edit sketch, layer)
+    offsets = sketch.marks
+      .filter(mark => mark.width == 0.0)
+      .flat_map(mark => mark.points)
+      .map(point => (point.x - scene.lens.project(middle).x) / scene.lens.scale)
+    expect offsets.all(x => x.abs() <= F64(block_radius + 3))
+    expect offsets.any(x => x < -30.0) and offsets.any(x => x > 30.0)
+  }
+}
+
+// The proofs follow a block's middle, and leave out how it turns, leans and lifts.
+test "no corner of a walker jumps" {
+  (first, second) = (each(Block.all), each(Block.all))
+  if first == second { return }
+  var scene = during(Yard(), Swap { first, second }, 0)
+  scene.lens.camera.turn = each(0.0, 0.4, 0.8)
+  walk = scene.walk else panic("two picks make a walk")
+  for ms in 0..=walk.whole_ms by 5 {
+    before = scene.stance(first)
+    scene.walk = Walk { ..walk, ms }
+    for corner in [Place { x: 1, z: 1 }, Place { x: -1, y: before.height(), z: -1 }] {
+      step = scene.stance(first).place(corner) - before.place(corner)
+      expect step.x.hypot(step.z) < 18.0 and step.y.abs() < 2.0
+    }
   }
 }
 

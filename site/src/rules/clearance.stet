@@ -2,7 +2,7 @@
 import ./walk { Position, Route, Spot, between, block_radius, lot_spot, route, ticks_per_leg }
 import ./yard { Block, Swap, Yard }
 
-spec fn are_clear(a: Position, b: Position) -> Bool {
+pub spec fn are_clear(a: Position, b: Position) -> Bool {
   least = 2 * block_radius * ticks_per_leg
   (a.x - b.x) * (a.x - b.x) + (a.z - b.z) * (a.z - b.z) >= least * least
 }

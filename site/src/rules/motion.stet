@@ -1,31 +1,73 @@
-// The proof that blocks, as they're drawn, go from lot to lot without a jump. Nothing here runs on
-// the page.
-import ./clearance { blocks_never_jump }
+// The proof that blocks, as they're drawn, keep apart and go from lot to lot without a jump.
+// Nothing here runs on the page.
+import ./clearance { are_clear, blocks_never_jump, blocks_never_touch }
+import ./play { Play }
 import ./night { Night, Walk, hitching_ms }
 import ./walk { Position, Route, lot_spot, route, sneaking, ticks_per_leg }
 import ./yard { Block, Yard }
 
-pub spec fn is_on_its_lot(position: Position, yard: Yard, block: Block) -> Bool {
+fn standing(yard: Yard, block: Block) -> Position {
   spot = lot_spot(yard.lot_of(block))
-  position.x == spot.x * ticks_per_leg and position.z == spot.z * ticks_per_leg
+  Position { x: Int(spot.x) * ticks_per_leg, z: Int(spot.z) * ticks_per_leg }
 }
 
-pub spec fn is_within(a: Position, b: Position, distance: Int) -> Bool {
+// Where a block is, by day or by night. picture/scene.tests checks that it's drawn there.
+pub fn whereabouts(play: Play, block: Block) -> Position {
+  walk = play.walk() else return standing(play.yard, block)
+  walk.position(play.yard, block)
+}
+
+spec fn is_within(a: Position, b: Position, distance: Int) -> Bool {
   (a.x - b.x).abs() <= distance * ticks_per_leg and (a.z - b.z).abs() <= distance * ticks_per_leg
 }
 
-// A block is on its old lot while it gets up, and on its new one while it sits down.
-pub proof fn walks_are_drawn_from_lot_to_lot(night: Night, yard: Yard, ms: Size, block: Block) {
-  claim if night.walk(yard) is some(walk) {
-    position = Walk { ..walk, ms }.position(yard, block)
-    (if ms <= hitching_ms or not walk.swap.moves(block) { is_on_its_lot(position, yard, block) })
-      and (if ms >= walk.whole_ms - hitching_ms {
-        is_on_its_lot(position, yard.after(walk.swap), block)
-      })
+pub proof fn blocks_are_always_apart(play: Play, one: Block, other: Block) {
+  require one != other
+  claim are_clear(whereabouts(play, one), whereabouts(play, other))
+
+  if play.walk() is some(walk) {
+    blocks_never_touch(play.yard, walk.swap, one, other, walk.sneaking_tick())
   }
 }
 
+// This holds from one walk to the next and at dawn too. A press takes no time, so it moves nothing.
 // For scale, a block's circle is 214 across.
+pub proof fn only_time_moves_a_block(before: Play, after: Play, ms: Size, block: Block) {
+  require after.follows(before, ms)
+
+  spec furthest = if ms == 0 { 0 } else { 6 + 2 * ms }
+  claim is_within(whereabouts(before, block), whereabouts(after, block), furthest)
+
+  if after.walk() is some(later) {
+    walks_are_drawn_from_lot_to_lot(after.night, after.yard, later, later.ms, block)
+  }
+
+  if before.walk() is some(walk) {
+    if after.walk() is some(later) and walk.ms <= later.ms {
+      walks_are_drawn_going_forward(walk, later.ms, before.yard, block)
+    }
+
+    end_ms = max(walk.ms, walk.whole_ms)
+    walks_are_drawn_going_forward(walk, end_ms, before.yard, block)
+    walks_are_drawn_from_lot_to_lot(before.night, before.yard, walk, end_ms, block)
+  }
+}
+
+// A block is on its old lot while it gets up, and on its new one while it sits down.
+pub proof fn walks_are_drawn_from_lot_to_lot(
+  night: Night,
+  yard: Yard,
+  walk: Walk,
+  ms: Size,
+  block: Block,
+) {
+  require night.walk(yard) == walk
+
+  spec position = Walk { ..walk, ms }.position(yard, block)
+  claim if ms <= hitching_ms or not walk.swap.moves(block) { position == standing(yard, block) }
+  claim if ms >= walk.whole_ms - hitching_ms { position == standing(yard.after(walk.swap), block) }
+}
+
 pub proof fn walks_are_drawn_going_forward(walk: Walk, later_ms: Size, yard: Yard, block: Block) {
   require walk.ms <= later_ms
 

@@ -33,8 +33,21 @@ pub fn Play.planned_yard(self) -> Yard { @night.planned(@yard) }
 
 pub fn Play.current_favor(self) -> Favor? { timetable.favor_at(try @morning_ms) }
 
+// All that may happen to the blocks in some time: a walk goes on, at twice its pace at most, or it
+// reaches its end and the pair's lots are swapped. Any new walk begins at its beginning.
+// motion.stet proves from this that no block jumps.
+pub spec fn Play.follows(self, before: Play, ms: Size) -> Bool {
+  is_fresh = (@walk()?.ms else 0) == 0
+  walk = before.walk() else return @yard == before.yard and is_fresh
+  furthest = walk.ms + 2 * ms
+  goes_on = @walk() is some(later) and later.swap == walk.swap and walk.ms <= later.ms <= furthest
+  (goes_on and @yard == before.yard)
+    or (walk.whole_ms <= furthest and @yard == before.yard.after(walk.swap) and is_fresh)
+}
+
 pub fn Play.pick(edit self, block: Block) {
   claim identical(self, Play { ..old self, night: @night, is_dawn_due: false })
+  claim @follows(old self, 0)
   claim @night.picked
     == (if @is_night() and old @night.picked is none { some(block) } else { none })
   claim if old @night.picked is some(first) and first != block {
@@ -51,6 +64,7 @@ pub fn Play.pick(edit self, block: Block) {
 
 pub fn Play.drop_pick(edit self) {
   claim identical(self, Play { ..old self, night: @night })
+  claim @follows(old self, 0)
   claim @night.picked is none and @planned_yard() == old @planned_yard()
 
   @night.drop_pick()
@@ -58,6 +72,7 @@ pub fn Play.drop_pick(edit self) {
 
 pub fn Play.put_back(edit self) {
   claim identical(self, Play { ..old self, night: @night })
+  claim @follows(old self, 0)
   claim if @is_night() { @planned_yard() == Yard() }
 
   if @is_night() { @night.send_home(@yard) }
@@ -71,6 +86,7 @@ pub fn Play.skip_to_night(edit self) {
 
 pub fn Play.ask_for_dawn(edit self) {
   claim identical(self, Play { ..old self, night: @night, is_dawn_due: @is_night() })
+  claim @follows(old self, 0)
   claim @planned_yard() == old @planned_yard()
 
   @is_dawn_due = @is_night()
@@ -87,6 +103,7 @@ pub fn Play.wind_to(edit self, favor: Favor) {
 
 // Lets time pass, and returns what landed meanwhile.
 pub fn Play.advance(edit self, ms: Size) -> List<Delivery> {
+  claim @follows(old self, ms)
   claim @planned_yard() == old @planned_yard()
   claim if not old @is_night() { @yard == old @yard }
   claim every delivery in result { delivery == delivery.favor.delivery(@yard) }

@@ -1,4 +1,4 @@
-type Step = pick(Block) | drop_pick | put_back | night | dawn | wind(Favor) | pass(tenths: u8)
+pub type Step = pick(Block) | drop_pick | put_back | night | dawn | wind(Favor) | pass(tenths: u8)
 
 fn take_step(edit play: Play, step: Step) {
   match step {
@@ -12,7 +12,7 @@ fn take_step(edit play: Play, step: Step) {
   }
 }
 
-fn played(steps: [Step]) -> Play {
+pub fn played(steps: [Step]) -> Play {
   var play = Play()
   for step in steps { take_step(edit play, step) }
   play
