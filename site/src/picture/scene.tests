@@ -10,6 +10,35 @@ fn scene_of(yard: Yard, turn: F64 = 0.0) -> Scene {
   Scene { yard, lens: Lens(Camera { turn, tilt: 0.3 }, Point { x: 900, y: 700 }) }
 }
 
+// A morning at one pixel to each unit of the courtyard, so that tests can measure its marks.
+pub fn morning_scene(yard: Yard, ms: Size, degrees: Int) -> Scene {
+  lens = Lens(Camera { turn: F64(degrees).to_radians() }, Point { x: 900, y: 700 })
+  Scene { yard, lens: Lens { ..lens, scale: 1 }, morning_ms: ms }
+}
+
+pub type Part = block(Block) | resident(Resident) | favor(Favor)
+
+// The marks that a scene makes for one of its parts. A favor's include its sender.
+pub fn marks_of(scene: Scene, part: Part) -> List<Mark> {
+  var sketch = Sketch(1.0)
+  for layer in scene.layers() {
+    is_wanted = match layer.subject {
+      :block(block) => part == :block(block)
+      :resident(_, resident) => part == :resident(resident)
+      :favor(_, favor) => part == :favor(favor)
+      :flower(_) => false
+    }
+
+    if is_wanted { scene.draw_layer(edit sketch, layer) }
+  }
+
+  sketch.marks
+}
+
+pub fn middle_of(points: [Point]) -> Point {
+  Point { x: points.sum(it => it.x), y: points.sum(it => it.y) } / F64(points.size)
+}
+
 // The scene when a swap has gone some of the way, from 0 to 255.
 fn during(yard: Yard, swap: Swap, progress: u8) -> Scene {
   var night = Night()

@@ -4,6 +4,11 @@ pub fn shuffled(swaps: [Swap]) -> Yard {
   yard
 }
 
+pub fn placed(yard: Yard, block: Block, lot: Lot) -> Yard {
+  if yard.blocks[lot] == block { return yard }
+  yard.after(Swap { first: block, second: yard.blocks[lot] })
+}
+
 test "a swap moves its two blocks and no others" {
   yard = shuffled([Swap { first: :mustard, second: :mint }])
   expect yard.blocks == [:tomato, :mint, :rose, :bluebell, :mustard, :plum]
