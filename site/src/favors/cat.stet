@@ -38,7 +38,7 @@ pub fn draw(edit sketch: Sketch, act: Act) {
 fn whereabouts(act: Act) -> Xy {
   edge = (act.far_sill.0 - 92.0, act.far_sill.1 + 4.0)
   if act.since < -0.4 { return lob((58, 4), edge, 0, ramp(act.since, -1.7, -0.4)) }
-  if act.receiver == :parrot {
+  if act.receiver == :parrot and act.since > 0.0 {
     return lob(act.target, (edge.0 - 30.0, edge.1), 55, ramp(act.since, 0.15, 0.8))
   }
 

@@ -2,7 +2,7 @@ import ../marker/colors { brown, orange }
 import ../marker/letters { can_write }
 import ../marker/surface { Point, is_inside }
 import ../rules/cast { Delivery }
-import ../rules/yard { Swap, shuffled }
+import ../rules/yard { Swap, placed, shuffled }
 import ./camera { Camera }
 import ./director { close_shot }
 
@@ -19,6 +19,14 @@ test "a resident is at the same window wherever the block stands" (
   moved = seen_from(lot_angle(yard.lot_of(resident.home)), yard, 5000).sill(resident)
   expect moved.origin.x.is_near(usual.origin.x, 0.5) and moved.origin.y.is_near(usual.origin.y, 0.5)
   expect moved.across == usual.across
+}
+
+test "sender and receiver face each other, even when their alley is seen exactly edge on" {
+  favor = each(Favor.all)
+  yard = placed(Yard(), favor.sender.home, each(0..6))
+  morning = seen_from(F64(30 * each(0..24)).to_radians(), yard, 5000)
+  (near, far) = (morning.sill(favor.sender), morning.sill(favor.delivery(yard).receiver()))
+  expect near.across.x == -far.across.x
 }
 
 test "only the one who's really there reacts, and only once the favor lands" {

@@ -172,7 +172,10 @@ pub fn Stance.sill(self, lens: Lens, resident: Resident) -> Surface {
   out = F64(resident.side.step)
   x = if resident.is_on_roof() { 0.62 * out } else { out }
   origin = lens.project(@place(Place { x, y: sill_height(resident.floor) }))
-  is_alley_near = (@heading + out * pi / 6.0 - lens.camera.turn).cos() >= 0.0
+
+  // The alley's angle is rounded to an hour of the clock, so that both its sides flip together.
+  alley_hour = (@heading * 6.0 / pi + out).round().floor_mod(12.0)
+  is_alley_near = (alley_hour * pi / 6.0 - lens.camera.turn).cos() >= 0.0
   surface.upright(origin, lens.scale * figure_size)
     .scaled(if is_alley_near { out } else { -out }, 1)
 }

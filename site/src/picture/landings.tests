@@ -1,0 +1,152 @@
+// Where and when each of the thirty favors is drawn landing. These measure from the marks of what's
+// sent to the marks of its receiver, and never ask where the favor was aimed.
+import ../marker/colors {
+  Color, brown, crimson, gray, green, olive, orange, peach, sky, soot, tan, white, yellow,
+}
+import ../marker/sketch { Mark }
+import ../marker/surface { Point, is_inside }
+import ../rules/cast { Delivery, Favor, Resident }
+import ../rules/stories { all_deliveries }
+import ../rules/timetable { landing_ms }
+import ../rules/yard { Lot, Yard, lot_beside, lot_count, placed }
+import ./scene { Scene, marks_of, middle_of, morning_scene }
+
+// Shapes this near look as if they touch, since their outlines are fat. A head is 36 across.
+const touching = 6.0
+
+// The color of the part that each story says is hit.
+table struck_color(receiver: Resident, favor: Favor) -> Color {
+  :grump      | _     => white   // cup
+  :nurse      | _     => yellow  // mug
+  :trombonist | _     => orange  // bell
+  :captain    | _     => olive   // chin
+  :bust       | _     => gray.mixed(white, 0.35)
+  :goldfish   | _     => white    // the bowl's rim
+  :sweetheart | _     => crimson  // lips
+  :bulldog    | _     => white    // jowls
+  :cactus     | _     => green
+  :widower    | :kiss => peach    // cheek
+  :widower    | _     => white    // plate
+  :diver      | _     => sky      // porthole
+  :gramophone | _     => soot     // turntable
+  :granny     | _     => crimson  // cushion
+  :magician   | _     => peach    // hand
+  :banker     | _     => peach    // head
+  :chimney    | _     => tan      // pot
+  else                => yellow   // the weathercock, or the parrot's beak
+}
+
+fn filled(marks: [Mark], color: Color) -> List<Mark> { marks.filter(mark => mark.fill == color) }
+
+// The outlines of what's sent, if it's drawn.
+fn parcel(scene: Scene, favor: Favor) -> List<List<Point>> {
+  marks = marks_of(scene, :favor(favor))
+  if marks.is_empty() { return [] }
+  found = match favor {
+    // Just the end of the stream.
+    :coffee => return marks
+      .filter(mark => mark.stroke == brown and mark.is_smooth)
+      .map(mark => [mark.points[mark.points.size - 1]])
+    // Dolores's lips, which are drawn after their print.
+    :kiss => filled(marks, crimson).reversed()[..2].list()
+    :cat => filled(marks, orange)
+    :shave => filled(marks, tan)
+    :pancake => filled(marks, tan.mixed(yellow, 0.4))
+    :hat => filled(marks, soot)
+  }
+
+  found.map(mark => mark.points)
+}
+
+fn distance_to_edge(point: Point, from: Point, to: Point) -> F64 {
+  (edge, offset) = (to - from, point - from)
+  along = (offset.x * edge.x + offset.y * edge.y) / (edge.x * edge.x + edge.y * edge.y)
+  miss = if from == to { offset } else { offset - edge * along.clamp(0, 1) }
+  miss.x.hypot(miss.y)
+}
+
+fn distances(points: [Point], shape: [Point]) -> List<F64> {
+  if points.any(point => is_inside(point, shape)) { return [0] }
+  points.flat_map(point => {
+    List.filled_by(shape.size, i => distance_to_edge(point, shape[i], shape[(i + 1) % shape.size]))
+  })
+}
+
+// A courtyard with the sender on some lot and the receiver next door. At 0 degrees, the viewer is
+// looking straight into their alley.
+fn staged(delivery: Delivery, ms: Size, lot: Lot = 0, degrees: Int = 0) -> Scene {
+  sender = delivery.favor.sender
+  yard = placed(placed(Yard(), sender.home, lot), delivery.block, lot_beside(lot, sender.side))
+  morning_scene(yard, ms, 60 * lot + 30 * sender.side.step + degrees)
+}
+
+// The part that's hit, as it's drawn just before the landing.
+fn struck_part(scene: Scene, delivery: Delivery) -> List<Mark> {
+  waiting = Scene { ..scene, morning_ms: landing_ms(delivery.favor) - 1 }
+  receiver = delivery.receiver()
+  filled(marks_of(waiting, :resident(receiver)), struck_color(receiver, delivery.favor))
+}
+
+fn touches(outline: [Point], marks: [Mark]) -> Bool {
+  marks.any(mark => {
+    (distances(outline, mark.points) + distances(mark.points, outline)).any(gap => gap <= touching)
+  })
+}
+
+fn has_arrived(scene: Scene, delivery: Delivery) -> Bool {
+  part = struck_part(scene, delivery)
+  parcel(scene, delivery.favor).any(outline => touches(outline, part))
+}
+
+test "as a favor lands it touches its receiver, on every lot and from every side" {
+  (delivery, lot) = (each(all_deliveries()), each(0..lot_count))
+  scene = staged(delivery, landing_ms(delivery.favor) + 1, lot: lot, degrees: 30 * each(0..12))
+  expect has_arrived(scene, delivery)
+}
+
+test "a favor keeps away until its last second, and is still on its way just before it lands" {
+  delivery = each(all_deliveries())
+  (favor, landing) = (delivery.favor, landing_ms(delivery.favor))
+  for ms in 0..=landing - 1000 by 250 { expect not has_arrived(staged(delivery, ms), delivery) }
+
+  nearly = middle_of(parcel(staged(delivery, landing - 300), favor)[0])
+  there = middle_of(parcel(staged(delivery, landing), favor)[0])
+  expect (there.x - nearly.x).hypot(there.y - nearly.y) > touching
+}
+
+test "the cat, the pancake and the hat stay where they land" {
+  delivery = each(all_deliveries().filter(it => match (it.favor, it.receiver()) {
+    // One cat flees and one turns black, and this pancake is eaten.
+    (:cat, :parrot | :chimney) | (:pancake, :bulldog) => false
+    (favor, _) => favor is :cat | :pancake | :hat
+  }))
+
+  expect has_arrived(staged(delivery, landing_ms(delivery.favor) + 3000), delivery)
+}
+
+test "the lipstick and the lather are left on the receiver" {
+  (favor, color) = each((Favor.kiss, crimson), (Favor.shave, white))
+  delivery = each(favor.possible_deliveries())
+  scene = staged(delivery, landing_ms(favor) + 3500)
+  smear = filled(marks_of(scene, :favor(favor)), color)[0]
+  expect touches(smear.points, marks_of(scene, :resident(delivery.receiver())))
+}
+
+test "in the whole picture, nothing is drawn over a favor as it lands" {
+  delivery = each(all_deliveries())
+  scene = staged(delivery, landing_ms(delivery.favor) + 1, lot: each(0..lot_count))
+  (all, own) = (scene.marks(), marks_of(scene, :favor(delivery.favor)))
+  last = all.find(own[own.size - 1]) else panic("the favor isn't in the picture")
+  spot = middle_of(parcel(scene, delivery.favor)[0])
+  expect not all[last + 1..].any(mark => mark.fill is not none and is_inside(spot, mark.points))
+  expect marks_of(scene, :resident(delivery.receiver())).all(mark => all[..last].has(mark))
+}
+
+test "as a favor lands, its receiver cries out" {
+  delivery = each(all_deliveries())
+  scene = staged(delivery, landing_ms(delivery.favor) + 600)
+  bubble = scene.marks().last_where(mark => mark.fill == white) else panic("no bubble")
+  speaker = marks_of(scene, :resident(delivery.receiver())).flat_map(mark => mark.points)
+  offset = middle_of(bubble.points) - middle_of(speaker)
+  expect offset.x.abs() < 40.0 and -90.0 < offset.y < -20.0
+}
