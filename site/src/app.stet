@@ -4,10 +4,14 @@ import ./diary { Diary }
 import ./heading { Lettered }
 import ./narrator { Narrator }
 import ./roster { Roster }
+import ./rules/play
 import ./rules/scrapbook { story_count }
 import ./show
 import ./sound/speaker
 import ./stage { Stage }
+
+// Time passes only as frames are drawn, so no press can hurry a walk or a morning along.
+claim before play.Play.advance(_, _) { Window.next_frame returned _ }
 
 view Page() {
   <main class.night={show.is_night} on.keydown.escape={show.drop_pick()}>

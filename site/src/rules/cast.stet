@@ -58,6 +58,7 @@ pub Delivery is Json
 
 // Whoever is at the window that faces the sender's.
 pub fn Delivery.receiver(self) -> Resident {
+  claim never panics
   claim result.home == @block
   claim result.floor == @favor.sender.floor and result.side != @favor.sender.side
 
@@ -79,6 +80,7 @@ claim every favor: Favor {
 }
 
 pub fn Favor.delivery(self, yard: Yard) -> Delivery {
+  claim never panics
   claim result.favor == self
 
   Delivery { favor: self, block: yard.neighbor(@sender.home, @sender.side) }

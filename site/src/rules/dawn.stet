@@ -8,9 +8,10 @@ spec fn walking_ms_left(play: Play) -> Int {
 }
 
 // Dawn does come, however long or short the frames are, and on the courtyard that was planned.
-fn wait_for_dawn(edit play: Play, frame_ms: Size) {
-  require play.is_night() and frame_ms > 0
+fn wait_for_dawn(edit play: Play, frame_ms: u32) {
+  require play.is_night() and frame_ms > 0 and play.day < Int.max_value()
   claim terminates
+  claim never panics
   claim play.yard == old play.planned_yard()
   claim play.morning_ms == 0 and play.seen.is_empty()
 
@@ -18,6 +19,7 @@ fn wait_for_dawn(edit play: Play, frame_ms: Size) {
   while play.is_night() {
     invariant play.planned_yard() == old play.planned_yard()
     invariant play.is_dawn_due or (play.morning_ms == 0 and play.seen.is_empty())
+    invariant if play.is_night() { play.day == old play.day }
     decreases (if play.is_night() { play.night.swaps.size + 1 } else { 0 }, walking_ms_left(play))
 
     _ = play.advance(frame_ms)
@@ -25,10 +27,11 @@ fn wait_for_dawn(edit play: Play, frame_ms: Size) {
 }
 
 // After any night at all, only the day's number tells this dawn from the first.
-pub fn putting_back_restores_the_first_dawn(edit play: Play, frame_ms: Size) {
-  require play.is_night() and frame_ms > 0
+pub fn putting_back_restores_the_first_dawn(edit play: Play, frame_ms: u32) {
+  require play.is_night() and frame_ms > 0 and play.day < Int.max_value()
   spec first = Play()
   claim terminates
+  claim never panics
   claim play.yard == first.yard and play.morning_ms == first.morning_ms and play.seen == first.seen
   claim play.night == first.night and play.is_dawn_due == first.is_dawn_due
 

@@ -25,6 +25,8 @@ pub type Night {
 }
   // So a pair that's picked starts from its lots, and not part of the way round.
   claim if @swaps.is_empty() { @walked_ms == 0 }
+  // The longest walk has seven legs.
+  claim @walked_ms < 2 * hitching_ms + 7 * leg_ms
 
 pub fn Night.new() -> Night { Night {} }
 
@@ -109,9 +111,13 @@ pub fn Night.advance(edit self, edit yard: Yard, ms: Size) {
     yard == old yard and self == old self
   }
 
-  @walked_ms += if @swaps.size > 1 { 2 * ms } else if @swaps.size == 1 { ms } else { 0 }
   walk = @walk(yard) else return
-  if walk.ms < walk.whole_ms { return }
+  walked = walk.ms + (if @swaps.size > 1 { 2 * ms } else { ms })
+  if walked < walk.whole_ms {
+    @walked_ms = walked
+    return
+  }
+
   proof first_swap_keeps_the_plan(yard, @swaps)
   yard = yard.after(@swaps.remove(0))
   @walked_ms = 0

@@ -125,7 +125,7 @@ pub fn Play.advance(edit self, ms: Size) -> List<Delivery> {
     if old @is_dawn_due and @night.swaps.is_empty() {
       self == Play { yard: old @planned_yard(), day: @day } and @day == old @day + 1
     } else {
-      @is_night() and @is_dawn_due == old @is_dawn_due
+      @is_night() and @is_dawn_due == old @is_dawn_due and @day == old @day
     }
   }
 

@@ -16,6 +16,8 @@ pub table opening(favor: Favor) -> Str {
 }
 
 pub fn story(delivery: Delivery) -> Story {
+  claim never panics
+
   written(delivery.favor, delivery.receiver()) else panic("every delivery has a story")
 }
 

@@ -4,7 +4,9 @@ fn receivers(yard: Yard) -> List<Resident> {
   Favor.all.map(favor => favor.delivery(yard).receiver())
 }
 
-pub fn all_deliveries() -> List<Delivery> { Favor.all.flat_map(favor => favor.possible_deliveries()) }
+pub fn all_deliveries() -> List<Delivery> {
+  Favor.all.flat_map(favor => favor.possible_deliveries())
+}
 
 test "on an ordinary morning, each favor reaches the one that it's meant for" {
   expect receivers(Yard()) == [:grump, :sweetheart, :granny, :captain, :bulldog, :banker]

@@ -24,5 +24,10 @@ pub fn landings(from_ms: Int, to_ms: Int) -> List<Favor> {
   Favor.all.filter(favor => from_ms < landing_ms(favor) <= to_ms)
 }
 
+// No favor is cut off by dawn or by nightfall, or lands while another has the stage.
+claim every favor: Favor {
+  0 < landing_ms(favor) < morning_ms and favor_at(landing_ms(favor)) == favor
+}
+
 expect favor_at(3499) is none and favor_at(3500) == :coffee and favor_at(10_000) == :kiss
 expect favor_at(42_499) == :hat and favor_at(42_500) is none
