@@ -1,5 +1,5 @@
-import test_tabs { wait }
-import ./helpers { canvas, glimpse, open_courtyard }
+import test_tabs { BrowserTab, css, wait }
+import ./helpers { canvas, caption, glimpse, open_at_night, open_courtyard, swap, wake }
 
 with test_tabs
 
@@ -27,4 +27,22 @@ test "the arrow keys turn it too" {
   tab = open_courtyard()
   tab.press_in(canvas(), "left")
   expect tab.is_visible("Follow the action")
+}
+
+// In the close shot of the cat's alley, this is its brow when it's under the parrot's beak.
+fn is_cat_at_parrot(tab: BrowserTab) -> Bool {
+  pixel = tab.color_at(canvas(), 556, 366)
+  (pixel.r, pixel.g, pixel.b) == (247, 146, 46)
+}
+
+test "after a swap, the canvas has the cat reach the parrot just as the caption says so" {
+  tab = open_at_night()
+  tab.set_reduced_motion(true)
+  swap(tab, "Bluebell Court", "Plum Mansions")
+  wake(tab)
+  tab.click(css(".diary button", showing: "Cat"))
+  wait(2250ms)
+  expect not is_cat_at_parrot(tab) and caption(tab).starts_with("Pip slides out the plank")
+  wait(250ms)
+  expect is_cat_at_parrot(tab) and caption(tab).contains("parrot")
 }

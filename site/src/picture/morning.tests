@@ -36,6 +36,16 @@ test "only the one who's really there reacts, and only once the favor lands" {
   expect seen_from(0, yard, 6000).cue(:grump).got is none
 }
 
+test "in any courtyard, a favor is felt by its receiver alone, from the moment that it lands" (
+  swaps: List<Swap>,
+  favor: Favor,
+) {
+  (yard, landing) = (shuffled(swaps), timetable.landing_ms(favor))
+  expect Resident.all.all(it => seen_from(0, yard, landing - 1).cue(it).got != favor)
+  expect Resident.all.filter(it => seen_from(0, yard, landing).cue(it).got == favor)
+    == [favor.delivery(yard).receiver()]
+}
+
 test "each favor crosses one alley, on the level" (swaps: List<Swap>, favor: Favor) {
   yard = shuffled(swaps)
   var morning = seen_from(close_shot(favor, yard).turn, yard, timetable.landing_ms(favor))

@@ -1,3 +1,5 @@
+import ./cast { Resident }
+import ./play { Step, played }
 import ./yard { Block, Swap, shuffled }
 
 test "the morning's end counts what went wrong, and who's the better for it" {
@@ -15,4 +17,32 @@ test "the morning's end counts what went wrong, and who's the better for it" {
 test "moving the whole ring along by one lot changes nobody's morning" {
   yard = shuffled(Block.all[1..].map(second => Swap { first: :tomato, second }))
   expect summary(yard).starts_with("Every block has moved")
+}
+
+// A word that any caption about the receiver has.
+table mention(receiver: Resident) -> Str {
+  :grump      => "Mr. Grunt"
+  :nurse      => "Nurse Ada"
+  :trombonist => "trombone"
+  :captain    => "Captain Stubbs"
+  :sweetheart => "Rollo"
+  :widower    => "Mr. Finch"
+  :diver      => "diving helmet"
+  :granny     => "Granny Oona"
+  :banker     => "Mr. Dunn"
+  :magician   => "Zucchini"
+  else        => receiver.name
+}
+
+test "just as a favor lands, the caption says who's really there" (picks: List<Block>) {
+  var play = played([:night] + picks.map(block => Step.pick(block)) + [:dawn])
+  while play.is_night() { _ = play.advance(5000) }
+  for favor in Favor.all {
+    name = mention(favor.delivery(play.yard).receiver())
+    play.wind_to(favor)
+    _ = play.advance(2499)
+    expect narrate(play).contains(favor.sender.title) and not narrate(play).contains(name)
+    _ = play.advance(1)
+    expect narrate(play).contains(name)
+  }
 }
