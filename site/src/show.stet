@@ -1,10 +1,8 @@
 // The play that's on, and what the viewer can do to it.
 import storage
 import ./rules/cast { Favor }
-import ./rules/cast { Favor }
 import ./rules/play { Play }
 import ./rules/scrapbook { Scrapbook }
-import ./rules/yard { Block }
 import ./rules/yard { Block, lot_count }
 import ./sound/score
 import ./sound/speaker

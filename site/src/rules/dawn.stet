@@ -7,7 +7,7 @@ spec fn walking_ms_left(play: Play) -> Int {
   max(0, walk.whole_ms - walk.ms)
 }
 
-// Dawn does come, however long or short the frames are, and on the courtyard that was planned.
+// Dawn does come, at any steady rate of frames, and on the courtyard that was planned.
 fn wait_for_dawn(edit play: Play, frame_ms: u32) {
   require play.is_night() and frame_ms > 0 and play.day < Int.max_value()
   claim terminates

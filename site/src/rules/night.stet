@@ -60,7 +60,8 @@ pub fn Night.walk(self, yard: Yard) -> Walk? {
   Walk { swap, ms: @walked_ms, whole_ms: 2 * hitching_ms + legs * leg_ms }
 }
 
-pub spec fn after_all(yard: Yard, swaps: [Swap]) -> Yard {
+// The courtyard after some swaps, in their order.
+spec fn after_all(yard: Yard, swaps: [Swap]) -> Yard {
   last = swaps.last() else return yard
   after_all(yard, swaps[..swaps.size - 1]).after(last)
 }
