@@ -28,16 +28,54 @@ nobody's morning. A favor that's sent over a short block reaches whatever is on 
 
 ## The rules that it keeps
 
-| Rule | Proved | Only tested |
-|-|-|-|
-| Residents keep their floor and direction, and reach whatever is really there. | In every arrangement, a favor reaches exactly the resident who faces the sender, on the same floor, in the next block on the sender's side. There always is one, and nobody gets two favors. | That the picture has each resident at the same window, and aims each favor across the right alley. |
-| They keep their timing. | In every arrangement, a favor lands just when the morning's clock passes its time in the timetable. No block changes its lot as a morning passes, and none is out walking in one. | What the six times are. |
-| Blocks never pass through each other. | At every tick of every swap, no two blocks' circles overlap. A walk starts and ends on the right lots, and doesn't jump between ticks. No block is ever lost or on two lots. | That the walls and roofs are drawn inside those circles, and that nothing you press disturbs a walk. |
-| Putting them back restores the morning. | A swap moves just its two blocks, and doing it twice changes nothing. The swaps that "Put them back" plans lead to the original courtyard. | That they're carried out, and that the next morning has the same deliveries at the same times. One row of its pixels is compared too. |
+The proofs are about the values in rules/, and stop where drawing begins. Tests take over there, and
+measure the marks that are drawn. In their units a head is 36 across, and a block's circle is 214.
 
-It's also proved that keeping a story in the scrapbook loses no other. The controls, captions, lists
-and saving are tested in Chromium. The drawings were checked by eye. A test plays through with the
-sound on, but nobody has listened to it.
+**Residents keep their floor and direction, and reach whatever is really there.**
+
+- *Proved:* in every arrangement, a favor reaches exactly the resident who faces the sender, on the
+  same floor, in the next block on the sender's side. There always is one, with a story to tell, and
+  nobody gets two favors.
+- *Only tested:* on every lot, each resident is drawn at an open window on their own floor and wall,
+  or on their own roof. Each of the thirty favors is drawn landing within 6 units of the part that
+  its story names, on every lot and from twelve sides. Only the receiver is cued to react, and the
+  caption names them.
+
+**They keep their timing.**
+
+- *Proved:* in every arrangement, the morning's clock keeps time, and a favor lands just when it
+  passes that favor's time, which is between dawn and nightfall. No block changes its lot as a morning
+  passes, and none is out walking in one.
+- *Only tested:* what the six times are. Each favor is drawn clear of the part that it will hit until
+  its last second, is still on its way 0.3 s before its time, and has arrived at it.
+
+**Blocks never pass through each other.**
+
+- *Proved:* no two blocks' circles ever overlap, and no block is lost or on two lots. A walker gets up
+  on its old lot, never goes back along its route, and sits down on its new one. No press moves a
+  block. In a frame, a block's middle moves at most 6 units along each axis, plus 2 for each
+  millisecond, even as one walk gives way to the next or to dawn. That limit says little about a slow
+  frame, which skips part of the route.
+- *Only tested:* that the walls and roofs are drawn inside those circles, give or take the marker's
+  wobble, and that a walker turns, leans and lifts without a jump.
+
+**Putting them back restores the morning.**
+
+- *Proved:* a swap moves just its two blocks, and doing it twice changes nothing. Picking a pair adds
+  just that swap to the night's plan, "Put them back" makes the plan the original courtyard, and
+  nothing else changes it. Every dawn is on the planned courtyard. Once it's asked for and left alone,
+  dawn does come, at any steady rate of frames. So after "Put them back", only the day's number tells
+  the play at dawn from the first.
+- *Only tested:* that the picture is the same too, by one row of its pixels.
+
+It's also proved that the record behind the diary holds only this morning's courtyard's deliveries,
+and that keeping a story in the scrapbook loses no other. One claim is about the page itself, and
+rests on Stet's experimental model of pages: only code that has waited for a frame can pass time.
+
+That each control calls the right rule is tested through the page, as are the lists and saving. One
+landing is followed to the canvas's pixels. Whether the drawings look like what they're meant to be
+was checked by eye. A test plays through with the sound on, but nobody has listened to it. The one
+rule that's checked as the page runs is that a saved story could have happened.
 
 To check it all, run `stet prove --thorough` and `stet test --thorough --scripts`.
 
@@ -45,7 +83,7 @@ To check it all, run `stet prove --thorough` and `stet test --thorough --scripts
 
 | | |
 |-|-|
-| rules/ | The courtyard, the cast, the stories, the walk and the round of days, with all the claims |
+| rules/ | The courtyard, the cast, the stories, the walk and the round of days, with their claims. clearance, motion and dawn are there only for the proofs |
 | marker/ | Wobbly lines, scribbles and hand lettering, and painting them on a canvas |
 | picture/ | The camera, the sky, the ground and the blocks, put together in scene.stet |
 | figures/, favors/ | Those who wait at their windows, and the six favors with their senders |
