@@ -74,8 +74,8 @@ rests on Stet's experimental model of pages: only code that has waited for a fra
 
 That each control calls the right rule is tested through the page, as are the lists and saving. One
 landing is followed to the canvas's pixels. Whether the drawings look like what they're meant to be
-was checked by eye. A test plays through with the sound on, but nobody has listened to it. The one
-rule that's checked as the page runs is that a saved story could have happened.
+was checked by eye. A test plays through with the sound on, but nobody has listened to it. That a
+saved story could have happened is checked at run time, as the scrapbook is read.
 
 To check it all, run `stet prove --thorough` and `stet test --thorough --scripts`.
 
