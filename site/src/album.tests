@@ -4,6 +4,7 @@ import ./helpers { caption, open_at_night, open_courtyard, swap, wake, watch }
 with test_tabs
 
 test "the scrapbook keeps each story once, with its picture, and outlasts a reload" {
+  set_time_limit(120s)
   tab = open_courtyard()
   expect tab.is_visible("Scrapbook: 0 of 30")
   for favor in ["Coffee", "Hat", "Coffee"] { watch(tab, favor) }

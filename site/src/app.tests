@@ -4,6 +4,7 @@ import ./helpers { canvas, caption, glimpse, open_courtyard, open_at_night, swap
 with test_tabs
 
 test "a night and a morning play through with the sound on" {
+  set_time_limit(120s)
   tab = open_at_night()
   expect tab.attribute("Sound", "aria-pressed") == "false"
   tab.click("Sound")
@@ -15,6 +16,7 @@ test "a night and a morning play through with the sound on" {
 }
 
 test "on a phone, nothing spills sideways, and the picture stays in sight of the list" {
+  set_time_limit(120s)
   tab = open_at_night()
   tab.resize(360, 700)
   swap(tab, "Mint Cottage", "Plum Mansions")

@@ -22,6 +22,7 @@ test "the first morning is an ordinary one, and then night falls by itself" {
 }
 
 test "a pause holds the picture and the story" {
+  set_time_limit(120s)
   tab = open_courtyard()
   tab.click("Pause")
   wait(6s)

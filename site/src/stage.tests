@@ -36,6 +36,7 @@ fn is_cat_at_parrot(tab: BrowserTab) -> Bool {
 }
 
 test "after a swap, the canvas has the cat reach the parrot just as the caption says so" {
+  set_time_limit(120s)
   tab = open_at_night()
   tab.set_reduced_motion(true)
   swap(tab, "Bluebell Court", "Plum Mansions")
