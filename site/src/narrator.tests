@@ -1,4 +1,4 @@
-import test_tabs { BrowserTab, wait }
+import test_tabs { BrowserTab, becomes_true, css, wait }
 import ./helpers { caption, open_at_night, swap, wake, watch }
 
 with test_tabs
@@ -20,4 +20,31 @@ test "reaching for Pause as night falls doesn't put the blocks back" {
   press(tab)
   wait(1s)
   expect caption(tab).starts_with("Nobody heard a thing.")
+}
+
+test "a press that was on its way as the day turned leaves the new morning or night as it is" {
+  set_time_limit(240s)
+  (is_nightfall, button, lateness) = (each(false, true), each(0, 1), each(0ms, 400ms))
+  tab = open_at_night()
+  swap(tab, "Mint Cottage", "Mustard House")
+  if is_nightfall {
+    wake(tab)
+    watch(tab, "Hat")
+  } else {
+    tab.click("Bring the dawn")
+  }
+
+  tab.hover(css(".narrator button:nth-child({button + 1})"))
+  opening = if is_nightfall { "Nobody heard a thing." } else { "Dawn." }
+  expect becomes_true(10s, () => caption(tab).starts_with(opening))
+  wait(lateness)
+  press(tab)
+  wait(1s)
+  expect caption(tab).starts_with(opening)
+  expect tab.is_enabled(if is_nightfall { "Put them back" } else { "Pause" })
+
+  // By now they've seen the new buttons.
+  tab.click(css(".narrator .primary"))
+  wait(250ms)
+  expect not caption(tab).starts_with(opening)
 }
