@@ -17,6 +17,8 @@ It's written in Stet, whose pages are experimental, and has been tried only in C
   favor will go. A second tap, a tap on the sky or Escape lets a block go back to sleep. Pairs that
   you pick during a walk wait their turn. Then bring the dawn, which waits for the walkers, and is
   called off if you pick another block.
+- The buttons below the picture change as a morning runs out or a dawn breaks, so for 0.6 s they take
+  no presses.
 - **The scrapbook** has a picture of each story that you've watched, and a clue to the others. It's
   kept in the browser. The courtyard isn't, so every visit begins with an ordinary morning.
 - Sound is off until you turn it on. If your device asks for less motion, the lines don't quiver and

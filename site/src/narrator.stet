@@ -4,10 +4,18 @@ import ./rules/narration { narrate }
 import ./rules/yard { Yard }
 import ./show
 
-// One button brings both night and dawn, so the second half of a double click would undo the first.
-fn move_on(event: PointerEvent) {
-  if event.click_count > 1 { return }
-  if show.is_night { show.ask_for_dawn() } else { show.skip_to_night() }
+type Button = pause | put_back | move_on
+
+fn obey(button: Button, event: PointerEvent) {
+  // The buttons change as the day turns, so this press was meant for one that's gone.
+  if show.has_just_turned { return }
+  match button {
+    :pause => show.toggle_pause()
+    :put_back => show.put_back()
+    // It brings both night and dawn, so the second half of a double click would undo the first.
+    :move_on if event.click_count > 1 => {}
+    :move_on => if show.is_night { show.ask_for_dawn() } else { show.skip_to_night() }
+  }
 }
 
 pub view Narrator() {
@@ -17,18 +25,18 @@ pub view Narrator() {
     <p id="caption" role="status">{@words}</p>
     <div class="buttons">
       if show.is_night {
-        <button disabled={show.play.planned_yard() == Yard()} on.click={show.put_back()}>
+        <button disabled={show.play.planned_yard() == Yard()} on.click={obey(:put_back, event)}>
           "Put them back"
         </button>
       } else {
         <button
           aria-label={if show.is_paused { "Play" } else { "Pause" }}
-          on.click={show.toggle_pause()}
+          on.click={obey(:pause, event)}
         >
           <Icon name={if show.is_paused { icons.play } else { icons.pause }}/>
         </button>
       }
-      <button class="primary" on.click={move_on(event)}>
+      <button class="primary" on.click={obey(:move_on, event)}>
         <Icon name={if show.is_night { icons.sunrise } else { icons.moon }}/>
         if show.is_night { "Bring the dawn" } else { "Skip to night" }
       </button>

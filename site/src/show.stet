@@ -10,6 +10,7 @@ import ./viewpoint
 
 const twilight_ms = 1400.0
 const rousing_ms = 250.0
+const reaction_time = 600ms
 
 pub var play = Play()
 pub var is_paused = false
@@ -27,6 +28,15 @@ pub var seconds = 0.0
 pub var rousing = [0.0; lot_count]
 
 pub live is_night = @play.is_night()
+
+// Whether night or dawn has come so lately that the viewer may not have noticed.
+pub live has_just_turned = notice_turn.running
+
+action notice_turn() {
+  restart if running
+
+  await sleep(reaction_time)
+}
 
 pub fn advance(ms: Size) {
   if @is_paused or @is_reading { return }
@@ -49,6 +59,7 @@ fn advance_play(ms: Size) {
     speaker.play(score.tiptoeing(before, after))
   }
 
+  if was_night != @is_night { notice_turn() }
   if was_night and not @is_night {
     viewpoint.let_go()
     speaker.play(score.birdsong())
