@@ -124,6 +124,12 @@ test "where one block hides another, the pointer finds the nearer" {
   expect front.block_at(Point { x: 5, y: 5 }) is none
 }
 
+test "a tap on the weathercock picks its own block, and not the one behind it" {
+  lens = Lens(Camera { turn: 5.4, tilt: 0.64 }, Point { x: 900, y: 700 })
+  body = standing(:mint, 4).sill(lens, :weathercock).at(0, 38)
+  expect Scene { yard: Yard(), lens }.block_at(body) == :mint
+}
+
 test "every mark of a morning is somewhere" (swaps: List<Swap>, ms: u16, degrees: u16) {
   scene = Scene {
     ..scene_of(shuffled(swaps), turn: F64(degrees).to_radians()),
