@@ -1,3 +1,4 @@
+import ../marker/sketch { ring }
 import ../rules/motion { whereabouts }
 import ../rules/night { Night }
 import ../rules/play { Step, played }
@@ -128,6 +129,38 @@ test "a tap on the weathercock picks its own block, and not the one behind it" {
   lens = Lens(Camera { turn: 5.4, tilt: 0.64 }, Point { x: 900, y: 700 })
   body = standing(:mint, 4).sill(lens, :weathercock).at(0, 38)
   expect Scene { yard: Yard(), lens }.block_at(body) == :mint
+}
+
+fn is_within_bounds(point: Point, points: [Point], margin: F64) -> Bool {
+  points.any(it => it.x <= point.x + margin)
+    and points.any(it => it.x >= point.x - margin)
+    and points.any(it => it.y <= point.y + margin)
+    and points.any(it => it.y >= point.y - margin)
+}
+
+test "a tap on any line of a block picks it, unless a nearer block is drawn there" (
+  swaps: List<Swap>,
+  swap: Swap,
+  progress: u8,
+  degrees: u16,
+  block: Block,
+) {
+  var scene = Scene { ..during(shuffled(swaps), swap, progress), darkness: 1 }
+  scene.lens.camera.turn = F64(degrees).to_radians()
+  lines = marks_of(scene, :block(block)).filter(mark => mark.width > 0.0)
+  points = lines.flat_map(mark => mark.points)
+
+  // Its outermost points are the likeliest to be missed.
+  for (x, y) in ring(0, 0, 1, 1, 8) {
+    point = points.max_by(it => it.x * x + it.y * y) else panic("nothing was drawn")
+    picked = scene.block_at(point)
+    expect picked is some(other)
+      and scene.lens.nearness(scene.stance(other).middle)
+        >= scene.lens.nearness(scene.stance(block).middle)
+      and marks_of(scene, :block(other))
+        .any(mark => is_within_bounds(point, mark.points, mark.width))
+    expect scene.block_at(point + Point { x, y } * 12.0) != block
+  }
 }
 
 test "every mark of a morning is somewhere" (swaps: List<Swap>, ms: u16, degrees: u16) {
