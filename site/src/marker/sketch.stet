@@ -1,7 +1,7 @@
 // A drawing in fat, wobbly marker. It's only a list of marks, so a test can read it.
 import math { tau }
 import ./colors { Color, ink, paper }
-import ./surface { Point, Surface }
+import ./surface { Point, Surface, distance_to_line, is_inside }
 import ./wobble { Hand, Xy }
 
 pub data Mark {
@@ -11,6 +11,18 @@ pub data Mark {
   fill: Color?,
   stroke: Color,
   width: F64,
+}
+
+// Whether a point is on the mark's fill or its line. A curve is taken to run straight from each of
+// its points to the next.
+pub fn Mark.covers(self, point: Point) -> Bool {
+  if @fill is not none and is_inside(point, @points) { return true }
+  for i in 0..(if @fill is none { @points.size - 1 } else { @points.size }) {
+    next = @points[(i + 1) % @points.size]
+    if distance_to_line(point, @points[i], next) <= @width / 2.0 { return true }
+  }
+
+  false
 }
 
 const usual_width = 2.8

@@ -56,5 +56,16 @@ pub fn is_inside(point: Point, polygon: [Point]) -> Bool {
   crossings % 2 == 1
 }
 
+// How far a point is from the straight line between two others.
+pub fn distance_to_line(point: Point, from: Point, to: Point) -> F64 {
+  (line, offset) = (to - from, point - from)
+  squared = line.x * line.x + line.y * line.y
+  along = if squared == 0.0 { 0.0 } else { (offset.x * line.x + offset.y * line.y) / squared }
+  miss = offset - line * along.clamp(0, 1)
+  miss.x.hypot(miss.y)
+}
+
+expect distance_to_line(Point { x: 5, y: 2 }, Point {}, Point { x: 9 }).is_near(2, 0.001)
+expect distance_to_line(Point { x: 12, y: 4 }, Point {}, Point { x: 9 }).is_near(5, 0.001)
 expect upright(Point { x: 10, y: 10 }, 2).moved(1, 0).at(2, 3) == Point { x: 16, y: 4 }
 expect Surface {}.is_facing() and not Surface {}.scaled(-1, 1).is_facing()

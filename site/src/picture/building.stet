@@ -1,7 +1,7 @@
 // Draws a block's walls, windows and roof.
 import ../marker/colors { Color, crimson, green, ink, lamplight, navy, paper, sky, white, yellow }
 import ../marker/sketch { Sketch }
-import ../marker/surface { Point, Surface, is_inside, upright }
+import ../marker/surface { Point, Surface, upright }
 import ../rules/cast { Resident }
 import ../rules/yard { Block, Floor }
 import ./camera { Lens }
@@ -24,20 +24,6 @@ pub fn draw(edit sketch: Sketch, lens: Lens, stance: Stance, expression: Face) {
   }
 
   roof(edit sketch, lens, stance)
-}
-
-pub fn covers(lens: Lens, stance: Stance, point: Point) -> Bool {
-  Wall.all.any(wall => {
-    is_inside(point, corners(stance.wall(lens, wall), wall.half_width, stance.height()))
-      or is_inside(
-        point,
-        corners(stance.slope(lens, wall), wall.half_width, build(stance.block).roof.height),
-      )
-  })
-}
-
-fn corners(panel: Surface, x: F64, y: F64) -> [Point; 4] {
-  [panel.at(-x, 0), panel.at(x, 0), panel.at(x, y), panel.at(-x, y)]
 }
 
 fn seed(block: Block, wall: Wall) -> Int { 100 + Int(block) * 4 + Int(wall) }

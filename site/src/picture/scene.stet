@@ -5,6 +5,7 @@ import ../marker/sketch { Mark, Sketch }
 import ../marker/surface { Point }
 import ../rules/cast { Favor, Resident }
 import ../rules/night { Walk }
+import ../rules/walk { block_radius }
 import ../rules/yard { Block, Yard, lot_count }
 import ./arrows
 import ./building
@@ -15,6 +16,9 @@ import ./morning { Morning }
 import ./sky
 import ./stance { Stance, standing }
 import ./tiptoe
+
+// Nothing of a block is drawn further than this to either side of its middle.
+const elbow_room = F64(block_radius) + 20.0
 
 pub data Scene {
   yard: Yard,
@@ -52,8 +56,16 @@ pub fn Scene.marks(self) -> List<Mark> {
 // The nearest block that's drawn at a point.
 pub fn Scene.block_at(self, point: Point) -> Block? {
   Block.all
-    .filter(block => building.covers(@lens, @stance(block), point))
+    .filter(block => @covers(@stance(block), point))
     .max_by(block => @lens.nearness(@stance(block).middle))
+}
+
+fn Scene.covers(self, stance: Stance, point: Point) -> Bool {
+  // Most blocks are too far to one side to be worth drawing.
+  if (point.x - @lens.project(stance.middle).x).abs() > elbow_room * @lens.scale { return false }
+  var sketch = Sketch(@lens.scale)
+  @draw_block(edit sketch, stance)
+  sketch.marks.any(mark => mark.covers(point))
 }
 
 fn Scene.draw_arrows(self, edit sketch: Sketch) {
