@@ -138,3 +138,18 @@ test "a block that's out walking has left its lot empty" {
   tap_front(tab)
   expect caption(tab).ends_with("Shhh.")
 }
+
+fn is_pointing(tab: BrowserTab) -> Bool { tab.count(css("#stage.pointing")) == 1 }
+
+test "a block that walks out from under a resting pointer is no longer pointed at" {
+  set_time_limit(120s)
+  tab = open_at_night()
+  pick(tab, "Bluebell Court")
+  tab.point_at(canvas(), front_x, front_y)
+  tab.pointer_down()
+  tab.pointer_up()
+  wait(250ms)
+  expect is_pointing(tab)
+  wait(2250ms)
+  expect not is_pointing(tab)
+}
