@@ -153,3 +153,26 @@ test "a block that walks out from under a resting pointer is no longer pointed a
   wait(2250ms)
   expect not is_pointing(tab)
 }
+
+test "however the picture changes under a resting pointer, it's a hand just if a click would pick" {
+  set_time_limit(240s)
+  tab = helpers.open_courtyard()
+  tab.point_at(canvas(), front_x, front_y)
+  tab.press_in("Skip to night", "enter")
+  wait(2s)
+  change = each("none", "turn", "walk")
+  if change != "none" { tab.point_at(canvas(), front_x + 1.0, front_y) }
+  if change == "turn" {
+    for _ in 0..2 { tab.press_in(canvas(), "right") }
+  } else if change == "walk" {
+    for block in ["Tomato Towers", "Bluebell Court"] {
+      tab.press_in(css(".roster button", showing: block), "enter")
+    }
+  }
+
+  wait(2500ms)
+  is_hand = is_pointing(tab)
+  tab.pointer_down()
+  tab.pointer_up()
+  expect is_hand == caption(tab).contains("is awake")
+}
