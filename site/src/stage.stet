@@ -14,6 +14,9 @@ const longest_frame_ms = 250
 
 var pointers = gestures.Pointers()
 var flick = gestures.Flick()
+
+// The picture moves under a resting pointer, so the block that it's on is found anew in each frame.
+var pointer_place: Point? = none
 var pointed_at: Block? = none
 
 fn prefers_stillness() -> Bool { Window.matches_media("(prefers-reduced-motion: reduce)") }
@@ -39,14 +42,18 @@ fn animate(canvas: HTMLCanvasElement) {
     last_frame = now
     show.advance(ms)
     viewpoint.advance(show.play, ms, prefers_stillness())
-    paint.paint(canvas, current_scene(paint.size_of(canvas)).marks())
+    size = paint.size_of(canvas)
+    @pointed_at = if @pointer_place is some(place) { block_at(place, size) } else { none }
+    paint.paint(canvas, current_scene(size).marks())
   }
 }
 
+fn block_at(place: Point, size: Point) -> Block? {
+  if show.is_night { current_scene(size).block_at(place) } else { none }
+}
+
 fn block_under(event: PointerEvent) -> Block? {
-  if not show.is_night { return none }
-  current_scene(Point { x: event.width, y: event.height })
-    .block_at(Point { x: event.x, y: event.y })
+  block_at(Point { x: event.x, y: event.y }, Point { x: event.width, y: event.height })
 }
 
 fn press(event: PointerEvent) {
@@ -57,7 +64,7 @@ fn press(event: PointerEvent) {
 }
 
 fn move(event: PointerEvent) {
-  @pointed_at = block_under(event)
+  @pointer_place = Point { x: event.x, y: event.y }
   if @pointers.move(event) is some(motion) {
     @flick.add(motion, event.time_stamp)
     viewpoint.handle(motion)
@@ -92,7 +99,7 @@ pub view Stage() {
       on.pointerdown={press(event)}
       on.pointermove={move(event)}
       on.pointerup={lift(event)}
-      on.pointerleave={@pointed_at = none}
+      on.pointerleave={@pointer_place = none}
       on.pointercancel={@pointers.cancel(event)}
       on.wheel.prevent={viewpoint.handle(gestures.wheel(event, always_zooms: true))}
       on.keydown={steer(event)}
