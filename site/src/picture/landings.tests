@@ -124,6 +124,21 @@ test "the cat, the pancake and the hat stay where they land" {
   expect has_arrived(staged(delivery, landing_ms(delivery.favor) + 3000), delivery)
 }
 
+// How far the middle of the cat's four paws is from the middle line of its plank.
+fn gap_under_cat(scene: Scene) -> F64 {
+  marks = marks_of(scene, :favor(:cat))
+  plank = marks.first_where(mark => mark.stroke == tan) else panic("no plank")
+  paws = marks
+    .filter(mark => mark.width == 4.0 and not mark.is_smooth)
+    .map(leg => leg.points[leg.points.size - 1])
+  distance_to_edge(middle_of(paws), plank.points[0], plank.points[1])
+}
+
+test "the cat is on its plank when the courtyard has been turned" {
+  scene = staged(Delivery { favor: :cat, block: :mustard }, landing_ms(:cat) - 500, degrees: 80)
+  expect gap_under_cat(scene) <= touching
+}
+
 test "the lipstick and the lather are left on the receiver" {
   (favor, color) = each((Favor.kiss, crimson), (Favor.shave, white))
   delivery = each(favor.possible_deliveries())
