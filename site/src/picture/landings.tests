@@ -114,14 +114,15 @@ test "a favor keeps away until its last second, and is still on its way just bef
   expect (there.x - nearly.x).hypot(there.y - nearly.y) > touching
 }
 
-test "the cat, the pancake and the hat stay where they land" {
+test "from every side, the cat, the pancake and the hat stay where they land" {
   delivery = each(all_deliveries().filter(it => match (it.favor, it.receiver()) {
     // One cat flees and one turns black, and this pancake is eaten.
     (:cat, :parrot | :chimney) | (:pancake, :bulldog) => false
     (favor, _) => favor is :cat | :pancake | :hat
   }))
 
-  expect has_arrived(staged(delivery, landing_ms(delivery.favor) + 3000), delivery)
+  scene = staged(delivery, landing_ms(delivery.favor) + 3000, degrees: 30 * each(0..12))
+  expect has_arrived(scene, delivery)
 }
 
 // How far the middle of the cat's four paws is from the middle line of its plank.
@@ -139,10 +140,20 @@ test "the cat is on its plank when the courtyard has been turned" {
   expect gap_under_cat(scene) <= touching
 }
 
-test "the lipstick and the lather are left on the receiver" {
+test "from every side, the cat waits and walks on its plank, and flees back to it" {
+  (delivery, degrees) = (each(Favor.cat.possible_deliveries()), 15 * each(0..24))
+  landing = landing_ms(:cat)
+  var times = List.filled_by(22, i => landing - 400 - 100 * i)
+  if delivery.receiver() == :parrot { times.push(landing + 3000) }
+  for ms in times {
+    expect gap_under_cat(staged(delivery, ms, degrees: degrees)) <= touching
+  }
+}
+
+test "from every side, the lipstick and the lather are left on the receiver" {
   (favor, color) = each((Favor.kiss, crimson), (Favor.shave, white))
   delivery = each(favor.possible_deliveries())
-  scene = staged(delivery, landing_ms(favor) + 3500)
+  scene = staged(delivery, landing_ms(favor) + 3500, degrees: 30 * each(0..12))
   smear = filled(marks_of(scene, :favor(favor)), color)[0]
   expect touches(smear.points, marks_of(scene, :resident(delivery.receiver())))
 }
