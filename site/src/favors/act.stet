@@ -35,7 +35,7 @@ pub table landing_spot(receiver: Resident, favor: Favor) -> Xy {
   :banker          | _     => (23, 63)
   :chimney         | _     => (0, 45)
   :weathercock     | _     => (0, 56)
-  else                     => (68, 4)  // The plank, just under the parrot's beak.
+  else                     => (68, 4)  // Just under the parrot's beak.
 }
 
 // A point on the arc of something that's thrown, which rises by `height` on the way.

@@ -8,15 +8,18 @@ import ../picture/easing { ease, ramp }
 import ./act { Act, lob }
 
 const look = Look { skin: cocoa, shirt: yellow, hair: :bun, hair_color: soot, nose: 3 }
+const plank_start: Xy = (-4, 0)
+
+// The plank is about this long when it spans the narrowest alley.
+const least_span = 160.0
 
 pub fn draw(edit sketch: Sketch, act: Act) {
   sill = sketch.surface
-  (far_x, far_y) = act.far_sill
   sketch.surface = sill.scaled(0.84, 0.84)
   arm(edit sketch, look, (36, 8))
   lean_out(edit sketch, look, :dozing, act.seconds)
   sketch.surface = sill
-  sketch.tube([(-4, 0), lob((84, 0), (far_x - 8.0, far_y), 0, ease(act.since, -2.3, -1.6))], tan, 5)
+  sketch.tube([plank_start, plank_end(act)], tan, 5)
 
   (x, y) = whereabouts(act)
   has_landed = act.since > 0.0
@@ -34,12 +37,27 @@ pub fn draw(edit sketch: Sketch, act: Act) {
   biscuit(edit sketch, orange.mixed(soot, soot_share), is_upset, act.seconds)
 }
 
+fn slide(act: Act) -> F64 { ease(act.since, -2.3, -1.6) }
+
+fn plank_end(act: Act) -> Xy { lob((84, 0), (act.far_sill.0 - 8.0, act.far_sill.1), 0, slide(act)) }
+
+// Where paws go, at a distance from the plank's start, or if it's negative, from its end.
+fn on_plank(act: Act, distance: F64) -> Xy {
+  end = plank_end(act)
+  length = (end.0 - plank_start.0).hypot(end.1 - plank_start.1)
+
+  // Seen from one end, the plank looks shorter than it is, and so do distances along it.
+  along = distance / max(length, least_span * slide(act))
+  (x, y) = lob(plank_start, end, 0, if along < 0.0 { 1.0 + along } else { along })
+  (x, y + 4.0)
+}
+
 // The cat walks most of the plank, and then hops on to whatever is at the end of it.
 fn whereabouts(act: Act) -> Xy {
-  edge = (act.far_sill.0 - 92.0, act.far_sill.1 + 4.0)
-  if act.since < -0.4 { return lob((58, 4), edge, 0, ramp(act.since, -1.7, -0.4)) }
+  edge = on_plank(act, -84)
+  if act.since < -0.4 { return lob(on_plank(act, 62), edge, 0, ramp(act.since, -1.7, -0.4)) }
   if act.receiver == :parrot and act.since > 0.0 {
-    return lob(act.target, (edge.0 - 30.0, edge.1), 55, ramp(act.since, 0.15, 0.8))
+    return lob(act.target, on_plank(act, -114), 55, ramp(act.since, 0.15, 0.8))
   }
 
   lob(edge, act.target, 24, ramp(act.since, -0.4, 0))
