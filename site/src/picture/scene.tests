@@ -118,6 +118,13 @@ test "no corner of a walker jumps" {
   }
 }
 
+test "a walker rises on its toes in the middle of a step" {
+  walker = during(Yard(), Swap { first: :tomato, second: :bluebell }, 62).stance(:tomato)
+  between_steps = during(Yard(), Swap { first: :tomato, second: :bluebell }, 72).stance(:tomato)
+  expect walker.stride.abs() > 0.9 and between_steps.stride.abs() < 0.1
+  expect walker.middle.y > between_steps.middle.y + 8.0
+}
+
 test "where one block hides another, the pointer finds the nearer" {
   (front, back) = (scene_of(Yard()), scene_of(Yard(), turn: 3.14))
   overlap = front.lens.project(Place { y: 250, z: 340 })
