@@ -125,6 +125,18 @@ test "a walker rises on its toes in the middle of a step" {
   expect walker.middle.y > between_steps.middle.y + 8.0
 }
 
+test "being picked again and facing the viewer take nothing from a walker's gait" (
+  swap: Swap,
+  progress: u8,
+  rousing: u8,
+) {
+  scene = Scene { ..during(Yard(), swap, progress), rousing: [F64(rousing) / 255.0; lot_count] }
+  gait = tiptoe.walking(swap.first, Yard(), scene.walk else panic("two picks make a walk"))
+  drawn = scene.stance(swap.first)
+  expect drawn.middle.y >= gait.middle.y and drawn.hitch >= gait.hitch
+  if gait.hitch == 1.0 { expect Stance { ..drawn, heading: gait.heading } == gait }
+}
+
 test "where one block hides another, the pointer finds the nearer" {
   (front, back) = (scene_of(Yard()), scene_of(Yard(), turn: 3.14))
   overlap = front.lens.project(Place { y: 250, z: 340 })
