@@ -16,12 +16,8 @@ const leg_lift = 54.0
 
 // A block that has been woken gets halfway up. `rousing` is from 0 to 1.
 pub fn roused(stance: Stance, rousing: F64) -> Stance {
-  hitched(stance, 0.55 * ease(rousing, 0, 1))
-}
-
-fn hitched(stance: Stance, least: F64) -> Stance {
-  hitch = max(stance.hitch, least)
-  Stance { ..stance, hitch, middle: Place { ..stance.middle, y: leg_lift * hitch } }
+  hitch = max(stance.hitch, 0.55 * ease(rousing, 0, 1))
+  Stance { ..stance, hitch, middle: stance.middle + Place { y: leg_lift * (hitch - stance.hitch) } }
 }
 
 pub fn steps_taken(walk: Walk) -> Int { walk.tick() / ticks_per_step }
