@@ -15,6 +15,16 @@ test "a night and a morning play through with the sound on" {
   expect caption(tab).starts_with("Figaro soaps the trombone.")
 }
 
+test "the sound can be turned off in the middle of a tune, and on again" {
+  set_time_limit(120s)
+  tab = open_courtyard()
+  for is_on in [true, false, true, false] {
+    tab.click("Sound")
+    expect tab.attribute("Sound", "aria-pressed") == "{is_on}"
+    watch(tab, "Coffee")
+  }
+}
+
 test "on a phone, nothing spills sideways, and the picture stays in sight of the list" {
   set_time_limit(120s)
   tab = open_at_night()

@@ -8,6 +8,9 @@ pub var is_on = false
 // A browser allows sound only after a click, so this is made when it's first turned on.
 var audio: AudioContext? = none
 
+// Notes are handed to it seconds ahead, so it has to go for the page to fall silent.
+tested claim @is_on or @audio is none
+
 pub fn toggle() {
   if @audio is none and window.supports("AudioContext") { @audio = AudioContext() }
   @is_on = not @is_on
