@@ -5,16 +5,23 @@ import ./score { Note }
 
 pub var is_on = false
 
-// A browser allows sound only after a click, so this is made when it's first turned on.
+// A browser allows sound only after a click, so this is made when it's turned on.
 var audio: AudioContext? = none
 
 // Notes are handed to it seconds ahead, so it has to go for the page to fall silent.
 tested claim @is_on or @audio is none
 
 pub fn toggle() {
-  if @audio is none and window.supports("AudioContext") { @audio = AudioContext() }
   @is_on = not @is_on
+  if @audio.take() is some(context) { silence(context) }
+  if @is_on and window.supports("AudioContext") { @audio = AudioContext() }
   play(score.birdsong())
+}
+
+action silence(context: AudioContext) {
+  overlap if running
+
+  await context.close()
 }
 
 pub fn play(notes: [Note]) {
