@@ -39,7 +39,9 @@ pub fn draw(edit sketch: Sketch, act: Act) {
 
 fn slide(act: Act) -> F64 { ease(act.since, -2.3, -1.6) }
 
-fn plank_end(act: Act) -> Xy { lob((84, 0), (act.far_sill.0 - 8.0, act.far_sill.1), 0, slide(act)) }
+fn plank_end(act: Act) -> Xy {
+  lob((84, 0), (act.far_sill.0 - 8.0, act.far_sill.1), 0, slide(act))
+}
 
 // Where paws go, at a distance from the plank's start, or if it's negative, from its end.
 fn on_plank(act: Act, distance: F64) -> Xy {
@@ -55,7 +57,10 @@ fn on_plank(act: Act, distance: F64) -> Xy {
 // The cat walks most of the plank, and then hops on to whatever is at the end of it.
 fn whereabouts(act: Act) -> Xy {
   edge = on_plank(act, -84)
-  if act.since < -0.4 { return lob(on_plank(act, 62), edge, 0, ramp(act.since, -1.7, -0.4)) }
+  if act.since < -0.4 {
+    return lob(on_plank(act, 62), edge, 0, ramp(act.since, -1.7, -0.4))
+  }
+
   if act.receiver == :parrot and act.since > 0.0 {
     return lob(act.target, on_plank(act, -114), 55, ramp(act.since, 0.15, 0.8))
   }
