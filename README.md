@@ -47,7 +47,7 @@ measure the marks that are drawn. In their units a head is 36 across, and a bloc
 
 - *Proved:* in every arrangement, the morning's clock keeps time, and a favor lands just when it
   passes that favor's time, which is between dawn and nightfall. No block changes its lot as a morning
-  passes, and none is out walking in one.
+  passes, and none is out walking in one. Below four frames a second, the whole play slows down.
 - *Only tested:* what the six times are. Each favor is drawn clear of the part that it will hit until
   its last second, is still on its way 0.3 s before its time, and has arrived at it.
 
@@ -56,8 +56,9 @@ measure the marks that are drawn. In their units a head is 36 across, and a bloc
 - *Proved:* no two blocks' circles ever overlap, and no block is lost or on two lots. A walker gets up
   on its old lot, never goes back along its route, and sits down on its new one. No press moves a
   block. In a frame, a block's middle moves at most 6 units along each axis, plus 2 for each
-  millisecond, even as one walk gives way to the next or to dawn. That limit says little about a slow
-  frame, which skips part of the route.
+  millisecond, even as one walk gives way to the next or to dawn. The page lets at most 250 ms pass at
+  once, and in that time no block moves as far as its circle is wide, so two can't trade places
+  between frames.
 - *Only tested:* that the walls and roofs are drawn inside those circles, give or take the marker's
   wobble, and that a walker turns, leans and lifts without a jump.
 
@@ -70,9 +71,11 @@ measure the marks that are drawn. In their units a head is 36 across, and a bloc
   the play at dawn from the first.
 - *Only tested:* that the picture is the same too, by one row of its pixels.
 
-It's also proved that the record behind the diary holds only this morning's courtyard's deliveries,
-and that keeping a story in the scrapbook loses no other. One claim is about the page itself, and
-rests on Stet's experimental model of pages: only code that has waited for a frame can pass time.
+It's also proved that the record behind the diary holds only this morning's courtyard's deliveries
+and gains just those that land, and that keeping a story in the scrapbook loses no other. Two claims
+are about the page itself, and rest on Stet's experimental model of pages: the limit of 250 ms, and
+that only code that has waited for a frame can pass time. That it passes time just once a frame is
+only tested.
 
 That each control calls the right rule is tested through the page, as are the lists and saving. One
 landing is followed to the canvas's pixels. Whether the drawings look like what they're meant to be

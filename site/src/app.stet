@@ -13,6 +13,9 @@ import ./stage { Stage }
 // Time passes only as frames are drawn, so no press can hurry a walk or a morning along.
 claim before play.Play.advance(_, _) { Window.next_frame returned _ }
 
+// However slow a frame is, rules/motion.stet can then say how little a block moves in it.
+claim before play.Play.advance(_, ms) { ms <= play.longest_frame_ms }
+
 view Page() {
   <main class.night={show.is_night} on.keydown.escape={show.drop_pick()}>
     <header>

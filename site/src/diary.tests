@@ -34,6 +34,15 @@ test "a pause holds the picture and the story" {
   expect caption(tab).ends_with("pours the coffee…")
 }
 
+test "a hidden tab doesn't miss the morning" {
+  tab = open_courtyard()
+  tab.hide()
+  wait(2m)
+  tab.show()
+  wait(500ms)
+  expect caption(tab).starts_with("An ordinary morning.")
+}
+
 test "an entry in the diary winds the morning to that favor, even from a pause" {
   tab = open_courtyard()
   tab.click("Pause")

@@ -5,12 +5,10 @@ import ./marker/paint
 import ./marker/surface { Point }
 import ./picture/camera { Lens }
 import ./picture/scene { Scene }
+import ./rules/play { longest_frame_ms }
 import ./rules/yard { Block }
 import ./show
 import ./viewpoint
-
-// A hidden tab gets no frames, and shouldn't find that it has missed the morning.
-const longest_frame_ms = 250
 
 var pointers = gestures.Pointers()
 var flick = gestures.Flick()

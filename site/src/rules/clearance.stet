@@ -32,14 +32,16 @@ pub proof fn walks_go_from_lot_to_lot(path: Route) {
   claim path.leg_count() == Route { from: path.to, to: path.from }.leg_count()
 }
 
+// An octagon round all that a walker can reach in so many ticks. A circle would need square roots.
+pub spec fn is_within_ticks(a: Position, b: Position, ticks: Int) -> Bool {
+  (x, z) = ((a.x - b.x).abs(), (a.z - b.z).abs())
+  x <= 220 * ticks and z <= 220 * ticks and x + z <= 300 * ticks
+}
+
 // A block could otherwise get past another by jumping between two ticks.
 pub proof fn blocks_never_jump(path: Route, tick: Size) {
   require tick > 0
-
-  spec before = path.position(tick - 1)
-  spec after = path.position(tick)
-  claim (after.x - before.x).abs() <= 3 * ticks_per_leg
-  claim (after.z - before.z).abs() <= 3 * ticks_per_leg
+  claim is_within_ticks(path.position(tick - 1), path.position(tick), 1)
 }
 
 // The ways that a fence can face, which are the hours of a clock, in thousandths.

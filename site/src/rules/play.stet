@@ -4,6 +4,10 @@ import ./night { Night, Walk }
 import ./timetable
 import ./yard { Block, Swap, Yard }
 
+// The most time that the page lets pass at once. A hidden tab gets no frames, and shouldn't find
+// that it has missed the morning, or that two blocks have changed places unseen.
+pub const longest_frame_ms = 250
+
 pub type Play {
   pub readonly yard: Yard = Yard(),
   pub readonly day: Int = 1,
@@ -113,6 +117,13 @@ pub fn Play.advance(edit self, ms: Size) -> List<Delivery> {
     }
   } else {
     result.is_empty()
+  }
+
+  // The diary gains just what has landed, and loses nothing until the next dawn.
+  claim if not old @is_night() {
+    every delivery: Delivery {
+      @seen.has(delivery) == ((old @seen).has(delivery) or result.has(delivery))
+    }
   }
 
   // A morning's clock keeps time until night falls.
