@@ -67,7 +67,7 @@ measure the marks that are drawn. In their units a head is 36 across, and a bloc
 - *Proved:* a swap moves just its two blocks, and doing it twice changes nothing. Picking a pair adds
   just that swap to the night's plan, "Put them back" makes the plan the original courtyard, and
   nothing else changes it. Every dawn is on the planned courtyard. Once it's asked for and left alone,
-  dawn does come, at any steady rate of frames. So after "Put them back", only the day's number tells
+  dawn does come, however uneven the frames are. So after "Put them back", only the day's number tells
   the play at dawn from the first.
 - *Only tested:* that the picture is the same too, by one row of its pixels.
 
