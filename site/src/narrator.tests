@@ -48,3 +48,16 @@ test "a press that was on its way as the day turned leaves the new morning or ni
   wait(250ms)
   expect not caption(tab).starts_with(opening)
 }
+
+test "on any phone, the longest caption doesn't push the buttons into the list" {
+  set_time_limit(120s)
+  tab = open_at_night()
+  swap(tab, "Tomato Towers", "Rose Villa")
+  wake(tab)
+  watch(tab, "Hat")
+  expect caption(tab).starts_with("The Great Zucchini")
+  for width in [390, 360, 320, 280] {
+    tab.resize(width, 650)
+    expect not tab.bounding_box(css(".buttons")).overlaps(tab.bounding_box(css("aside")))
+  }
+}
