@@ -4,6 +4,6 @@ p { flex: 1; margin: 0 0 0 0.3rem; font-size: clamp(0.95rem, 1.5vw, 1.3rem); fon
 .buttons { display: flex; gap: 0.5rem }
 
 @media (max-width: 56rem) {
-  .narrator { flex-direction: column; align-items: stretch; gap: 0.3rem; height: 7.2rem }
+  .narrator { flex-direction: column; align-items: stretch; gap: 0.3rem; height: auto; min-height: 7.2rem }
   .buttons .primary { flex: 1 }
 }
