@@ -29,6 +29,32 @@ test "the arrow keys turn it too" {
   expect tab.is_visible("Follow the action")
 }
 
+test "the keys, the wheel and a pinch each zoom in, and back out to the whole courtyard" {
+  set_time_limit(120s)
+  tab = open_at_night()
+  tab.set_reduced_motion(true)
+  wait(250ms)
+  whole = glimpse(tab)
+  way = each(0..3)
+  for is_inward in [true, false] {
+    match way {
+      0 => tab.press_in(canvas(), if is_inward { "+" } else { "-" })
+      1 => tab.scroll_by(canvas(), 0, if is_inward { -300 } else { 3000 })
+      else => {
+        tab.finger_down(canvas(), 300, 300)
+        tab.finger_down(canvas(), 400, 300, finger: 2)
+        tab.finger_move(canvas(), if is_inward { 250 } else { 340 }, 300)
+        tab.finger_move(canvas(), if is_inward { 450 } else { 360 }, 300, finger: 2)
+        wait(1s)
+        for finger in 1..=2 { tab.finger_up(finger: finger) }
+      }
+    }
+
+    wait(250ms)
+    expect (glimpse(tab) != whole) == is_inward
+  }
+}
+
 // In the close shot of the cat's alley, this is its brow when it's under the parrot's beak.
 fn is_cat_at_parrot(tab: BrowserTab) -> Bool {
   pixel = tab.color_at(canvas(), 556, 366)
