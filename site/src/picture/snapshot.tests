@@ -1,5 +1,6 @@
 import ../marker/colors { orange }
 import ../marker/sketch { Mark }
+import ../rules/stories { all_deliveries }
 import ./scene { marks_of }
 
 const frame = Point { x: 320, y: 200 }
@@ -13,4 +14,13 @@ test "the cat on the weathercock can be made out in its picture" {
   scene = snapshot(Delivery { favor: :cat, block: :mint }, frame)
   cat = marks_of(scene, :favor(:cat)).filter(mark => mark.fill == orange)
   expect width_of(cat) > 40.0 * scene.lens.scale
+}
+
+test "every picture shows its receiver at most of their usual width" {
+  delivery = each(all_deliveries())
+  scene = snapshot(delivery, frame)
+  waiting = Scene { ..scene, morning_ms: timetable.start_ms(delivery.favor) }
+  receiver = delivery.receiver()
+  expect width_of(marks_of(scene, :resident(receiver)))
+    > 0.6 * width_of(marks_of(waiting, :resident(receiver)))
 }
