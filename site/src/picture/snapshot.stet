@@ -7,7 +7,8 @@ import ./camera { Lens }
 import ./director
 import ./scene { Scene }
 
-const reaction_ms = 1150
+// By now everyone has reacted, and the spinning weathercock is nearly side on.
+const reaction_ms = 1280
 const magnification = 1.45
 
 // The ordinary courtyard, with the least change that brings a delivery about.
