@@ -8,6 +8,18 @@ lonely people get a better morning.
 It's written in Stet, whose pages are experimental, and has been tried only in Chromium. Run it with
 `stet run --watch`, and open the address that's printed.
 
+## Questions for the owner
+
+- **Is a resident's direction their own left or right, or a compass point?** It's their own, so every
+  favor reaches someone. By the compass, some would fall into the courtyard or the street.
+- **Should the courtyard outlast a reload, or "Put them back" have an undo?** Neither is so, and an
+  arrangement can take five swaps to make again.
+- **Should one unreadable story empty the scrapbook?** It does, though the page never writes one, and
+  the old text is set aside under "scrapbook.unread". It could skip just that story.
+- **Are flat figures good enough when an alley is seen from its end?** They overlap there, so the
+  coffee can seem to pour backward, and a hidden resident's cry appears over the block in front. The
+  camera doesn't rest there by itself. Otherwise each figure needs drawing from the front and back.
+
 ## How to use it
 
 - **Drag** to turn the courtyard, and pinch or scroll to zoom. The arrow keys, + and - do the same
@@ -40,16 +52,16 @@ measure the marks that are drawn. In their units a head is 36 across, and a bloc
   nobody gets two favors.
 - *Only tested:* on every lot, each resident is drawn at an open window on their own floor and wall,
   or on their own roof. Each of the thirty favors is drawn landing within 6 units of the part that
-  its story names, on every lot and from twelve sides. Only the receiver is cued to react, and the
-  caption names them.
+  its story names, on every lot and from twelve sides, and the cat gets there on its plank. Only the
+  receiver is cued to react, and the caption names them.
 
 **They keep their timing.**
 
 - *Proved:* in every arrangement, the morning's clock keeps time, and a favor lands just when it
   passes that favor's time, which is between dawn and nightfall. No block changes its lot as a morning
   passes, and none is out walking in one. Below four frames a second, the whole play slows down.
-- *Only tested:* what the six times are. Each favor is drawn clear of the part that it will hit until
-  its last second, is still on its way 0.3 s before its time, and has arrived at it.
+- *Only tested:* what the six times are. Seen head on, each favor is drawn clear of the part that it
+  will hit until its last second, is still on its way 0.3 s before its time, and has arrived at it.
 
 **Blocks never pass through each other.**
 
@@ -69,7 +81,8 @@ measure the marks that are drawn. In their units a head is 36 across, and a bloc
   nothing else changes it. Every dawn is on the planned courtyard. Once it's asked for and left alone,
   dawn does come, however uneven the frames are. So after "Put them back", only the day's number tells
   the play at dawn from the first.
-- *Only tested:* that the picture is the same too, by one row of its pixels.
+- *Only tested:* that the picture is the same too, by twelve of its pixels. That's with less motion,
+  since the clouds and the quiver of the lines otherwise go on from day to day.
 
 It's also proved that the record behind the diary holds only this morning's courtyard's deliveries
 and gains just those that land, and that keeping a story in the scrapbook loses no other. Two claims
@@ -79,8 +92,9 @@ only tested.
 
 That each control calls the right rule is tested through the page, as are the lists and saving. One
 landing is followed to the canvas's pixels. Whether the drawings look like what they're meant to be
-was checked by eye. A test plays through with the sound on, but nobody has listened to it. That a
-saved story could have happened is checked at run time, as the scrapbook is read.
+was checked by eye. Tests turn the sound on and off, and its level was measured once by hand, but
+nobody has listened to it. That a saved story could have happened is checked at run time, as the
+scrapbook is read.
 
 To check it all, run `stet prove --thorough` and `stet test --thorough --scripts`.
 
