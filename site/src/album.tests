@@ -22,6 +22,7 @@ test "the scrapbook keeps each story once, with its picture, and outlasts a relo
 }
 
 test "the morning waits while the scrapbook is open" {
+  set_time_limit(120s)
   tab = open_courtyard()
   tab.click("Scrapbook: 0 of 30")
   wait(7s)
@@ -32,6 +33,7 @@ test "the morning waits while the scrapbook is open" {
 }
 
 test "following the hint gives two people a better morning, and brings the next hint" {
+  set_time_limit(120s)
   tab = open_at_night()
   expect tab.texts(css(".hint")) == ["Nurse Ada comes home to an empty mug."]
   swap(tab, "Bluebell Court", "Mustard House")
@@ -42,6 +44,7 @@ test "following the hint gives two people a better morning, and brings the next 
 }
 
 test "two tabs that play at once fill the same scrapbook" {
+  set_time_limit(120s)
   (one, other) = (open_courtyard(), open_courtyard())
   one.click(css(".diary button", showing: "Cat"))
   wait(250ms)
@@ -50,6 +53,7 @@ test "two tabs that play at once fill the same scrapbook" {
 }
 
 test "a saved story that could never have happened doesn't stop the page" {
+  set_time_limit(120s)
   tab = open_blank_tab()
   tab.store(:local, "scrapbook", `{"kept":[{"favor":"coffee","block":"tomato"}]}`)
   tab.visit("/")

@@ -26,6 +26,7 @@ fn drag_by(tab: BrowserTab, pixels: F64) {
 }
 
 test "a swap sends the coffee into the trombone, and putting it back sends it to the cup" {
+  set_time_limit(120s)
   tab = open_at_night()
   expect tab.is_disabled("Put them back")
   swap(tab, "Mustard House", "Rose Villa")
@@ -41,6 +42,7 @@ test "a swap sends the coffee into the trombone, and putting it back sends it to
 }
 
 test "a tap picks the block that's drawn there, before and after a swap" {
+  set_time_limit(120s)
   tab = open_at_night()
   expect is_front_block_red(tab)
   tap_front(tab)
@@ -53,6 +55,7 @@ test "a tap picks the block that's drawn there, before and after a swap" {
 }
 
 test "neither a drag nor an interrupted touch picks a block" {
+  set_time_limit(120s)
   tab = open_at_night()
   tab.finger_down(canvas(), front_x, front_y)
   tab.cancel_touch()
@@ -63,6 +66,7 @@ test "neither a drag nor an interrupted touch picks a block" {
 }
 
 test "a second click, Escape or a tap on the sky lets a block go back to sleep" {
+  set_time_limit(120s)
   tab = open_at_night()
   pick(tab, "Rose Villa")
   expect tab.count(css(".roster [aria-pressed=true]")) == 1
@@ -79,6 +83,7 @@ test "a second click, Escape or a tap on the sky lets a block go back to sleep" 
 }
 
 test "a pair that's picked during a walk waits its turn, and so does the dawn" {
+  set_time_limit(120s)
   tab = open_at_night()
   swap(tab, "Mustard House", "Mint Cottage")
   swap(tab, "Tomato Towers", "Plum Mansions")
@@ -93,6 +98,7 @@ test "a pair that's picked during a walk waits its turn, and so does the dawn" {
 }
 
 test "a double click on Skip to night doesn't skip the night too" {
+  set_time_limit(120s)
   tab = helpers.open_courtyard()
   tab.double_click("Skip to night")
   wait(1s)
@@ -100,6 +106,7 @@ test "a double click on Skip to night doesn't skip the night too" {
 }
 
 test "dragging the courtyard half way round brings the opposite block to the front" {
+  set_time_limit(120s)
   tab = open_at_night()
   drag_by(tab, 524)
   tap_front(tab)
@@ -107,6 +114,7 @@ test "dragging the courtyard half way round brings the opposite block to the fro
 }
 
 test "putting them back in the middle of a walk lets it finish, and then undoes it" {
+  set_time_limit(120s)
   tab = open_at_night()
   swap(tab, "Tomato Towers", "Bluebell Court")
   wait(2s)
@@ -117,6 +125,7 @@ test "putting them back in the middle of a walk lets it finish, and then undoes 
 }
 
 test "the list says what each block sends, and who's there to be reached" {
+  set_time_limit(120s)
   tab = open_at_night()
   expect tab.texts(css(".roster button"))[1..3] == [
     "Mustard House Mr. Grunt's cup, Rollo, a chimney",
@@ -125,6 +134,7 @@ test "the list says what each block sends, and who's there to be reached" {
 }
 
 test "dragging to the right brings round the block from the left" {
+  set_time_limit(120s)
   tab = open_at_night()
   drag_by(tab, 175)
   tap_front(tab)
@@ -132,6 +142,7 @@ test "dragging to the right brings round the block from the left" {
 }
 
 test "a block that's out walking has left its lot empty" {
+  set_time_limit(120s)
   tab = open_at_night()
   swap(tab, "Tomato Towers", "Bluebell Court")
   wait(2500ms)

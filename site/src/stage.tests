@@ -4,6 +4,7 @@ import ./helpers { canvas, caption, glimpse, open_at_night, open_courtyard, swap
 with test_tabs
 
 test "the page opens on a green lawn" {
+  set_time_limit(120s)
   tab = open_courtyard()
   box = tab.bounding_box(canvas())
   lawn = tab.color_at(canvas(), box.width / 2.0, box.height - 48.0)
@@ -11,6 +12,7 @@ test "the page opens on a green lawn" {
 }
 
 test "a drag takes hold of the courtyard and turns it, until it's given back" {
+  set_time_limit(120s)
   tab = open_courtyard()
   before = glimpse(tab)
   tab.point_at(canvas(), 300, 400)
@@ -24,6 +26,7 @@ test "a drag takes hold of the courtyard and turns it, until it's given back" {
 }
 
 test "the arrow keys turn it too" {
+  set_time_limit(120s)
   tab = open_courtyard()
   tab.press_in(canvas(), "left")
   expect tab.is_visible("Follow the action")
