@@ -2,43 +2,61 @@
 
 Six leaning apartment blocks stand round a courtyard, and their residents do each other the same six
 favors every morning with their eyes shut. Swap the blocks by night, and at dawn the coffee goes into
-a trombone. There are thirty stories to find: six ordinary ones, 21 mishaps, and three in which two
-lonely people get a better morning.
+a trombone. There are fifty stories to find. Thirty are the favors': six ordinary ones, 21 mishaps,
+and three in which two lonely people get a better morning. The other twenty are knock-ons.
 
 It's written in Stet, whose pages are experimental, and has been tried only in Chromium. Run it with
 `stet run --watch`, and open the address that's printed.
-
-## Questions for the owner
-
-- **Is a resident's direction their own left or right, or a compass point?** It's their own, so every
-  favor reaches someone. By the compass, some would fall into the courtyard or the street.
-- **Should the courtyard outlast a reload, or "Put them back" have an undo?** Neither is so, and an
-  arrangement can take five swaps to make again.
-- **Should one unreadable story empty the scrapbook?** It does, though the page never writes one, and
-  the old text is set aside under "scrapbook.unread". It could skip just that story.
-- **Are flat figures good enough when an alley is seen from its end?** They overlap there, so the
-  coffee can seem to pour backward, and a hidden resident's cry appears over the block in front. The
-  camera doesn't rest there by itself. Otherwise each figure needs drawing from the front and back.
 
 ## How to use it
 
 - **Drag** to turn the courtyard, and pinch or scroll to zoom. The arrow keys, + and - do the same
   while the picture has the focus. Left alone, the camera follows the action.
-- **In the morning,** press a favor in the list to wind to it, or skip to night.
+- **In the morning,** press a line in the list to wind to it, or skip to night.
 - **At night,** tap two blocks, or pick them from the list. Arrows on the lawn show which way each
   favor will go. A second tap, a tap on the sky or Escape lets a block go back to sleep. Pairs that
   you pick during a walk wait their turn. Then bring the dawn, which waits for the walkers, and is
-  called off if you pick another block.
+  called off if you pick another block. "Put them back" has no undo.
 - The buttons below the picture change as a morning runs out or a dawn breaks, so for 0.6 s they take
   no presses.
 - **The scrapbook** has a picture of each story that you've watched, and a clue to the others. It's
-  kept in the browser. The courtyard isn't, so every visit begins with an ordinary morning.
+  kept in the browser. The courtyard isn't, so every visit begins with an ordinary morning. If any
+  of a saved scrapbook can't be read, the whole of it is set aside under "scrapbook.unread".
 - Sound is off until you turn it on. If your device asks for less motion, the lines don't quiver and
   the camera cuts between shots.
 
 The blocks stand in a ring and always face its middle, so a resident's *direction* is the left or
 right wall of their own block, and not a compass point. Moving the whole ring along therefore changes
 nobody's morning. A favor that's sent over a short block reaches whatever is on its roof.
+
+In the camera's own shots, a cry's speech bubble hides nobody's face. Figures are flat, so if you turn
+an alley end on they overlap, and a hidden resident's cry shows over the block in front. A phone
+that's held sideways shows the courtyard, the caption and its buttons without scrolling.
+
+## Knock-ons
+
+Five mishaps build up through the morning, and then set off a knock-on.
+
+| Mishap | Knock-on |
+|-|-|
+| Coffee to the goldfish | Gerald shoots out of his bowl |
+| Cat to the weathercock | The cat is flung off |
+| Shave to the trombone | One enormous soap bubble floats away |
+| Pancake to the gramophone | The waltz drifts off |
+| Hat to the chimney | The sooty hat pops like a cork |
+
+- **Where.** It carries on one block further in its favor's direction, over or round the block that
+  it leaves, to whoever faces it on the same floor or roof. It's then gone from where it was. It never
+  sets off another, and its receiver keeps the marks of any favor.
+- **When.** Knock-ons follow the hat's turn, in their favors' order, at 7:30, 7:35 and so on. Each has
+  a turn of 8 seconds, and lands halfway through it. The closing caption then counts them apart from
+  the favors. Winding back undoes one in the picture, and winding past its mishap doesn't prevent it.
+- **The list** gains its line once its mishap has been seen to land that morning, or its own turn
+  begins, and names the receiver after the landing. The line stays if you wind back. A turn that you
+  wind clean past hasn't begun.
+- **The scrapbook** keeps it when it's seen to land, on a page for knock-ons. Its clue names no block.
+  It gives nothing away until the mishap is in the scrapbook, and then names that and the receiver.
+  The three hints about the lonely go by favors alone.
 
 ## The rules that it keeps
 
