@@ -32,9 +32,9 @@ fn written(favor: Favor, receiver: Resident) -> Story? {
   }
 }
 
-fn ordinary(cry: Str, caption: Str) -> Story { Story { ending: :ordinary, cry, caption } }
-fn mishap(cry: Str, caption: Str) -> Story { Story { ending: :mishap, cry, caption } }
-fn better(cry: Str, caption: Str) -> Story { Story { ending: :better, cry, caption } }
+pub fn ordinary(cry: Str, caption: Str) -> Story { Story { ending: :ordinary, cry, caption } }
+pub fn mishap(cry: Str, caption: Str) -> Story { Story { ending: :mishap, cry, caption } }
+pub fn better(cry: Str, caption: Str) -> Story { Story { ending: :better, cry, caption } }
 
 fn coffee_story(receiver: Resident) -> Story? {
   match receiver {
