@@ -1,7 +1,8 @@
-// The list of this morning's favors, which is filled in as they land.
+// The list of this morning's favors and knock-ons, which is filled in as they land.
 import ./heading { Lettered }
-import ./rules/cast { Favor }
-import ./rules/stories { Ending, story }
+import ./rules/episodes { Episode, episodes }
+import ./rules/stories { Ending }
+import ./rules/timetable
 import ./show
 
 table stamp(ending: Ending) -> Str {
@@ -17,23 +18,25 @@ pub view Stamp(ending: Ending) {
 pub view Diary() {
   <h2><Lettered text="This morning"/></h2>
   <ol class="tiles diary">
-    for favor in Favor.all { <li><Entry favor={favor}/></li> }
+    for episode in episodes(show.play.yard) key episode.title() {
+      <li><Entry episode={episode}/></li>
+    }
   </ol>
 }
 
-view Entry(favor: Favor) {
-  live landed = show.play.seen.first_where(delivery => delivery.favor == favor)
+view Entry(episode: Episode) {
+  live has_landed = show.play.seen.has(episode)
 
-  <button class.lit={show.play.current_favor() == favor} on.click={show.wind_to(favor)}>
-    <span class="clock">"{favor.clock} "</span>
+  <button class.lit={show.play.current_episode() == episode} on.click={show.wind_to(episode)}>
+    <span class="clock">"{timetable.turn(show.play.yard, episode).clock()} "</span>
     <span class="words">
-      <b>"{favor.title} "</b>
-      if @landed is some(delivery) {
-        <small>"to {delivery.receiver().title} "</small>
+      <b>"{episode.title()} "</b>
+      if @has_landed {
+        <small>"to {episode.receiver().title} "</small>
       } else {
-        <small>"from {favor.sender.title}"</small>
+        <small>"from {episode.origin()}"</small>
       }
     </span>
-    if @landed is some(delivery) { <Stamp ending={story(delivery).ending}/> }
+    if @has_landed { <Stamp ending={episode.story().ending}/> }
   </button>
 }

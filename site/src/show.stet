@@ -1,6 +1,6 @@
 // The play that's on, and what the viewer can do to it.
 import storage
-import ./rules/cast { Favor }
+import ./rules/episodes { Episode }
 import ./rules/play { Play }
 import ./rules/scrapbook { Scrapbook }
 import ./rules/yard { Block, lot_count }
@@ -50,7 +50,8 @@ pub fn advance(ms: Size) {
 
 fn advance_play(ms: Size) {
   (was_night, earlier_walk) = (@is_night, @play.walk())
-  for delivery in @play.advance(ms) {
+  for episode in @play.advance(ms) {
+    :favor(delivery) = episode else continue
     @saved.change(it => it.keep(delivery))
     speaker.play(score.landing(delivery))
   }
@@ -74,8 +75,8 @@ pub fn toggle_pause() { @is_paused = not @is_paused }
 
 pub fn set_reading(is_open: Bool) { @is_reading = is_open }
 
-pub fn wind_to(favor: Favor) {
-  @play.wind_to(favor)
+pub fn wind_to(episode: Episode) {
+  @play.wind_to(episode)
   resume()
 }
 

@@ -46,7 +46,7 @@ pub fn Morning.layer_place(self, resident: Resident) -> Place {
 fn Morning.emergence(self, resident: Resident) -> F64 {
   if resident.is_on_roof() { return 1 }
   delay = 0.5 + F64(Int(resident) * 7 % 24) * 0.06
-  left = F64(timetable.morning_ms) / 1000.0 - @seconds()
+  left = F64(timetable.nightfall_ms(@yard)) / 1000.0 - @seconds()
   pop(@seconds(), delay, delay + 0.45) * pop(left, 0, 0.5)
 }
 
@@ -94,15 +94,12 @@ pub fn Morning.draw_favor(self, edit sketch: Sketch, favor: Favor) {
   performance.draw(edit sketch, favor, @act(favor))
 }
 
-// What the receiver has to say about the favor that has just landed.
+// What the receiver has to say about whatever has just landed.
 pub fn Morning.draw_cry(self, edit sketch: Sketch) {
-  favor = timetable.favor_at(@ms) else return
-  since = @since_landing(favor)
+  episode = timetable.episode_at(@yard, @ms) else return
+  since = F64(@ms - timetable.turn(@yard, episode).landing_ms) / 1000.0
   if since < 0.2 { return }
-  delivery = favor.delivery(@yard)
-  sketch.begin(
-    @sill(delivery.receiver()).moved(22, if favor is :cat | :hat { 98 } else { 84 }),
-    250,
-  )
-  bubble.say(edit sketch, story(delivery).cry, pop(since, 0.15, 0.5))
+  receiver = episode.receiver()
+  sketch.begin(@sill(receiver).moved(22, if receiver.floor == 3 { 98 } else { 84 }), 250)
+  bubble.say(edit sketch, episode.story().cry, pop(since, 0.15, 0.5))
 }

@@ -41,13 +41,13 @@ claim every a: Resident {
 pub fn Resident.is_on_roof(self) -> Bool { @floor > @home.floors }
 
 // The favors, in the order in which they're done each morning.
-pub table Favor | title: Str | sender: Resident | clock: Str {
-  coffee        | "Coffee"   | :pourer          | "7:00"
-  kiss          | "Kiss"     | :kisser          | "7:05"
-  cat           | "Cat"      | :child           | "7:10"
-  shave         | "Shave"    | :barber          | "7:15"
-  pancake       | "Pancake"  | :chef            | "7:20"
-  hat           | "Hat"      | :hatter          | "7:25"
+pub table Favor | title: Str | sender: Resident {
+  coffee        | "Coffee"   | :pourer
+  kiss          | "Kiss"     | :kisser
+  cat           | "Cat"      | :child
+  shave         | "Shave"    | :barber
+  pancake       | "Pancake"  | :chef
+  hat           | "Hat"      | :hatter
 }
 
 pub Favor is Json

@@ -1,18 +1,19 @@
 // The caption for each moment of the play.
 import ./cast { Favor }
+import ./knock_ons { knock_on_count }
 import ./play { Play }
-import ./stories { Ending, opening, story }
+import ./stories { Ending, story }
 import ./timetable
 import ./yard { Yard }
 
 pub fn narrate(play: Play) -> Text {
   ms = play.morning_ms else return at_night(play)
-  if play.current_favor() is some(favor) {
-    if ms < timetable.landing_ms(favor) { return opening(favor) }
-    return story(favor.delivery(play.yard)).caption
+  if play.current_episode() is some(episode) {
+    if ms < timetable.turn(play.yard, episode).landing_ms { return episode.opening() }
+    return episode.story().caption
   }
 
-  if ms >= timetable.favors_end_ms { return summary(play.yard) }
+  if ms >= timetable.turns_end_ms(play.yard) { return summary(play.yard) + aftermath(play.yard) }
   if play.day > 1 { return "Dawn. Everyone does exactly what they always do." }
   "An ordinary morning. The neighbors know it so well that they do it with their eyes shut."
 }
@@ -37,6 +38,11 @@ fn summary(yard: Yard) -> Text {
     3 => "Nobody in the courtyard is lonely today. That was well worth {mishap_words}."
     else => "{mishap_words}, but {2 * better} lonely people had a better morning."
   }
+}
+
+fn aftermath(yard: Yard) -> Text {
+  total = knock_on_count(yard)
+  if total == 0 { "" } else { " It all led to {total.with_noun("knock-on", "knock-ons")}." }
 }
 
 fn at_night(play: Play) -> Text {

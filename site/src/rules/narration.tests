@@ -1,4 +1,6 @@
 import ./cast { Resident }
+import ./knock_ons { all_flights }
+import ./sequels
 import ./play { Step, played }
 import ./yard { Block, Swap, shuffled }
 
@@ -34,15 +36,43 @@ table mention(receiver: Resident) -> Str {
   else        => receiver.name
 }
 
-test "just as a favor lands, the caption says who's really there" (picks: List<Block>) {
+fn dawn_after(picks: [Block]) -> Play {
   var play = played([:night] + picks.map(block => Step.pick(block)) + [:dawn])
   while play.is_night() { _ = play.advance(5000) }
+  play
+}
+
+test "just as a favor lands, the caption says who's really there" (picks: List<Block>) {
+  var play = dawn_after(picks)
   for favor in Favor.all {
     name = mention(favor.delivery(play.yard).receiver())
-    play.wind_to(favor)
+    play.wind_to(:favor(favor.delivery(play.yard)))
     _ = play.advance(2499)
     expect narrate(play).contains(favor.sender.title) and not narrate(play).contains(name)
     _ = play.advance(1)
     expect narrate(play).contains(name)
   }
+}
+
+test "a knock-on's caption names its receiver, and its opening doesn't" {
+  flight = each(all_flights())
+  name = if flight.receiver() == :goldfish { "Gerald" } else { mention(flight.receiver()) }
+  expect sequels.sequel(flight).caption.contains(name)
+  expect not sequels.opening(flight.knock_on).contains(name)
+}
+
+fn caption_at(picks: [Block], ms: Size) -> Text {
+  var play = dawn_after(picks)
+  _ = play.advance(ms)
+  narrate(play)
+}
+
+test "a knock-on is told after the hat, and then counted apart from the favors" {
+  expect caption_at([:tomato, :mint], 46_499).starts_with("Meanwhile, the espresso")
+  expect caption_at([:tomato, :mint], each(46_500, 50_499)).starts_with("Captain Stubbs catches")
+  expect caption_at([:tomato, :mint], each(50_500, 54_999))
+    == "4 mishaps, and nobody will admit to a thing. It all led to 1 knock-on."
+  expect caption_at([:tomato, :mint], 55_000).starts_with("Nobody heard a thing.")
+  expect caption_at([:rose, :mint], 58_500).ends_with("It all led to 2 knock-ons.")
+  expect caption_at([:mustard, :rose], 42_500) == "3 mishaps, and nobody will admit to a thing."
 }

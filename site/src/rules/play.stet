@@ -1,5 +1,6 @@
 // The round of mornings and nights.
-import ./cast { Delivery, Favor }
+import ./cast { Favor }
+import ./episodes { Episode }
 import ./night { Night, Walk }
 import ./timetable
 import ./yard { Block, Swap, Yard }
@@ -17,15 +18,14 @@ pub type Play {
   // Whether dawn has been asked for, and is waiting for the walkers.
   pub readonly is_dawn_due: Bool = false,
   // What has been seen to land since the last dawn.
-  pub readonly seen: List<Delivery> = [],
+  pub readonly seen: List<Episode> = [],
 }
   // The sun never catches a block out walking.
   claim @morning_ms is none or @night.swaps.is_empty()
   // Nothing is left over from one night to the next, which would then end or begin by itself.
   claim @morning_ms is none or (@night.picked is none and not @is_dawn_due)
   // The diary never tells of another morning's courtyard.
-  claim @morning_ms is none
-    or every delivery in @seen { delivery == delivery.favor.delivery(@yard) }
+  claim @morning_ms is none or every episode in @seen { episode.happens_in(@yard) }
 
 pub fn Play.new() -> Play { Play {} }
 
@@ -35,7 +35,7 @@ pub fn Play.walk(self) -> Walk? { @night.walk(@yard) }
 
 pub fn Play.planned_yard(self) -> Yard { @night.planned(@yard) }
 
-pub fn Play.current_favor(self) -> Favor? { timetable.favor_at(try @morning_ms) }
+pub fn Play.current_episode(self) -> Episode? { timetable.episode_at(@yard, try @morning_ms) }
 
 // All that may happen to the blocks in some time: a walk goes on, at twice its pace at most, or it
 // reaches its end and the pair's lots are swapped. Any new walk begins at its beginning.
@@ -97,23 +97,34 @@ pub fn Play.ask_for_dawn(edit self) {
   @night.drop_pick()
 }
 
-// Winds the morning back or forward to a favor's turn.
-pub fn Play.wind_to(edit self, favor: Favor) {
+// Winds the morning back or forward to an episode's turn.
+pub fn Play.wind_to(edit self, episode: Episode) {
   claim identical(self, Play { ..old self, morning_ms: @morning_ms })
-  claim if old @is_night() { @is_night() } else { @morning_ms == timetable.start_ms(favor) }
+  claim if old @is_night() {
+    @is_night()
+  } else {
+    @morning_ms == timetable.turn(@yard, episode).start_ms
+  }
 
-  if not @is_night() { @morning_ms = timetable.start_ms(favor) }
+  if not @is_night() { @morning_ms = timetable.turn(@yard, episode).start_ms }
 }
 
 // Lets time pass, and returns what landed meanwhile.
-pub fn Play.advance(edit self, ms: Size) -> List<Delivery> {
+pub fn Play.advance(edit self, ms: Size) -> List<Episode> {
   claim @follows(old self, ms)
   claim @planned_yard() == old @planned_yard()
   claim if not old @is_night() { @yard == old @yard }
-  claim every delivery in result { delivery == delivery.favor.delivery(@yard) }
+  claim if old @morning_ms is some(from) {
+    every episode: Episode {
+      is_due = from < timetable.turn(@yard, episode).landing_ms <= from + ms
+      result.has(episode) == (episode.happens_in(@yard) and is_due)
+    }
+  }
+
+  // Whatever they set off, the favors keep their own times.
   claim if old @morning_ms is some(from) {
     every favor: Favor {
-      result.has(favor.delivery(@yard)) == (from < timetable.landing_ms(favor) <= from + ms)
+      result.has(:favor(favor.delivery(@yard))) == (from < timetable.landing_ms(favor) <= from + ms)
     }
   } else {
     result.is_empty()
@@ -121,14 +132,14 @@ pub fn Play.advance(edit self, ms: Size) -> List<Delivery> {
 
   // The diary gains just what has landed, and loses nothing until the next dawn.
   claim if not old @is_night() {
-    every delivery: Delivery {
-      @seen.has(delivery) == ((old @seen).has(delivery) or result.has(delivery))
+    every episode: Episode {
+      @seen.has(episode) == ((old @seen).has(episode) or result.has(episode))
     }
   }
 
   // A morning's clock keeps time until night falls.
   claim if old @morning_ms is some(from) {
-    if from + ms < timetable.morning_ms { @morning_ms == from + ms } else { @is_night() }
+    if from + ms < timetable.nightfall_ms(@yard) { @morning_ms == from + ms } else { @is_night() }
   }
 
   // Dawn comes just when it has been asked for and everyone has sat down, on the planned courtyard.
@@ -146,9 +157,9 @@ pub fn Play.advance(edit self, ms: Size) -> List<Delivery> {
   }
 
   now = before + ms
-  @morning_ms = if now < timetable.morning_ms { now } else { none }
-  landed = timetable.landings(before, now).map(favor => favor.delivery(@yard))
-  @seen.append(landed.filter(delivery => not @seen.has(delivery)))
+  @morning_ms = if now < timetable.nightfall_ms(@yard) { now } else { none }
+  landed = timetable.landings(@yard, before, now)
+  @seen.append(landed.filter(episode => not @seen.has(episode)))
   landed
 }
 

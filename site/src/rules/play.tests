@@ -1,4 +1,14 @@
-pub type Step = pick(Block) | drop_pick | put_back | night | dawn | wind(Favor) | pass(tenths: u8)
+import ./cast { Delivery }
+import ./episodes { episodes }
+
+pub type Step =
+  | pick(Block)
+  | drop_pick
+  | put_back
+  | night
+  | dawn
+  | wind(line: u8)
+  | pass(tenths: u8)
 
 fn take_step(edit play: Play, step: Step) {
   match step {
@@ -7,7 +17,10 @@ fn take_step(edit play: Play, step: Step) {
     :put_back => play.put_back()
     :night => play.skip_to_night()
     :dawn => play.ask_for_dawn()
-    :wind(favor) => play.wind_to(favor)
+    :wind(line) => {
+      lines = episodes(play.yard)
+      play.wind_to(lines[line % lines.size])
+    }
     :pass(tenths) => _ = play.advance(Int(tenths) * 100)
   }
 }
@@ -18,14 +31,14 @@ pub fn played(steps: [Step]) -> Play {
   play
 }
 
-// Waits for dawn, and returns each delivery of that morning with the time at which it landed.
-fn watch_next_morning(edit play: Play) -> List<(Int, Delivery)> {
+// Waits for dawn, and returns each episode of that morning with the time at which it landed.
+fn watch_next_morning(edit play: Play) -> List<(Int, Episode)> {
   play.ask_for_dawn()
   while play.is_night() { _ = play.advance(500) }
 
-  var log = List<(Int, Delivery)>()
+  var log = List<(Int, Episode)>()
   while play.morning_ms is some(ms) {
-    for delivery in play.advance(500) { log.push((ms + 500, delivery)) }
+    for episode in play.advance(500) { log.push((ms + 500, episode)) }
   }
 
   log
@@ -40,7 +53,11 @@ test "whatever has been done, putting the blocks back restores the first morning
 
 test "favors land at the same times in every courtyard" (picks: List<Block>) {
   var play = played([:night] + picks.map(block => Step.pick(block)))
-  expect watch_next_morning(edit play).map(((ms, delivery)) => (ms, delivery.favor)) == [
+  favors = watch_next_morning(edit play).filter_map(((ms, episode)) => {
+    if episode is :favor(delivery) { some((ms, delivery.favor)) } else { none }
+  })
+
+  expect favors == [
     (6000, :coffee), (12_500, :kiss), (19_000, :cat), (25_500, :shave), (32_000, :pancake),
     (38_500, :hat),
   ]
@@ -70,6 +87,6 @@ test "dawn waits for the walkers" {
 }
 
 test "a favor that's watched twice is listed once" {
-  play = played([:wind(:cat), :pass(30), :wind(:cat), :pass(30)])
-  expect play.seen == [Delivery { favor: :cat, block: :bluebell }]
+  play = played([:wind(2), :pass(30), :wind(2), :pass(30)])
+  expect play.seen == [:favor(Delivery { favor: :cat, block: :bluebell })]
 }

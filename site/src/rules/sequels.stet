@@ -1,7 +1,15 @@
 // What happens when each knock-on arrives at each block.
 import ./cast { Resident }
-import ./knock_ons { Flight }
+import ./knock_ons { Flight, KnockOn }
 import ./stories { Story, better, mishap, ordinary }
+
+pub table opening(knock_on: KnockOn) -> Str {
+  :gerald => "Meanwhile, the espresso has reached Gerald's tail, and no bowl can hold him…"
+  :cat    => "Meanwhile, the weathercock has got up to gale force, and the cat is down to one claw…"
+  :bubble => "Meanwhile, Otis has been holding one long, soapy note…"
+  :waltz  => "Meanwhile, the waltz has grown too big for the gramophone…"
+  :hat    => "Meanwhile, the chimney has been keeping a great deal under its hat…"
+}
 
 pub fn sequel(flight: Flight) -> Story {
   claim never panics

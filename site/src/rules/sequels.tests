@@ -1,5 +1,5 @@
 import ../marker/letters { can_write }
-import ./knock_ons { KnockOn, all_flights }
+import ./knock_ons { all_flights }
 import ./stories { Ending, all_deliveries, story }
 
 fn stamped(ending: Ending) -> List<(KnockOn, Resident)> {

@@ -1,33 +1,74 @@
-// When things happen in a morning, in milliseconds from dawn. Nothing here knows where the blocks
-// stand, which is how the residents keep their timing wherever they are.
+// When things happen in a morning, in milliseconds from dawn. A favor's times take no courtyard,
+// which is how the residents keep their timing wherever they are. Knock-ons come after them all.
 import ./cast { Favor }
+import ./episodes { Episode, episodes }
+import ./knock_ons { KnockOn, knock_on_count }
+import ./yard { Yard }
 
 const waking_ms = 3500
 const turn_ms = 6500
 const sending_ms = 2500
+const knock_on_ms = 8000
 const closing_ms = 4500
 
-pub const favors_end_ms = waking_ms + 6 * turn_ms
-pub const morning_ms = favors_end_ms + closing_ms
+const favors_end_ms = waking_ms + 6 * turn_ms
 
 pub fn start_ms(favor: Favor) -> Size { waking_ms + Int(favor) * turn_ms }
 
 pub fn landing_ms(favor: Favor) -> Size { start_ms(favor) + sending_ms }
 
-// The favor whose turn it is, if any.
-pub fn favor_at(ms: Int) -> Favor? {
-  Favor.all.first_where(favor => start_ms(favor) <= ms < start_ms(favor) + turn_ms)
+pub fn turns_end_ms(yard: Yard) -> Size { favors_end_ms + knock_on_count(yard) * knock_on_ms }
+
+pub fn nightfall_ms(yard: Yard) -> Size { turns_end_ms(yard) + closing_ms }
+
+// The time for which an episode has the stage. Its place in the morning is counted from 0.
+pub data Turn { place: Size, start_ms: Size, landing_ms: Size, end_ms: Size }
+
+// By the residents' clocks, each turn takes five minutes.
+pub fn Turn.clock(self) -> Text { "7:{(5 * @place).zero_pad(2)}" }
+
+fn favor_turn(favor: Favor) -> Turn {
+  start = start_ms(favor)
+  Turn {
+    place: Int(favor),
+    start_ms: start,
+    landing_ms: landing_ms(favor),
+    end_ms: start + turn_ms,
+  }
 }
 
-// The favors that land after one moment, and no later than another.
-pub fn landings(from_ms: Int, to_ms: Int) -> List<Favor> {
-  Favor.all.filter(favor => from_ms < landing_ms(favor) <= to_ms)
+pub fn knock_on_turn(yard: Yard, knock_on: KnockOn) -> Turn {
+  earlier = KnockOn.all.count(it => Int(it) < Int(knock_on) and it.is_set_off(yard))
+  start = favors_end_ms + earlier * knock_on_ms
+  Turn {
+    place: Favor.all.size + earlier,
+    start_ms: start,
+    landing_ms: start + knock_on_ms / 2,
+    end_ms: start + knock_on_ms,
+  }
 }
 
-// No favor is cut off by dawn or by nightfall, or lands while another has the stage.
-claim every favor: Favor {
-  0 < landing_ms(favor) < morning_ms and favor_at(landing_ms(favor)) == favor
+pub fn turn(yard: Yard, episode: Episode) -> Turn {
+  match episode {
+    :favor(delivery) => favor_turn(delivery.favor)
+    :knock_on(flight) => knock_on_turn(yard, flight.knock_on)
+  }
 }
 
-expect favor_at(3499) is none and favor_at(3500) == :coffee and favor_at(10_000) == :kiss
-expect favor_at(42_499) == :hat and favor_at(42_500) is none
+// The episode whose turn it is, if any.
+pub fn episode_at(yard: Yard, ms: Int) -> Episode? {
+  episodes(yard).first_where(it => turn(yard, it).start_ms <= ms < turn(yard, it).end_ms)
+}
+
+// The episodes that land after one moment, and no later than another.
+pub fn landings(yard: Yard, from_ms: Int, to_ms: Int) -> List<Episode> {
+  episodes(yard).filter(it => from_ms < turn(yard, it).landing_ms <= to_ms)
+}
+
+// Nothing is cut off by dawn or by nightfall, or lands while something else has the stage.
+pub proof fn every_landing_has_the_stage(yard: Yard, episode: Episode) {
+  require episode.happens_in(yard)
+
+  spec landing = turn(yard, episode).landing_ms
+  claim 0 < landing < nightfall_ms(yard) and episode_at(yard, landing) == episode
+}
