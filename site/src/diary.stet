@@ -1,6 +1,6 @@
 // The list of this morning's favors and knock-ons, which is filled in as they land.
 import ./heading { Lettered }
-import ./rules/episodes { Episode, episodes }
+import ./rules/episodes { Episode }
 import ./rules/stories { Ending }
 import ./rules/timetable
 import ./show
@@ -18,7 +18,7 @@ pub view Stamp(ending: Ending) {
 pub view Diary() {
   <h2><Lettered text="This morning"/></h2>
   <ol class="tiles diary">
-    for episode in episodes(show.play.yard) key episode.title() {
+    for episode in show.play.listed() key episode.title() {
       <li><Entry episode={episode}/></li>
     }
   </ol>

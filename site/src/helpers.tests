@@ -19,9 +19,11 @@ pub fn caption(tab: BrowserTab) -> Text { tab.texts(css("#caption")).join("") }
 
 pub fn diary(tab: BrowserTab) -> List<Text> { tab.texts(css(".diary button")) }
 
+pub fn wind(tab: BrowserTab, line: Str) { tab.click(css(".diary button", showing: line)) }
+
 // Winds the morning to a favor, and waits for it to land.
 pub fn watch(tab: BrowserTab, favor: Str) {
-  tab.click(css(".diary button", showing: favor))
+  wind(tab, favor)
   wait(3s)
 }
 
@@ -42,4 +44,11 @@ pub fn swap(tab: BrowserTab, first: Str, second: Str) {
 pub fn wake(tab: BrowserTab) {
   tab.click("Bring the dawn")
   expect becomes_true(30s, () => caption(tab).starts_with("Dawn."))
+}
+
+pub fn open_at_dawn_after(pairs: [(Str, Str)]) -> BrowserTab {
+  tab = open_at_night()
+  for (first, second) in pairs { swap(tab, first, second) }
+  wake(tab)
+  tab
 }

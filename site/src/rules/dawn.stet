@@ -16,14 +16,15 @@ fn wait_for_dawn(edit play: Play, frames: [FrameMs]) {
   claim terminates
   claim never panics
   claim play.yard == old play.planned_yard()
-  claim play.morning_ms == 0 and play.seen.is_empty()
+  claim play.morning_ms == 0 and play.seen.is_empty() and play.begun.is_empty()
 
   play.ask_for_dawn()
   var next = 0
   while play.is_night() {
     invariant 0 <= next < frames.size
     invariant play.planned_yard() == old play.planned_yard()
-    invariant play.is_dawn_due or (play.morning_ms == 0 and play.seen.is_empty())
+    invariant play.is_dawn_due
+      or (play.morning_ms == 0 and play.seen.is_empty() and play.begun.is_empty())
     invariant if play.is_night() { play.day == old play.day }
     decreases (if play.is_night() { play.night.swaps.size + 1 } else { 0 }, walking_ms_left(play))
 
@@ -40,6 +41,7 @@ pub fn putting_back_restores_the_first_dawn(edit play: Play, frames: [FrameMs]) 
   claim never panics
   claim play.yard == first.yard and play.morning_ms == first.morning_ms and play.seen == first.seen
   claim play.night == first.night and play.is_dawn_due == first.is_dawn_due
+  claim play.begun == first.begun
 
   play.put_back()
   wait_for_dawn(edit play, frames)

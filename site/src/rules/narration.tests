@@ -1,7 +1,7 @@
 import ./cast { Resident }
 import ./knock_ons { all_flights }
 import ./sequels
-import ./play { Step, played }
+import ./play { dawn_after }
 import ./yard { Block, Swap, shuffled }
 
 test "the morning's end counts what went wrong, and who's the better for it" {
@@ -34,12 +34,6 @@ table mention(receiver: Resident) -> Str {
   :banker     => "Mr. Dunn"
   :magician   => "Zucchini"
   else        => receiver.name
-}
-
-fn dawn_after(picks: [Block]) -> Play {
-  var play = played([:night] + picks.map(block => Step.pick(block)) + [:dawn])
-  while play.is_night() { _ = play.advance(5000) }
-  play
 }
 
 test "just as a favor lands, the caption says who's really there" (picks: List<Block>) {

@@ -1,6 +1,7 @@
 // The round of mornings and nights.
 import ./cast { Favor }
-import ./episodes { Episode }
+import ./episodes { Episode, episodes }
+import ./knock_ons { Flight }
 import ./night { Night, Walk }
 import ./timetable
 import ./yard { Block, Swap, Yard }
@@ -17,8 +18,9 @@ pub type Play {
   pub readonly night: Night = Night(),
   // Whether dawn has been asked for, and is waiting for the walkers.
   pub readonly is_dawn_due: Bool = false,
-  // What has been seen to land since the last dawn.
+  // What has been seen to land since the last dawn, and whose turns have begun.
   pub readonly seen: List<Episode> = [],
+  pub readonly begun: List<Episode> = [],
 }
   // The sun never catches a block out walking.
   claim @morning_ms is none or @night.swaps.is_empty()
@@ -36,6 +38,20 @@ pub fn Play.walk(self) -> Walk? { @night.walk(@yard) }
 pub fn Play.planned_yard(self) -> Yard { @night.planned(@yard) }
 
 pub fn Play.current_episode(self) -> Episode? { timetable.episode_at(@yard, try @morning_ms) }
+
+// The diary's lines. A knock-on is a surprise until there's reason to expect it.
+pub fn Play.listed(self) -> List<Episode> {
+  claim every favor: Favor { result.has(:favor(favor.delivery(@yard))) }
+  claim every flight: Flight {
+    is_expected = @seen.has(:favor(flight.knock_on.mishap())) or @begun.has(:knock_on(flight))
+    result.has(:knock_on(flight)) == (flight.knock_on.flight(@yard) == flight and is_expected)
+  }
+
+  episodes(@yard).filter(episode => match episode {
+    :favor(_) => true
+    :knock_on(flight) => @seen.has(:favor(flight.knock_on.mishap())) or @begun.has(episode)
+  })
+}
 
 // All that may happen to the blocks in some time: a walk goes on, at twice its pace at most, or it
 // reaches its end and the pair's lots are swapped. Any new walk begins at its beginning.
@@ -137,6 +153,13 @@ pub fn Play.advance(edit self, ms: Size) -> List<Episode> {
     }
   }
 
+  claim if old @morning_ms is some(from) {
+    every episode: Episode {
+      begins = from <= timetable.turn(@yard, episode).start_ms <= from + ms
+      @begun.has(episode) == ((old @begun).has(episode) or (episode.happens_in(@yard) and begins))
+    }
+  }
+
   // A morning's clock keeps time until night falls.
   claim if old @morning_ms is some(from) {
     if from + ms < timetable.nightfall_ms(@yard) { @morning_ms == from + ms } else { @is_night() }
@@ -160,6 +183,7 @@ pub fn Play.advance(edit self, ms: Size) -> List<Episode> {
   @morning_ms = if now < timetable.nightfall_ms(@yard) { now } else { none }
   landed = timetable.landings(@yard, before, now)
   @seen.append(landed.filter(episode => not @seen.has(episode)))
+  @begun.append(timetable.beginnings(@yard, before, now).filter(it => not @begun.has(it)))
   landed
 }
 

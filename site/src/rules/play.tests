@@ -31,6 +31,12 @@ pub fn played(steps: [Step]) -> Play {
   play
 }
 
+pub fn dawn_after(picks: [Block]) -> Play {
+  var play = played([:night] + picks.map(block => Step.pick(block)) + [:dawn])
+  while play.is_night() { _ = play.advance(5000) }
+  play
+}
+
 // Waits for dawn, and returns each episode of that morning with the time at which it landed.
 fn watch_next_morning(edit play: Play) -> List<(Int, Episode)> {
   play.ask_for_dawn()
@@ -89,4 +95,32 @@ test "dawn waits for the walkers" {
 test "a favor that's watched twice is listed once" {
   play = played([:wind(2), :pass(30), :wind(2), :pass(30)])
   expect play.seen == [:favor(Delivery { favor: :cat, block: :bluebell })]
+}
+
+test "a knock-on is listed once its mishap lands, and stays listed when that's wound back" {
+  var play = dawn_after([:tomato, :mint])
+  _ = play.advance(5999)
+  expect play.listed().size == 6
+  _ = play.advance(1)
+  expect play.listed().size == 7
+  take_step(edit play, :wind(0))
+  expect play.listed().size == 7
+}
+
+test "if its mishap is wound past, a knock-on is listed as its turn begins, and still lands" {
+  var play = dawn_after([:tomato, :mint, :rose, :plum])
+  take_step(edit play, :wind(5))
+  _ = play.advance(6499)
+  expect play.listed().size == 6
+  _ = play.advance(1)
+  expect play.morning_ms == 42_500 and play.listed().size == 7
+  take_step(edit play, :wind(5))
+  expect play.listed().size == 7
+  expect play.advance(10_500).map(it => it.receiver()) == [:granny, :chimney]
+}
+
+test "a knock-on isn't listed if both its mishap and its turn are wound past" {
+  var play = dawn_after([:rose, :mint])
+  for step in [Step.wind(4), :pass(30), :wind(7), :pass(10)] { take_step(edit play, step) }
+  expect play.listed()[6..].map(it => it.title()) == ["Waltz"]
 }

@@ -65,6 +65,11 @@ pub fn landings(yard: Yard, from_ms: Int, to_ms: Int) -> List<Episode> {
   episodes(yard).filter(it => from_ms < turn(yard, it).landing_ms <= to_ms)
 }
 
+// The episodes whose turns begin at or between two moments.
+pub fn beginnings(yard: Yard, from_ms: Int, to_ms: Int) -> List<Episode> {
+  episodes(yard).filter(it => from_ms <= turn(yard, it).start_ms <= to_ms)
+}
+
 // Nothing is cut off by dawn or by nightfall, or lands while something else has the stage.
 pub proof fn every_landing_has_the_stage(yard: Yard, episode: Episode) {
   require episode.happens_in(yard)
