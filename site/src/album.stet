@@ -6,12 +6,12 @@ import ./diary { Stamp }
 import ./heading { Lettered }
 import ./marker/paint
 import ./picture/snapshot { snapshot }
-import ./rules/cast { Delivery, Favor }
-import ./rules/stories { story }
+import ./rules/episodes { Episode }
+import ./rules/scrapbook { Page, pages }
 import ./show
 
 pub view Album() {
-  var favor = Favor.coffee
+  var page = Page.favor(:coffee)
 
   <dialog.Dialog class="album" aria-label="Scrapbook" on.close={show.set_reading(false)}>
     <header>
@@ -19,24 +19,24 @@ pub view Album() {
       <button on.click={show.set_reading(false)}>"Close"</button>
     </header>
     <tabs.Tabs
-      id="favors"
-      aria-label="Favors"
-      items={Favor.all}
-      selected={@favor}
-      on.select={@favor = value}
+      id="stories"
+      aria-label="Stories"
+      items={pages()}
+      selected={@page}
+      on.select={@page = value}
     >
       view label(it) {
-        "{it.title} {show.scrapbook.count_for(it)}/{it.possible_deliveries().size}"
+        "{it.title()} {show.scrapbook.count_for(it)}/{it.episodes().size}"
       }
     </tabs.Tabs>
-    <tabs.Panel id="favors">
+    <tabs.Panel id="stories">
       <ul>
-        for delivery in @favor.possible_deliveries() key (delivery.favor, delivery.block) {
+        for episode in @page.episodes() key episode.description() {
           <li>
-            if show.scrapbook.kept.has(delivery) {
-              <Cutting delivery={delivery}/>
+            if show.scrapbook.has(episode) {
+              <Cutting episode={episode}/>
             } else {
-              <Gap delivery={delivery}/>
+              <Gap episode={episode}/>
             }
           </li>
         }
@@ -45,24 +45,20 @@ pub view Album() {
   </dialog.Dialog>
 }
 
-fn develop(canvas: HTMLCanvasElement, delivery: Delivery) {
-  paint.paint(canvas, snapshot(delivery, paint.size_of(canvas)).marks())
+fn develop(canvas: HTMLCanvasElement, episode: Episode) {
+  paint.paint(canvas, snapshot(episode, paint.size_of(canvas)).marks())
 }
 
-view Cutting(delivery: Delivery) {
+view Cutting(episode: Episode) {
   <canvas
     role="img"
-    aria-label="The {delivery.favor.name} reaches {delivery.receiver().title}"
-    on.mount={ResizeObserver(_ => develop(element, delivery)).observe(element)}
+    aria-label={episode.description()}
+    on.mount={ResizeObserver(_ => develop(element, episode)).observe(element)}
   ></canvas>
-  <p>"{story(delivery).caption} " <Stamp ending={story(delivery).ending}/></p>
+  <p>"{episode.story().caption} " <Stamp ending={episode.story().ending}/></p>
 }
 
-view Gap(delivery: Delivery) {
-  live sender = delivery.favor.sender
-
+view Gap(episode: Episode) {
   <div class="gap" aria-hidden="true"><Lettered text="? "/></div>
-  <p class="clue">
-    "Try {delivery.block.title} at the end of the {delivery.favor.name} arrow from {@sender.home.title}."
-  </p>
+  <p class="clue">{show.scrapbook.clue(episode)}</p>
 }

@@ -1,17 +1,20 @@
 import test_tabs { css, open_blank_tab, wait }
-import ./helpers { caption, open_at_night, open_courtyard, swap, wake, watch }
+import ./helpers {
+  caption, open_at_dawn_after, open_at_night, open_courtyard, swap, wake, watch, wind,
+}
 
 with test_tabs
 
 test "the scrapbook keeps each story once, with its picture, and outlasts a reload" {
   set_time_limit(120s)
   tab = open_courtyard()
-  expect tab.is_visible("Scrapbook: 0 of 30")
+  expect tab.is_visible("Scrapbook: 0 of 50")
   for favor in ["Coffee", "Hat", "Coffee"] { watch(tab, favor) }
   tab.reload()
-  tab.click("Scrapbook: 2 of 30")
-  expect tab.texts(css("[role=tab]"))
-    == ["Coffee 1/5", "Kiss 0/5", "Cat 0/5", "Shave 0/5", "Pancake 0/5", "Hat 1/5"]
+  tab.click("Scrapbook: 2 of 50")
+  expect tab.texts(css("[role=tab]")) == [
+    "Coffee 1/5", "Kiss 0/5", "Cat 0/5", "Shave 0/5", "Pancake 0/5", "Hat 1/5", "Knock-ons 0/20",
+  ]
   expect tab.name_of(css(".album canvas")) == "The coffee reaches Mr. Grunt's cup"
   expect tab.texts(css(".clue"))[0]
     == "Try Rose Villa at the end of the coffee arrow from Tomato Towers."
@@ -24,12 +27,12 @@ test "the scrapbook keeps each story once, with its picture, and outlasts a relo
 test "the morning waits while the scrapbook is open" {
   set_time_limit(120s)
   tab = open_courtyard()
-  tab.click("Scrapbook: 0 of 30")
+  tab.click("Scrapbook: 0 of 50")
   wait(7s)
   tab.press("escape")
   expect caption(tab).starts_with("An ordinary morning.")
   wait(7s)
-  expect tab.is_visible("Scrapbook: 1 of 30")
+  expect tab.is_visible("Scrapbook: 1 of 50")
 }
 
 test "following the hint gives two people a better morning, and brings the next hint" {
@@ -49,7 +52,7 @@ test "two tabs that play at once fill the same scrapbook" {
   one.click(css(".diary button", showing: "Cat"))
   wait(250ms)
   watch(other, "Hat")
-  expect one.is_visible("Scrapbook: 2 of 30") and other.is_visible("Scrapbook: 2 of 30")
+  expect one.is_visible("Scrapbook: 2 of 50") and other.is_visible("Scrapbook: 2 of 50")
 }
 
 test "a saved story that could never have happened doesn't stop the page" {
@@ -57,6 +60,49 @@ test "a saved story that could never have happened doesn't stop the page" {
   tab = open_blank_tab()
   tab.store(:local, "scrapbook", `{"kept":[{"favor":"coffee","block":"tomato"}]}`)
   tab.visit("/")
-  tab.click("Scrapbook: 0 of 30")
+  tab.click("Scrapbook: 0 of 50")
   expect tab.count(css(".clue")) == 5
+}
+
+test "a scrapbook from before knock-ons opens, and has clues only for the mishap that it holds" {
+  set_time_limit(120s)
+  tab = open_blank_tab()
+  tab.store(:local, "scrapbook", `{"kept":[{"favor":"coffee","block":"plum"}]}`)
+  tab.visit("/")
+  tab.click("Scrapbook: 1 of 50")
+  tab.click("Knock-ons 0/20")
+  clues = tab.texts(css(".clue"))
+  expect clues[..4] == ["Mr. Grunt's cup", "Otis's trombone", "Nurse Ada", "Captain Stubbs"].map(
+    name => "Send the coffee to Gerald the goldfish, with {name} next in line."
+  )
+  expect clues.size == 20
+  expect clues[4..].all(clue => clue == "One thing leads to another. But which thing?")
+}
+
+test "a knock-on is kept without its mishap, or the favor to the same receiver" {
+  set_time_limit(120s)
+  tab = open_at_dawn_after([("Tomato Towers", "Mint Cottage"), ("Rose Villa", "Plum Mansions")])
+  wind(tab, "7:25")
+  wait(10_500ms)
+  tab.reload()
+  tab.click("Scrapbook: 2 of 50")
+  expect tab.is_visible("Cat 0/5") and tab.is_visible("Hat 1/5")
+  tab.click("Knock-ons 1/20")
+  expect tab.name_of(css(".album canvas")) == "The flung cat reaches a chimney"
+  expect tab.texts(css(".clue")).count(clue => clue.starts_with("One thing leads")) == 19
+}
+
+test "a knock-on that night cuts short isn't kept, and comes again the next morning" {
+  set_time_limit(120s)
+  tab = open_at_dawn_after([("Tomato Towers", "Mint Cottage")])
+  wind(tab, "7:25")
+  wait(9s)
+  tab.click("Skip to night")
+  wait(2s)
+  wake(tab)
+  wind(tab, "7:25")
+  wait(10_250ms)
+  expect tab.is_visible("Scrapbook: 1 of 50")
+  wait(250ms)
+  expect tab.is_visible("Scrapbook: 2 of 50")
 }

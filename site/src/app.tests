@@ -32,7 +32,7 @@ test "on a phone, nothing spills sideways, and the picture stays in sight of the
   swap(tab, "Mint Cottage", "Plum Mansions")
   expect tab.bounding_box(canvas()).y >= 0.0
   expect not tab.overflows_horizontally(css("html"))
-  tab.click("Scrapbook: 0 of 30")
+  tab.click("Scrapbook: 0 of 50")
   expect not tab.overflows_horizontally(css("dialog, [role=tablist]"))
 }
 

@@ -51,9 +51,8 @@ pub fn advance(ms: Size) {
 fn advance_play(ms: Size) {
   (was_night, earlier_walk) = (@is_night, @play.walk())
   for episode in @play.advance(ms) {
-    :favor(delivery) = episode else continue
-    @saved.change(it => it.keep(delivery))
-    speaker.play(score.landing(delivery))
+    @saved.change(it => it.keep(episode))
+    if episode is :favor(delivery) { speaker.play(score.landing(delivery)) }
   }
 
   if earlier_walk is some(before) and @play.walk() is some(after) {

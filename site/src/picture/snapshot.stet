@@ -1,8 +1,8 @@
 // A still picture of one story, for the scrapbook.
 import ../marker/surface { Point }
-import ../rules/cast { Delivery }
+import ../rules/episodes { Episode, episodes }
 import ../rules/timetable
-import ../rules/yard { Swap, Yard }
+import ../rules/yard { Block, Side, Swap, Yard }
 import ./camera { Lens }
 import ./director
 import ./scene { Scene }
@@ -11,22 +11,34 @@ import ./scene { Scene }
 const reaction_ms = 1280
 const magnification = 1.45
 
-// The ordinary courtyard, with the least change that brings a delivery about.
-fn setting(delivery: Delivery) -> Yard {
-  usual = delivery.favor.delivery(Yard()).block
-  if usual == delivery.block { return Yard() }
-  Yard().after(Swap { first: usual, second: delivery.block })
+fn with_neighbor(yard: Yard, block: Block, side: Side, wanted: Block) -> Yard {
+  usual = yard.neighbor(block, side)
+  if usual == wanted { yard } else { yard.after(Swap { first: usual, second: wanted }) }
 }
 
-pub fn snapshot(delivery: Delivery, size: Point) -> Scene {
-  yard = setting(delivery)
-  var camera = director.close_shot(delivery.favor, yard)
+// The ordinary courtyard, with a swap or two that bring an episode about.
+pub fn setting(episode: Episode) -> Yard {
+  match episode {
+    :favor(delivery) => {
+      sender = delivery.favor.sender
+      with_neighbor(Yard(), sender.home, sender.side, delivery.block)
+    }
+    :knock_on(flight) => {
+      mishap = flight.knock_on.mishap()
+      with_neighbor(setting(:favor(mishap)), mishap.block, mishap.favor.sender.side, flight.block)
+    }
+  }
+}
+
+pub fn snapshot(episode: Episode, size: Point) -> Scene {
+  yard = setting(episode)
+  var camera = director.landing_shot(episode, yard)
   camera.aim += 14.0
   var lens = Lens(camera, size * magnification)
   lens.middle -= (lens.size - size) / 2.0
-  Scene { yard, lens, morning_ms: timetable.landing_ms(delivery.favor) + reaction_ms }
+  Scene { yard, lens, morning_ms: timetable.turn(yard, episode).landing_ms + reaction_ms }
 }
 
-test "a snapshot is of the delivery that was asked for" (delivery: Delivery) {
-  expect delivery.favor.delivery(setting(delivery)) == delivery
+test "a snapshot is of the episode that was asked for" (episode: Episode) {
+  expect episodes(setting(episode)).has(episode)
 }

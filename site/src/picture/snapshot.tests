@@ -1,5 +1,6 @@
 import ../marker/colors { orange }
 import ../marker/sketch { Mark }
+import ../rules/cast { Delivery }
 import ../rules/stories { all_deliveries }
 import ./scene { marks_of }
 
@@ -11,14 +12,14 @@ fn width_of(marks: [Mark]) -> F64 {
 }
 
 test "the cat on the weathercock can be made out in its picture" {
-  scene = snapshot(Delivery { favor: :cat, block: :mint }, frame)
+  scene = snapshot(:favor(Delivery { favor: :cat, block: :mint }), frame)
   cat = marks_of(scene, :favor(:cat)).filter(mark => mark.fill == orange)
   expect width_of(cat) > 40.0 * scene.lens.scale
 }
 
 test "every picture shows its receiver at most of their usual width" {
   delivery = each(all_deliveries())
-  scene = snapshot(delivery, frame)
+  scene = snapshot(:favor(delivery), frame)
   waiting = Scene { ..scene, morning_ms: timetable.start_ms(delivery.favor) }
   receiver = delivery.receiver()
   expect width_of(marks_of(scene, :resident(receiver)))

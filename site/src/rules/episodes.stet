@@ -36,6 +36,13 @@ pub fn Episode.title(self) -> Text {
   }
 }
 
+pub fn Episode.description(self) -> Text {
+  match self {
+    :favor(delivery) => "The {delivery.favor.name} reaches {@receiver().title}"
+    :knock_on(flight) => "{flight.knock_on.subject} reaches {@receiver().title}"
+  }
+}
+
 pub fn Episode.origin(self) -> Text {
   match self {
     :favor(delivery) => delivery.favor.sender.title
