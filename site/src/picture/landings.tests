@@ -167,12 +167,3 @@ test "in the whole picture, nothing is drawn over a favor as it lands" {
   expect not all[last + 1..].any(mark => mark.fill is not none and is_inside(spot, mark.points))
   expect marks_of(scene, :resident(delivery.receiver())).all(mark => all[..last].has(mark))
 }
-
-test "as a favor lands, its receiver cries out" {
-  delivery = each(all_deliveries())
-  scene = staged(delivery, landing_ms(delivery.favor) + 600)
-  bubble = scene.marks().last_where(mark => mark.fill == white) else panic("no bubble")
-  speaker = marks_of(scene, :resident(delivery.receiver())).flat_map(mark => mark.points)
-  offset = middle_of(bubble.points) - middle_of(speaker)
-  expect offset.x.abs() < 40.0 and -90.0 < offset.y < -20.0
-}

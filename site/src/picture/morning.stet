@@ -15,6 +15,7 @@ import ./camera { Lens, Place }
 import ./easing { pop }
 import ./ground { lot_angle }
 import ./stance { Stance, standing }
+import ../rules/episodes { Episode }
 
 // How far from the courtyard's middle two neighbors' center lines cross.
 const corner_distance = 392.0
@@ -100,6 +101,25 @@ pub fn Morning.draw_cry(self, edit sketch: Sketch) {
   since = F64(@ms - timetable.turn(@yard, episode).landing_ms) / 1000.0
   if since < 0.2 { return }
   receiver = episode.receiver()
-  sketch.begin(@sill(receiver).moved(22, if receiver.floor == 3 { 98 } else { 84 }), 250)
-  bubble.say(edit sketch, episode.story().cry, pop(since, 0.15, 0.5))
+  (x, y, rise) = cry_spot(episode)
+  sketch.begin(@sill(receiver).moved(x, y), 250)
+  bubble.say_aside(edit sketch, episode.story().cry, pop(since, 0.15, 0.5), rise)
+}
+
+// Where a bubble's tail ends, from the speaker's sill, and how much higher its middle is. It hangs
+// out in the alley, between one floor's faces and the next's.
+fn cry_spot(episode: Episode) -> (F64, F64, F64) {
+  match (episode.receiver(), episode) {
+    // These go below, since above there's a spout, a cat in mid leap, or a cat on a plank.
+    (:trombonist, _) => (48, 14, -22)
+    (:parrot, _) => (34, 4, -32)
+    (:goldfish, :knock_on(_)) => (54, 14, -22)
+    // These leave room to loop the loop, and to wear a cat.
+    (:goldfish, :favor(delivery)) if delivery.favor == :coffee => (44, 86, 26)
+    (:banker, _) => (60, 60, 34)
+    // Nobody lives below the first floor.
+    (speaker, _) if speaker.floor == 1 => (34, 4, -32)
+    (speaker, _) if speaker.is_on_roof() => (38, 62, 26)
+    else => (46, 74, 30)
+  }
 }

@@ -36,6 +36,30 @@ pub fn marks_of(scene: Scene, part: Part) -> List<Mark> {
   sketch.marks
 }
 
+// The marks of everyone who's out this morning, and of what they send.
+pub fn marks_of_cast(scene: Scene) -> List<Mark> {
+  var sketch = Sketch(1.0)
+  for layer in scene.layers() {
+    if layer.subject is not :block(_) | :flower(_) { scene.draw_layer(edit sketch, layer) }
+  }
+
+  sketch.marks
+}
+
+pub fn marks_of_speech(scene: Scene) -> List<Mark> {
+  var sketch = Sketch(1.0)
+  scene.draw_speech(edit sketch)
+  sketch.marks
+}
+
+// The width and the height of the box round some points.
+pub fn extent_of(points: [Point]) -> Point {
+  (xs, ys) = (points.map(it => it.x).sorted(), points.map(it => it.y).sorted())
+  Point { x: xs[xs.size - 1] - xs[0], y: ys[ys.size - 1] - ys[0] }
+}
+
+pub fn distance(a: Point, b: Point) -> F64 { (a.x - b.x).hypot(a.y - b.y) }
+
 pub fn middle_of(points: [Point]) -> Point {
   Point { x: points.sum(it => it.x), y: points.sum(it => it.y) } / F64(points.size)
 }

@@ -9,6 +9,18 @@ pub fn placed(yard: Yard, block: Block, lot: Lot) -> Yard {
   yard.after(Swap { first: block, second: yard.blocks[lot] })
 }
 
+// The 120 orders that the ring can have, each with Tomato Towers on its own lot.
+pub fn all_rings() -> List<Yard> {
+  var rings: List<Yard> = [Yard()]
+  for lot in 1..lot_count {
+    rings = rings.flat_map(yard => yard.blocks[lot..].map(block => placed(yard, block, lot)))
+  }
+
+  rings
+}
+
+expect Set.of(all_rings()).size == 120
+
 test "a swap moves its two blocks and no others" {
   yard = shuffled([Swap { first: :mustard, second: :mint }])
   expect yard.blocks == [:tomato, :mint, :rose, :bluebell, :mustard, :plum]
