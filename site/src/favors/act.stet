@@ -1,3 +1,4 @@
+import ../figures/cue { BuildUp }
 import ../marker/wobble { Xy }
 import ../picture/easing { blend }
 import ../rules/cast { Favor, Resident }
@@ -13,6 +14,7 @@ pub data Act {
   target: Xy,
   // Whether this is one of the better mornings, and the sender has woken up to it.
   is_smitten: Bool,
+  build_up: BuildUp,
 }
 
 // Where a favor lands on a resident, measured from that resident's own sill.

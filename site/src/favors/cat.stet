@@ -20,11 +20,17 @@ pub fn draw(edit sketch: Sketch, act: Act) {
   lean_out(edit sketch, look, :dozing, act.seconds)
   sketch.surface = sill
   sketch.tube([plank_start, plank_end(act)], tan, 5)
+  if act.build_up.has_flown() { return }
 
   (x, y) = whereabouts(act)
   has_landed = act.since > 0.0
-  width = if has_landed and act.receiver == :weathercock { spin(act.since) } else { 1.0 }
-  sketch.surface = sill.moved(x, y).scaled(width, 1)
+  width = if has_landed and act.receiver == :weathercock {
+    spin(act.since, act.build_up)
+  } else {
+    1.0
+  }
+
+  sketch.surface = sill.moved(x, y).scaled(width, 1).moved(-20.0 * act.build_up.level, 0)
   soot_share = if act.receiver == :chimney { ramp(act.since, 0.1, 0.5) } else { 0.0 }
   stride = if -1.7 < act.since < 0.0 { (act.since * 15.0).sin() } else { 0.0 }
   is_upset = has_landed and act.receiver is :chimney | :weathercock | :parrot

@@ -13,7 +13,9 @@ pub fn draw(edit sketch: Sketch, act: Act) {
   sill = sketch.surface
   stream(edit sketch, act)
   if 0.0 < act.since < 1.7 { splash(edit sketch, act) }
-  if act.since > 1.7 and act.receiver != :trombonist { steam(edit sketch, act) }
+  if act.since > 1.7 and act.receiver != :trombonist and not act.build_up.has_flown() {
+    steam(edit sketch, act)
+  }
 
   tip = ease(act.since, -1.3, -0.6) * ease(act.since, 1.9, 1.3)
   hand = (blend(42, 48, tip), blend(24, 60, tip))

@@ -2,7 +2,9 @@
 import math { pi }
 import ../figures/fixtures { spin }
 import ../figures/person { Look, arm, lean_out }
-import ../marker/colors { brown, crimson, green, mint, olive, pink, soot, white, yellow }
+import ../marker/colors {
+  brown, crimson, gray, green, mint, olive, pink, slate, soot, white, yellow,
+}
 import ../marker/sketch { Sketch }
 import ../marker/wobble { Xy }
 import ../picture/easing { ease, hump, pop }
@@ -17,14 +19,19 @@ pub fn draw(edit sketch: Sketch, act: Act) {
   rod(edit sketch, hat_place(act, cast * ease(act.since, 1.5, 0.3)))
   arm(edit sketch, look, hand)
   lean_out(edit sketch, look, if act.is_smitten { :delighted } else { :dozing }, act.seconds)
+  if act.build_up.has_flown() { return }
 
   (x, y) = hat_place(act, cast)
   landed = max(act.since, 0.0)
   sketch.surface = sill.moved(x, y)
   match act.receiver {
-    :chimney =>
-      sketch.surface = sketch.surface.moved(0, 30.0 * hump(landed.floor_mod(1.5), 0.3, 1.4))
-    :weathercock => sketch.surface = sketch.surface.moved(-13.0 * cast * spin(landed), 2)
+    // It's raised twice, and then it sticks.
+    :chimney => sketch.surface = sketch.surface.moved(
+      0,
+      30.0 * hump(min(landed, 3.0).floor_mod(1.5), 0.3, 1.4),
+    ).turned(0.15 * act.build_up.rattle(act.seconds))
+    :weathercock =>
+      sketch.surface = sketch.surface.moved(-13.0 * cast * spin(landed, act.build_up), 2)
     :magician => {
       if landed > 0.3 { rabbit(edit sketch, pop(landed, 0.3, 0.9)) }
       sketch.surface = sill.moved(x, y).turned(pi * ease(act.since, -0.3, 0))
@@ -32,7 +39,7 @@ pub fn draw(edit sketch: Sketch, act: Act) {
     else => {}
   }
 
-  top_hat(edit sketch)
+  top_hat(edit sketch, act.build_up.level)
 }
 
 fn hat_place(act: Act, cast: F64) -> Xy { lob((86, 8), act.target, 45, cast) }
@@ -44,9 +51,15 @@ fn rod(edit sketch: Sketch, hook: Xy) {
   sketch.curve([hand, lob(hand, tip, 12, 0.5), tip], color: brown, width: 3.6)
 }
 
-fn top_hat(edit sketch: Sketch) {
+pub fn top_hat(edit sketch: Sketch, grime: F64) {
   sketch.shape([(-12, 0), (12, 0), (15, 30), (-15, 30)], soot)
-  sketch.line([(-10, 7), (10, 7)], color: crimson, width: 5)
+  sketch.line([(-10, 7), (10, 7)], color: crimson.mixed(slate, 0.6 * grime), width: 5)
+  if grime > 0.0 {
+    for (x, y) in [(-7.0, 23.0), (5.0, 16.0), (9.0, 29.0)] {
+      sketch.dot(x, y, 4.5 * grime, color: slate.mixed(gray, 0.4))
+    }
+  }
+
   sketch.curve([(-22, 3), (0, -1), (22, 3)], width: 5)
 }
 

@@ -40,6 +40,7 @@ fn pancake(edit sketch: Sketch, act: Act) {
     sketch.oval(0, 0, 19.0 * left, 5.5, tan.mixed(yellow, 0.4), width: 2.4)
   }
 
-  butter = if act.receiver == :gramophone { 11.0 * (max(act.since, 0.0) * 6.0).sin() } else { 0.0 }
+  is_turning = act.receiver == :gramophone and not act.build_up.has_flown()
+  butter = if is_turning { 11.0 * (max(act.since, 0.0) * 6.0).sin() } else { 0.0 }
   sketch.box(butter - 4.0, 2, butter + 4.0, 8, colors.lamplight, width: 1.6)
 }

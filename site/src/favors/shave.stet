@@ -48,7 +48,7 @@ fn lather(edit sketch: Sketch, act: Act) {
   // Foam hangs from a chin, but it piles up in anything else.
   rise = if act.receiver is :captain | :bust { 0.0 } else { 8.0 }
   for i, (x, y) in foam {
-    size = 8.0 * pop(act.since, 0.3 * F64(i), 0.3 * F64(i) + 0.4)
+    size = 8.0 * pop(act.since, 0.3 * F64(i), 0.3 * F64(i) + 0.4) * (1.0 - act.build_up.level)
     if size > 0.0 {
       sketch.oval(act.target.0 + x, act.target.1 + y + rise, size, size * 0.85, white, width: 1.8)
     }

@@ -1,9 +1,13 @@
 // The animals that live in the courtyard.
-import ../marker/colors { blue, brown, crimson, green, ink, orange, pink, sky, tan, white, yellow }
+import math { pi }
+import ../marker/colors {
+  blue, brown, crimson, green, ink, orange, pink, sand, sky, tan, white, yellow,
+}
 import ../marker/sketch { Sketch }
 import ../picture/easing { hump, pop }
 import ./cue { Cue }
 import ./person
+import ./props { arc, burst }
 
 pub fn bulldog(edit sketch: Sketch, cue: Cue) {
   sketch.blob([(-10, 1), (-6, 24), (14, 34), (30, 20), (20, 0)], tan)
@@ -42,33 +46,70 @@ pub fn bulldog(edit sketch: Sketch, cue: Cue) {
 }
 
 pub fn goldfish(edit sketch: Sketch, cue: Cue) {
+  (sill, build_up) = (sketch.surface, cue.build_up)
   sketch.tube([(-8, 0), (48, 0)], tan, 4)
-  sketch.blob(
-    [(12, 45), (1, 26), (11, 5), (41, 5), (51, 26), (40, 45)],
-    if cue.got == :coffee { tan.mixed(brown, 0.4) } else { sky },
-  )
-  sketch.oval(26, 46, 16, 4, white)
-  if cue.got == :coffee {
+  sketch.surface = sill.moved(3.0 * build_up.rattle(cue.seconds), 0)
+  bowl(edit sketch, cue)
+  if build_up.has_flown() { return }
+  if build_up.climax > 0.5 {
+    sketch.surface = sketch.surface.moved(26, 46.0 * build_up.climax).turned(pi / 2.0)
+  } else if cue.got == :coffee {
     // After an espresso, he loops the loop.
-    loop_size = 30.0 * pop(cue.since, 0.2, 1)
-    sketch.surface = sketch.surface.moved(26.0 + 1.2 * loop_size, 22.0 + 0.6 * loop_size)
-      .turned(cue.since * 7.0)
-      .moved(0, -loop_size)
+    loop_size = 30.0 * pop(cue.since, 0.2, 1) * (1.0 - 2.0 * build_up.climax)
+    sketch.surface = sill.moved(26.0 + 1.2 * loop_size, 22.0 + 0.6 * loop_size)
+      .turned((cue.since + build_up.haste) * 7.0)
+    if build_up.level > 0.0 {
+      sketch.curve(
+        arc((0, 0), loop_size, loop_size, -2.0 - 4.6 * build_up.level, -2),
+        color: orange,
+        width: 7.0 * build_up.level,
+      )
+    }
+
+    sketch.surface = sketch.surface.moved(0, -loop_size)
   } else {
-    sketch.surface = sketch.surface.moved(27.0 + 3.0 * cue.seconds.sin(), 26)
+    sketch.surface = sill.moved(27.0 + 3.0 * cue.seconds.sin(), 26)
   }
 
+  gerald(edit sketch, is_awake: cue.got is not none, has_beard: cue.got == :shave)
+}
+
+fn bowl(edit sketch: Sketch, cue: Cue) {
+  coffee = tan.mixed(brown, 0.4)
+  contents = if cue.build_up.has_flown() {
+    white
+  } else if cue.got == :coffee {
+    coffee
+  } else {
+    sky
+  }
+
+  sketch.blob([(12, 45), (1, 26), (11, 5), (41, 5), (51, 26), (40, 45)], contents)
+  sketch.oval(26, 46, 16, 4, white)
+  if cue.build_up.since_launch is some(since) {
+    sketch.line([(15, 8), (37, 8)], color: coffee, width: 5)
+    burst(edit sketch, (26, 46), 5, coffee, since)
+  } else if cue.build_up.level > 0.0 {
+    // It comes slowly to the boil.
+    for i, (x, y) in [(6.0, 38.0), (46.0, 39.0), (13.0, 48.0), (39.0, 48.0), (26.0, 52.0)] {
+      size = cue.build_up.level * (9.0 + 2.0 * (cue.seconds * 9.0 + F64(2 * i)).sin())
+      sketch.oval(x, y, size, size, sand, width: 1.8)
+    }
+  }
+}
+
+pub fn gerald(edit sketch: Sketch, is_awake: Bool = true, has_beard: Bool = false) {
   sketch.shape([(-8, 0), (-19, 8), (-18, -8)], orange, width: 2.2)
   sketch.oval(0, 0, 12, 8.5, orange, width: 2.2)
-  if cue.got == :shave {
+  if has_beard {
     sketch.blob([(2, -3), (13, -2), (14, -11), (7, -21), (1, -12)], white, width: 1.8)
   }
 
-  if cue.got is none {
-    sketch.curve([(2, 3), (5, 1), (8, 3)], width: 1.8)
-  } else {
+  if is_awake {
     sketch.oval(5, 3, 4.2, 4.2, white, width: 1.6)
     sketch.dot(6, 3, 1.5)
+  } else {
+    sketch.curve([(2, 3), (5, 1), (8, 3)], width: 1.8)
   }
 }
 

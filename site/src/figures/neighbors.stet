@@ -7,6 +7,7 @@ import ../marker/sketch { Sketch, ring }
 import ../picture/easing { cycle, hump, ramp }
 import ./cue { Cue }
 import ./person { Look, arm, lean_out, mustache, spectacles }
+import ./props { bubble_radius, soap_bubble }
 
 fn cup(edit sketch: Sketch, color: Color) {
   sketch.shape([(46, 34), (68, 34), (65, 16), (49, 16)], color)
@@ -46,10 +47,15 @@ pub fn trombonist(edit sketch: Sketch, cue: Cue) {
     [(53, 67), (69, 63), (80, 49), (65, 54)],
     if cue.got == :coffee { brown } else { orange },
   )
-  if cue.got is none {
+  if cue.got is none or cue.build_up.has_flown() {
     notes(edit sketch, 70, 68, cue.seconds * 0.4, 1)
   } else {
     spout(edit sketch, cue)
+  }
+
+  radius = bubble_radius * cue.build_up.strain() * (0.85 + 0.15 * cue.build_up.climax)
+  if radius > 0.0 {
+    soap_bubble(edit sketch, (67.0 + 0.5 * radius, 58.0 + 0.75 * radius), radius, cue.seconds)
   }
 }
 
@@ -69,7 +75,10 @@ fn spout(edit sketch: Sketch, cue: Cue) {
       )
     } else {
       along = cycle(cue.since * 0.3, i, 9) * ramp(cue.since, 0, 1.5)
-      size = 3.0 + 9.0 * along
+
+      // The small bubbles give way to the large one.
+      size = (3.0 + 9.0 * along) * ramp(cue.build_up.level, 0.6, 0.2)
+      if size == 0.0 { return }
       sketch.oval(
         67.0 + spread * along * 1.3,
         62.0 + 95.0 * along,

@@ -21,7 +21,11 @@ pub fn say_aside(edit sketch: Sketch, text: Str, size: F64, rise: F64) {
   tip = (-half * 0.8 - 16.0, -rise)
   toward_tip = 1.0.copysign(-rise)
   sketch.surface = sketch.surface.moved(-tip.0, -tip.1)
-  draw(edit sketch, text, size, (0, 0), [(-half * 0.88, 9.0 * toward_tip), tip, (-half * 0.6, 16.5 * toward_tip)])
+  draw(edit sketch, text, size, (0, 0), [
+    (-half * 0.88, 9.0 * toward_tip),
+    tip,
+    (-half * 0.6, 16.5 * toward_tip),
+  ])
 }
 
 fn draw(edit sketch: Sketch, text: Str, size: F64, middle: Xy, tail: [Xy]) {

@@ -2,17 +2,18 @@
 import math { pi }
 import ../favors/act { Act, landing_spot }
 import ../favors/favor as performance
-import ../figures/cue { Cue }
+import ../figures/cue { BuildUp, Cue }
 import ../figures/resident as figure
 import ../marker/bubble
 import ../marker/sketch { Sketch }
 import ../marker/surface { Surface }
 import ../rules/cast { Favor, Resident }
+import ../rules/knock_ons { KnockOn }
 import ../rules/stories { story }
 import ../rules/timetable
 import ../rules/yard { Yard, lot_beside }
 import ./camera { Lens, Place }
-import ./easing { pop }
+import ./easing { pop, ramp }
 import ./ground { lot_angle }
 import ./stance { Stance, standing }
 import ../rules/episodes { Episode }
@@ -56,11 +57,30 @@ fn Morning.sill(self, resident: Resident) -> Surface {
   @home(resident).sill(@lens, resident).scaled(size, size)
 }
 
+fn Morning.since_launch(self, knock_on: KnockOn) -> F64 {
+  F64(@ms - timetable.launch_ms(@yard, knock_on)) / 1000.0
+}
+
+// It begins once the mishap has had its laugh, and is quick at first, while the camera's still
+// there.
+fn Morning.build_up(self, favor: Favor) -> BuildUp {
+  knock_on = KnockOn.all.first_where(it => it.favor == favor and it.is_set_off(@yard))
+    else return BuildUp {}
+  (since, since_launch) = (@since_landing(favor), @since_launch(knock_on))
+  share = ramp(since, 1.5, since - since_launch)
+  BuildUp {
+    level: share.sqrt(),
+    climax: ramp(since_launch, -1.2, 0),
+    haste: 0.6 * share * since,
+    since_launch: if since_launch < 0.0 { none } else { since_launch },
+  }
+}
+
 fn Morning.cue(self, resident: Resident) -> Cue {
   for favor in Favor.all {
     since = @since_landing(favor)
     if since >= 0.0 and favor.delivery(@yard).receiver() == resident {
-      return Cue { seconds: @seconds(), got: favor, since }
+      return Cue { seconds: @seconds(), got: favor, since, build_up: @build_up(favor) }
     }
   }
 
@@ -86,6 +106,7 @@ fn Morning.act(self, favor: Favor) -> Act {
     far_sill: near.locate(far.origin),
     target: near.locate(far.at(x, y)),
     is_smitten: since > 0.9 and story(delivery).ending == :better,
+    build_up: @build_up(favor),
   }
 }
 

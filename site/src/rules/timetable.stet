@@ -9,6 +9,7 @@ const waking_ms = 3500
 const turn_ms = 6500
 const sending_ms = 2500
 const knock_on_ms = 8000
+const straining_ms = 1800
 const closing_ms = 4500
 
 const favors_end_ms = waking_ms + 6 * turn_ms
@@ -46,6 +47,10 @@ pub fn knock_on_turn(yard: Yard, knock_on: KnockOn) -> Turn {
     landing_ms: start + knock_on_ms / 2,
     end_ms: start + knock_on_ms,
   }
+}
+
+pub fn launch_ms(yard: Yard, knock_on: KnockOn) -> Size {
+  knock_on_turn(yard, knock_on).start_ms + straining_ms
 }
 
 pub fn turn(yard: Yard, episode: Episode) -> Turn {
