@@ -74,13 +74,13 @@ fn whereabouts(act: Act) -> Xy {
   lob(edge, act.target, 24, ramp(act.since, -0.4, 0))
 }
 
-fn legs(edit sketch: Sketch, stride: F64) {
+pub fn legs(edit sketch: Sketch, stride: F64) {
   for i, x in [-12.0, -6.0, 6.0, 12.0] {
     sketch.line([(x, 12), (x + stride * (if i % 2 == 0 { 5.0 } else { -5.0 }), 1)], width: 4)
   }
 }
 
-fn biscuit(edit sketch: Sketch, fur: Color, is_upset: Bool, seconds: F64) {
+pub fn biscuit(edit sketch: Sketch, fur: Color, is_upset: Bool, seconds: F64) {
   if is_upset {
     sketch.tube([(-14, 20), (-19, 46)], fur, 8)
     (tips, roots) = (ring(0, 20, 24, 18, 22), ring(0, 20, 16, 11, 22))

@@ -27,7 +27,7 @@ pub fn is_flyer(knock_on: KnockOn, mark: Mark) -> Bool {
   match knock_on {
     // The weathercock's beak is orange too, but has corners.
     :gerald | :cat => mark.fill == orange and mark.is_smooth
-    :bubble => mark.stroke == sky
+    :bubble => mark.fill == sky.mixed(colors.white, 0.45)
     :waltz => mark.stroke == plum
     :hat => mark.fill == soot
   }

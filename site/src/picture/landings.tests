@@ -87,7 +87,7 @@ fn struck_part(scene: Scene, delivery: Delivery) -> List<Mark> {
   filled(marks_of(waiting, :resident(receiver)), struck_color(receiver, delivery.favor))
 }
 
-fn touches(outline: [Point], marks: [Mark]) -> Bool {
+pub fn touches(outline: [Point], marks: [Mark]) -> Bool {
   marks.any(mark => {
     (distances(outline, mark.points) + distances(mark.points, outline)).any(gap => gap <= touching)
   })

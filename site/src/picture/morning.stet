@@ -4,18 +4,20 @@ import ../favors/act { Act, landing_spot }
 import ../favors/favor as performance
 import ../figures/cue { BuildUp, Cue }
 import ../figures/resident as figure
+import ../flyers/flyer
 import ../marker/bubble
 import ../marker/sketch { Sketch }
-import ../marker/surface { Surface }
+import ../marker/surface { Point, Surface }
 import ../rules/cast { Favor, Resident }
-import ../rules/knock_ons { KnockOn }
+import ../rules/knock_ons { Flight, KnockOn }
 import ../rules/stories { story }
 import ../rules/timetable
-import ../rules/yard { Yard, lot_beside }
+import ../rules/yard { Block, Side, Yard, lot_beside }
 import ./camera { Lens, Place }
-import ./easing { pop, ramp }
+import ./course { Course, progress }
+import ./easing { ease, pop, ramp }
 import ./ground { lot_angle }
-import ./stance { Stance, standing }
+import ./stance { Stance, Wall, standing }
 import ../rules/episodes { Episode }
 
 // How far from the courtyard's middle two neighbors' center lines cross.
@@ -39,8 +41,12 @@ fn Morning.home(self, resident: Resident) -> Stance {
 // can be seen. So sorting by it puts a resident in front of the right blocks, and behind the rest.
 pub fn Morning.layer_place(self, resident: Resident) -> Place {
   if resident.is_on_roof() { return @home(resident).middle }
-  lot = @yard.lot_of(resident.home)
-  left_lot = if resident.side == :right { lot } else { lot_beside(lot, :left) }
+  @corner(resident.home, resident.side)
+}
+
+fn Morning.corner(self, block: Block, side: Side) -> Place {
+  lot = @yard.lot_of(block)
+  left_lot = if side == :right { lot } else { lot_beside(lot, :left) }
   Place { z: corner_distance }.turned(lot_angle(left_lot) + pi / 6.0)
 }
 
@@ -114,6 +120,45 @@ pub fn Morning.draw_favor(self, edit sketch: Sketch, favor: Favor) {
   if @emergence(favor.sender) < 0.2 { return }
   sketch.begin(@sill(favor.sender), 240 + Int(favor))
   performance.draw(edit sketch, favor, @act(favor))
+}
+
+// The knock-ons that are in the air, or have landed.
+pub fn Morning.flights(self) -> List<Flight> {
+  KnockOn.all.filter(it => @since_launch(it) >= 0.0).filter_map(it => it.flight(@yard))
+}
+
+// A flyer is sorted with the alley that it's in, or else with the block that it's passing.
+pub fn Morning.flyer_place(self, flight: Flight) -> Place {
+  (knock_on, block) = (flight.knock_on, @home(flight.knock_on.source))
+  place = Course(@yard, flight).at(progress(@yard, knock_on, @ms))
+  across = (place - block.middle).turned(-block.heading).x
+  if across.abs() > Wall.street.half_width {
+    return @corner(block.block, if across < 0.0 { :left } else { :right })
+  }
+
+  if place.y > block.height() { block.middle } else { place }
+}
+
+// Figures face the viewer, so each end of a course is bent to meet its figure as that's drawn.
+fn Morning.flyer_point(self, flight: Flight, along: F64) -> Point {
+  (knock_on, receiver, path) = (flight.knock_on, flight.receiver(), Course(@yard, flight))
+  (from, to) = (flyer.launch_spot(knock_on), flyer.landing_spot(knock_on, receiver))
+  @lens.project(path.at(along))
+    + (@sill(knock_on.source).at(from.0, from.1) - @lens.project(path.from)) * ease(along, 0.3, 0)
+    + (@sill(receiver).at(to.0, to.1) - @lens.project(path.to)) * ease(along, 0.7, 1)
+}
+
+pub fn Morning.draw_flyer(self, edit sketch: Sketch, flight: Flight) {
+  if @emergence(flight.receiver()) < 0.2 { return }
+  (sill, along) = (@sill(flight.receiver()), progress(@yard, flight.knock_on, @ms))
+  sketch.begin(Surface { ..sill, origin: @flyer_point(flight, along) }, 260 + Int(flight.knock_on))
+  for lag in [0.06, 0.09, 0.12, 0.15, 0.18].filter(it => it < along < 1.0) {
+    (x, y) = sketch.surface.locate(@flyer_point(flight, along - lag))
+    sketch.dot(x, y, 6.0 - 22.0 * lag, color: flyer.wake_color(flight.knock_on))
+  }
+
+  (behind, below) = sketch.surface.locate(@flyer_point(flight, along - 0.01))
+  flyer.draw_flying(edit sketch, flight, along, (-below).atan2(-behind), @seconds())
 }
 
 // What the receiver has to say about whatever has just landed.

@@ -4,6 +4,7 @@ import ../figures/resident as figure
 import ../marker/sketch { Mark, Sketch }
 import ../marker/surface { Point }
 import ../rules/cast { Favor, Resident }
+import ../rules/knock_ons { Flight }
 import ../rules/night { Walk }
 import ../rules/walk { block_radius }
 import ../rules/yard { Block, Yard, lot_count }
@@ -34,7 +35,13 @@ pub data Scene {
 }
 
 // Things that stand up are drawn from the furthest to the nearest.
-type Subject = flower(Int) | block(Block) | resident(Morning, Resident) | favor(Morning, Favor)
+type Subject =
+  | flower(Int)
+  | block(Block)
+  | resident(Morning, Resident)
+  | favor(Morning, Favor)
+  | flyer(Morning, Flight)
+
 data Layer { subject: Subject, place: Place }
 
 pub fn Scene.marks(self) -> List<Mark> {
@@ -84,6 +91,7 @@ fn Scene.draw_layer(self, edit sketch: Sketch, layer: Layer) {
     :block(block) => @draw_block(edit sketch, @stance(block))
     :resident(morning, resident) => morning.draw_resident(edit sketch, resident)
     :favor(morning, favor) => morning.draw_favor(edit sketch, favor)
+    :flyer(morning, flight) => morning.draw_flyer(edit sketch, flight)
   }
 }
 
@@ -144,6 +152,10 @@ fn Scene.layers(self) -> List<Layer> {
 
     for it in Favor.all {
       layers.push(Layer { subject: :favor(morning, it), place: morning.layer_place(it.sender) })
+    }
+
+    for it in morning.flights() {
+      layers.push(Layer { subject: :flyer(morning, it), place: morning.flyer_place(it) })
     }
   }
 

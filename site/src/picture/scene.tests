@@ -1,4 +1,5 @@
 import ../marker/sketch { ring }
+import ../rules/knock_ons { KnockOn }
 import ../rules/motion { whereabouts }
 import ../rules/night { Night }
 import ../rules/play { Step, played }
@@ -17,7 +18,7 @@ pub fn morning_scene(yard: Yard, ms: Size, degrees: Int) -> Scene {
   Scene { yard, lens: Lens { ..lens, scale: 1 }, morning_ms: ms }
 }
 
-pub type Part = block(Block) | resident(Resident) | favor(Favor)
+pub type Part = block(Block) | resident(Resident) | favor(Favor) | flyer(KnockOn)
 
 // The marks that a scene makes for one of its parts. A favor's include its sender.
 pub fn marks_of(scene: Scene, part: Part) -> List<Mark> {
@@ -27,6 +28,7 @@ pub fn marks_of(scene: Scene, part: Part) -> List<Mark> {
       :block(block) => part == :block(block)
       :resident(_, resident) => part == :resident(resident)
       :favor(_, favor) => part == :favor(favor)
+      :flyer(_, flight) => part == :flyer(flight.knock_on)
       :flower(_) => false
     }
 

@@ -2,6 +2,7 @@
 import math { pi }
 import ../marker/colors { Color }
 import ../marker/surface { Point, Surface }
+import ../marker/wobble { Xy }
 import ../rules/cast { Resident }
 import ../rules/walk { lot_spot }
 import ../rules/yard { Block, Floor, Lot, Side }
@@ -166,12 +167,26 @@ pub fn Stance.rooftop_size(self) -> (F64, F64) {
   (half_width * widening * roof.top_width, half_depth * widening * roof.top_depth)
 }
 
+fn Stance.sill_place(self, resident: Resident) -> Place {
+  out = F64(resident.side.step)
+  @place(Place {
+    x: if resident.is_on_roof() { 0.62 * out } else { out },
+    y: sill_height(resident.floor),
+  })
+}
+
+// The place that a spot on a resident's drawing stands for, out along their alley.
+pub fn Stance.spot(self, resident: Resident, spot: Xy) -> Place {
+  out = F64(resident.side.step)
+  @sill_place(resident)
+    + Place { x: spot.0 * out, y: spot.1 }.turned(@heading + out * pi / 6.0) * figure_size
+}
+
 // Where a resident is drawn. Figures are flat, like paper puppets. They always face the viewer, and
 // flip to point across their alley.
 pub fn Stance.sill(self, lens: Lens, resident: Resident) -> Surface {
   out = F64(resident.side.step)
-  x = if resident.is_on_roof() { 0.62 * out } else { out }
-  origin = lens.project(@place(Place { x, y: sill_height(resident.floor) }))
+  origin = lens.project(@sill_place(resident))
 
   // The alley's angle is rounded to an hour of the clock, so that both its sides flip together.
   alley_hour = (@heading * 6.0 / pi + out).round().floor_mod(12.0)

@@ -1,0 +1,71 @@
+// Draws what flies in a knock-on.
+import math { pi }
+import ../favors/cat { biscuit, legs }
+import ../favors/hat { top_hat }
+import ../figures/creatures { gerald }
+import ../figures/props { bubble_radius, soap_bubble, waltz, waltz_radius }
+import ../marker/colors { Color, brown, orange, plum, slate, white }
+import ../marker/sketch { Sketch }
+import ../marker/wobble { Xy }
+import ../rules/cast { Resident }
+import ../rules/knock_ons { Flight, KnockOn }
+
+// Where a flyer's middle is as it sets off, measured from its source's sill.
+pub table launch_spot(knock_on: KnockOn) -> Xy {
+  :gerald => (26, 46)
+  :cat    => (0, 76)
+  :bubble => (89, 91)
+  :waltz  => (90, 80)
+  :hat    => (0, 60)
+}
+
+// Where it is as it lands, measured from its receiver's sill.
+pub table landing_spot(knock_on: KnockOn, receiver: Resident) -> Xy {
+  :gerald | :trombonist  => (69, 61)
+  :gerald | :captain     => (54, 40)
+  :gerald | _            => (59, 40)
+  :cat    | :banker      => (52, 22)
+  :cat    | :chimney     => (0, 62)
+  :cat    | :granny      => (62, 38)
+  :cat    | _            => (34, 42)
+  :bubble | :grump       => (92, 30)
+  :bubble | _            => (70, 48)
+  :waltz  | _            => (72, 50)
+  :hat    | :banker      => (38, 76)  // His block leans out over him.
+  :hat    | :weathercock => (12, 72)
+  :hat    | _            => (64, 33)
+}
+
+// The color of the drops, fur, suds, notes or soot that it leaves in its wake.
+pub table wake_color(knock_on: KnockOn) -> Color {
+  :gerald => brown
+  :cat    => orange
+  :bubble => white
+  :waltz  => plum
+  :hat    => slate
+}
+
+// Draws it round the surface's origin, `along` its flight from 0 to 1, and going toward `heading`.
+pub fn draw_flying(edit sketch: Sketch, flight: Flight, along: F64, heading: F64, seconds: F64) {
+  match flight.knock_on {
+    :gerald => {
+      // He's small, and the camera has drawn back.
+      size = 1.0 + 0.8 * (pi * along).sin()
+      sketch.surface = sketch.surface.turned(heading).scaled(size, -size)
+      gerald(edit sketch)
+    }
+    :cat => {
+      half_turns = if flight.receiver() == :chimney { 4.5 } else { 4.0 }
+      sketch.surface = sketch.surface.turned(half_turns * pi * along).scaled(-1, 1).moved(0, -20)
+      legs(edit sketch, (seconds * 24.0).sin())
+      biscuit(edit sketch, orange, true, seconds)
+    }
+    :bubble => soap_bubble(edit sketch, (0, 0), bubble_radius, seconds)
+    :waltz => waltz(edit sketch, (0, 0), waltz_radius, seconds)
+    :hat => {
+      half_turns = if flight.receiver() == :magician { 5.0 } else { 4.0 }
+      sketch.surface = sketch.surface.turned(half_turns * pi * along).moved(0, -15)
+      top_hat(edit sketch, 1)
+    }
+  }
+}

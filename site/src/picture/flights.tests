@@ -1,0 +1,118 @@
+// Where and when each of the twenty knock-ons is drawn on its way.
+import ../marker/sketch { Mark }
+import ../marker/surface { Point }
+import ../rules/knock_ons { Flight, KnockOn, all_flights }
+import ../rules/timetable { knock_on_turn, launch_ms, nightfall_ms }
+import ../rules/yard { Block, Yard, lot_count, placed }
+import ./build_ups { is_flyer }
+import ./camera { Place }
+import ./course { Course }
+import ./landings { touches }
+import ./scene { Scene, distance, marks_of, middle_of, morning_scene }
+import ./snapshot { setting }
+import ./stance { Stance, standing }
+
+// A courtyard that has the flight, with its ring moved along by some lots.
+fn staging(flight: Flight, shift: Size) -> Yard {
+  var yard = Yard()
+  for lot, block in setting(:knock_on(flight)).blocks {
+    yard = placed(yard, block, (lot + shift) % lot_count)
+  }
+
+  yard
+}
+
+// At 0 degrees, the viewer is looking straight into the alley where it lands.
+pub fn flight_scene(
+  flight: Flight,
+  since_landing_ms: Int,
+  degrees: Int = 0,
+  shift: Size = 0,
+) -> Scene {
+  yard = staging(flight, shift)
+  ms = knock_on_turn(yard, flight.knock_on).landing_ms + since_landing_ms
+  morning_scene(
+    yard,
+    ms,
+    60 * yard.lot_of(flight.block) + 30 * flight.receiver().side.step + degrees,
+  )
+}
+
+// This leaves out the dots of its wake.
+pub fn body_of(knock_on: KnockOn, marks: [Mark]) -> List<Point> {
+  marks.filter(it => is_flyer(knock_on, it) and it.points.size > 2).flat_map(it => it.points)
+}
+
+pub fn flyer_in(scene: Scene, knock_on: KnockOn) -> List<Point> {
+  body_of(knock_on, marks_of(scene, :flyer(knock_on)))
+}
+
+const flying_ms = 2200
+
+test "from every side, a flyer sets off from just where its mishap had it" {
+  (flight, degrees) = (each(all_flights()), 30 * each(0..12))
+  knock_on = flight.knock_on
+  before = flight_scene(flight, -flying_ms - 1, degrees: degrees)
+  waiting = marks_of(before, :resident(knock_on.source)) + marks_of(before, :favor(knock_on.favor))
+  flying = flyer_in(flight_scene(flight, -flying_ms, degrees: degrees), knock_on)
+  expect flyer_in(before, knock_on).is_empty()
+
+  // The cat is being whirled from side to side.
+  expect distance(middle_of(body_of(knock_on, waiting)), middle_of(flying))
+    < (if knock_on == :cat { 36.0 } else { 6.0 })
+}
+
+test "as a knock-on lands it touches its receiver, on every lot and from every side" {
+  flight = each(all_flights())
+  scene = flight_scene(flight, -1, degrees: 30 * each(0..12), shift: each(0..lot_count))
+  expect touches(flyer_in(scene, flight.knock_on), marks_of(scene, :resident(flight.receiver())))
+}
+
+test "a flyer gets there without a jump, and not before its last half second" {
+  flight = each(all_flights())
+  var last = middle_of(flyer_in(flight_scene(flight, -flying_ms), flight.knock_on))
+  for since in -flying_ms..0 by 20 {
+    scene = flight_scene(flight, since)
+    body = flyer_in(scene, flight.knock_on)
+    expect distance(last, middle_of(body)) < 12.0
+    expect since > -500 or not touches(body, marks_of(scene, :resident(flight.receiver())))
+    last = middle_of(body)
+  }
+}
+
+// How far a place is from a block's walls, as if they went on up to the top of its roof.
+fn gap_to(stance: Stance, place: Place) -> F64 {
+  y = min(place.y, stance.rooftop().y)
+  middle = stance.place(Place { y })
+  corner = (stance.place(Place { x: 1, y, z: 1 }) - middle).turned(-stance.heading)
+  offset = (place - middle).turned(-stance.heading)
+  max(0.0, offset.x.abs() - corner.x).hypot(max(0.0, offset.z.abs() - corner.z)).hypot(offset.y)
+}
+
+table half_size(knock_on: KnockOn) -> F64 {
+  :gerald or :hat => 17
+  :cat            => 24
+  :bubble         => 44
+  :waltz          => 36
+}
+
+test "a flyer keeps clear of every block, all the way" {
+  flight = each(all_flights())
+  yard = staging(flight, each(0..lot_count))
+  for step in 0..=200 {
+    place = Course(yard, flight).at(F64(step) / 200.0)
+    for block in Block.all {
+      expect gap_to(standing(block, yard.lot_of(block)), place) > half_size(flight.knock_on)
+    }
+  }
+}
+
+test "every mark is somewhere, from a knock-on's launch until night" {
+  set_time_limit(120s)
+  flight = each(all_flights())
+  yard = staging(flight, 0)
+  for ms in launch_ms(yard, flight.knock_on)..nightfall_ms(yard) by 100 {
+    marks = morning_scene(yard, ms, ms / 10).marks()
+    expect marks.all(mark => mark.points.all(point => point.x.is_finite() and point.y.is_finite()))
+  }
+}
