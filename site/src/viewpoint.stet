@@ -17,13 +17,13 @@ var closeness = 0.0
 
 // If `cuts`, the camera jumps from shot to shot, for those who'd rather it didn't swing.
 pub fn advance(play: Play, ms: Size, cuts: Bool) {
-  share = if cuts { 1.0 } else { 1.0 - (-F64(ms) / 330.0).exp() }
+  share = director.swing(ms, cuts)
   if @is_held {
     @camera = @camera.toward(Camera { ..@camera, closeness: @closeness }, share)
     @camera.turn -= @coasting * F64(ms) * radians_per_pixel
     @coasting *= (-F64(ms) / 300.0).exp()
   } else {
-    @camera = @camera.toward(director.shot(play, @camera), share)
+    @camera = @camera.toward(director.shot(play, @camera, cuts), share)
   }
 }
 

@@ -1,6 +1,6 @@
 // Things that are drawn both as a knock-on builds up and after it has flown.
 import math { tau }
-import ../marker/colors { Color, crimson, navy, pink, plum, sky, slate, white, yellow }
+import ../marker/colors { Color, crimson, lamplight, navy, pink, plum, sky, slate, white, yellow }
 import ../marker/sketch { Sketch, ring }
 import ../marker/wobble { Xy }
 import ../picture/easing { cycle, hump }
@@ -35,6 +35,11 @@ pub const waltz_radius = 36.0
 // A stave that chases its own tail, with notes dancing round it.
 pub fn waltz(edit sketch: Sketch, middle: Xy, radius: F64, seconds: F64) {
   turn = seconds * 2.0
+  sketch.blob(
+    ring(middle.0, middle.1, radius, radius * 0.85, 12),
+    lamplight.mixed(white, 0.5),
+    width: 0,
+  )
   for share in [0.6, 0.8, 1.0] {
     sketch.curve(arc(middle, radius * share, radius * share * 0.8, turn, turn + 5.2), color: plum)
   }

@@ -47,11 +47,15 @@ pub table wake_color(knock_on: KnockOn) -> Color {
 
 // Draws it round the surface's origin, `along` its flight from 0 to 1, and going toward `heading`.
 pub fn draw_flying(edit sketch: Sketch, flight: Flight, along: F64, heading: F64, seconds: F64) {
+  // These three are small, and the camera has drawn back.
+  if flight.knock_on is :gerald | :cat | :hat {
+    size = 1.0 + 0.6 * (pi * along).sin()
+    sketch.surface = sketch.surface.scaled(size, size)
+  }
+
   match flight.knock_on {
     :gerald => {
-      // He's small, and the camera has drawn back.
-      size = 1.0 + 0.8 * (pi * along).sin()
-      sketch.surface = sketch.surface.turned(heading).scaled(size, -size)
+      sketch.surface = sketch.surface.turned(heading).scaled(1, -1)
       gerald(edit sketch)
     }
     :cat => {

@@ -13,7 +13,7 @@ import ./scene {
 import ./snapshot { setting }
 
 // A close shot shows at least this much on any canvas, and here a pixel is a unit.
-const frame = Point { x: 370, y: 335 }
+pub const frame = Point { x: 370, y: 335 }
 
 fn crying(yard: Yard, episode: Episode, since_ms: Size) -> Scene {
   ms = timetable.turn(yard, episode).landing_ms + since_ms
@@ -30,6 +30,14 @@ fn could_be_face(mark: Mark) -> Bool {
 
 fn overlaps(one: Mark, other: Mark) -> Bool {
   one.points.any(point => other.covers(point)) or other.points.any(point => one.covers(point))
+}
+
+pub fn hidden_faces(scene: Scene) -> List<Point> {
+  bubble = marks_of_speech(scene).filter(mark => mark.fill is not none)
+  expect bubble.size == 2
+  marks_of_cast(scene)
+    .filter(it => could_be_face(it) and bubble.any(part => overlaps(part, it)))
+    .map(it => middle_of(it.points))
 }
 
 test "everyone with a face has a mark that's taken for one" {
@@ -49,13 +57,7 @@ test "in the camera's own shots of any courtyard, a bubble touches no face" {
   episode = each(episodes(yard))
 
   // It's largest at 340 ms.
-  for since_ms in 220..4000 by 120 {
-    scene = crying(yard, episode, since_ms)
-    bubble = marks_of_speech(scene).filter(mark => mark.fill is not none)
-    hidden = marks_of_cast(scene)
-      .filter(it => could_be_face(it) and bubble.any(part => overlaps(part, it)))
-    expect bubble.size == 2 and hidden.map(it => middle_of(it.points)) == []
-  }
+  for since_ms in 220..4000 by 120 { expect hidden_faces(crying(yard, episode, since_ms)) == [] }
 }
 
 fn gap_to(scene: Scene, resident: Resident, point: Point) -> F64 {

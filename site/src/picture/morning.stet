@@ -127,16 +127,19 @@ pub fn Morning.flights(self) -> List<Flight> {
   KnockOn.all.filter(it => @since_launch(it) >= 0.0).filter_map(it => it.flight(@yard))
 }
 
-// A flyer is sorted with the alley that it's in, or else with the block that it's passing.
+// A flyer is sorted with the alley that it's in, or the roof that it's over. Out in the street,
+// it's in front of its block just when the street wall can be seen.
 pub fn Morning.flyer_place(self, flight: Flight) -> Place {
-  (knock_on, block) = (flight.knock_on, @home(flight.knock_on.source))
+  (knock_on, stance) = (flight.knock_on, @home(flight.knock_on.source))
   place = Course(@yard, flight).at(progress(@yard, knock_on, @ms))
-  across = (place - block.middle).turned(-block.heading).x
-  if across.abs() > Wall.street.half_width {
-    return @corner(block.block, if across < 0.0 { :left } else { :right })
+  offset = (place - stance.middle).turned(-stance.heading)
+  beside = if offset.x.abs() > Wall.street.half_width {
+    @corner(stance.block, if offset.x < 0.0 { :left } else { :right })
+  } else {
+    stance.middle
   }
 
-  if place.y > block.height() { block.middle } else { place }
+  if offset.z > Wall.left.half_width { beside + stance.middle * 0.5 } else { beside }
 }
 
 // Figures face the viewer, so each end of a course is bent to meet its figure as that's drawn.
