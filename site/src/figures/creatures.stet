@@ -118,6 +118,12 @@ pub fn parrot(edit sketch: Sketch, cue: Cue) {
   sketch.tube([(10, 19), (36, 19)], brown, 3)
   bark = if cue.got is none { 0.0 } else { hump(cue.since.floor_mod(0.9), 0, 0.35) }
   sketch.surface = sketch.surface.moved(22, 22).turned(-0.45 * bark)
+  is_ousted = cue.hit_by() is not none
+  if is_ousted {
+    swing = 2.25 * pop(cue.since_knock_on, 0, 0.4) + 0.08 * (cue.since_knock_on * 5.0).sin()
+    sketch.surface = sketch.surface.moved(4.0 * swing, -2.5 * swing).turned(-swing).scaled(-1, 1)
+  }
+
   sketch.shape([(-4, 8), (-22, -14), (-11, -14), (4, 4)], blue)
   sketch.oval(0, 16, 12, 17, green)
   sketch.blob([(0, 26), (-14.0 - 16.0 * bark, 22.0 + 16.0 * bark), (-13, 4), (1, 12)], yellow)
@@ -125,5 +131,9 @@ pub fn parrot(edit sketch: Sketch, cue: Cue) {
   sketch.shape([(13, 35), (21, 32.0 - 7.0 * bark), (12, 30)], yellow, width: 2)
   sketch.blob([(12, 44), (22, 43), (25, 33), (14, 36)], yellow, width: 2.2)
   sketch.dot(6, 41, 4.2, color: white)
-  if cue.got is none { sketch.line([(3, 41), (9, 40)], width: 1.8) } else { sketch.dot(7, 41, 2) }
+  if cue.got is none and not is_ousted {
+    sketch.line([(3, 41), (9, 40)], width: 1.8)
+  } else {
+    sketch.dot(7, 41, 2)
+  }
 }

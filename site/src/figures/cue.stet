@@ -1,5 +1,6 @@
 import ../picture/easing { ramp }
 import ../rules/cast { Favor }
+import ../rules/knock_ons { KnockOn }
 
 // How near a mishap is to setting off its knock-on. One that sets off nothing keeps the defaults.
 pub data BuildUp {
@@ -31,6 +32,13 @@ pub data Cue {
   got: Favor? = none,
   since: F64 = 0.0,
   build_up: BuildUp = BuildUp {},
+  // The knock-on that has set off for them, and the seconds since it landed, which begin negative.
+  knock_on: KnockOn? = none,
+  since_knock_on: F64 = 0.0,
+}
+
+pub fn Cue.hit_by(self) -> KnockOn? {
+  if @since_knock_on < 0.0 { none } else { @knock_on }
 }
 
 // A shudder from -1 to 1, which starts when something arrives and soon dies away.

@@ -71,7 +71,7 @@ pub fn gramophone(edit sketch: Sketch, cue: Cue) {
 
 pub fn chimney(edit sketch: Sketch, cue: Cue) {
   strain = cue.build_up.strain()
-  if strain < 0.6 { smoke(edit sketch, cue, ramp(strain, 0.6, 0.3)) }
+  if strain < 0.6 and cue.hit_by() is none { smoke(edit sketch, cue, ramp(strain, 0.6, 0.3)) }
   if strain > 0.0 {
     for side in [-1.0, 1.0] {
       fumes(edit sketch, (18.0 * side, 44), (34.0 * side, 10), 11.0 * strain, cue.seconds * 2.0)

@@ -1,15 +1,16 @@
 // The people who wait at their windows.
+import math { pi }
 import ../marker/colors {
   Color, brown, cocoa, crimson, gray, green, mint, navy, olive, orange, peach, pink, plum, sky,
   slate, soot, tan, white, yellow,
 }
 import ../marker/sketch { Sketch, ring }
-import ../picture/easing { cycle, hump, ramp }
+import ../picture/easing { blend, cycle, ease, hump, pop, ramp }
 import ./cue { Cue }
 import ./person { Look, arm, lean_out, mustache, spectacles }
 import ./props { bubble_radius, soap_bubble }
 
-fn cup(edit sketch: Sketch, color: Color) {
+pub fn cup(edit sketch: Sketch, color: Color) {
   sketch.shape([(46, 34), (68, 34), (65, 16), (49, 16)], color)
 }
 
@@ -17,14 +18,27 @@ pub fn grump(edit sketch: Sketch, cue: Cue) {
   look = Look { skin: peach, shirt: slate, hair: :bald, hair_color: gray, nose: 7.5 }
   cup(edit sketch, white)
   arm(edit sketch, look, (45, 23))
-  lean_out(edit sketch, look, if cue.got == :shave { :startled } else { :grumpy }, cue.seconds)
+  if cue.hit_by() == :gerald {
+    sketch.surface = sketch.surface.turned(0.2 * pop(cue.since_knock_on, 0, 0.4))
+  }
+
+  is_put_out = cue.got == :shave or cue.hit_by() is not none
+  lean_out(edit sketch, look, if is_put_out { :startled } else { :grumpy }, cue.seconds)
 }
 
 pub fn nurse(edit sketch: Sketch, cue: Cue) {
   look = Look { skin: cocoa, shirt: mint, hair: :curls, hair_color: soot, nose: 4 }
   cup(edit sketch, yellow)
   arm(edit sketch, look, (45, 23))
-  lean_out(edit sketch, look, if cue.got is none { :wistful } else { :delighted }, cue.seconds)
+  mood: person.Mood = if cue.hit_by() is not none {
+    :grumpy
+  } else if cue.got is none {
+    :wistful
+  } else {
+    :delighted
+  }
+
+  lean_out(edit sketch, look, mood, cue.seconds)
   sketch.shape([(-11, 20), (10, 21), (13, 35), (-15, 34)], white)
   sketch.line([(-5, 27), (3, 27), (-1, 27), (-1, 24), (-1, 31)], color: crimson, width: 2.4)
 }
@@ -34,7 +48,13 @@ pub fn trombonist(edit sketch: Sketch, cue: Cue) {
   sill = sketch.surface
   slide = 76.0 + 9.0 * (cue.seconds * 3.0).sin() + 14.0 * cue.jolt()
   arm(edit sketch, look, (slide - 22.0, 24))
-  lean_out(edit sketch, look, :dozing, cue.seconds)
+  is_blocked = cue.hit_by() is not none
+  lean_out(edit sketch, look, if is_blocked { :startled } else { :dozing }, cue.seconds)
+  if is_blocked {
+    cheek = (11.0 + (cue.seconds * 8.0).sin()) * pop(cue.since_knock_on, -0.1, 0.5)
+    sketch.oval(-4, -11, cheek, cheek, look.skin.mixed(crimson, 0.4))
+  }
+
   sketch.blob([(-21, 12), (-12, 24), (10, 25), (15, 17), (-4, 16)], crimson)
   sketch.surface = sill
   sketch.tube(
@@ -47,6 +67,7 @@ pub fn trombonist(edit sketch: Sketch, cue: Cue) {
     [(53, 67), (69, 63), (80, 49), (65, 54)],
     if cue.got == :coffee { brown } else { orange },
   )
+  if is_blocked { return }
   if cue.got is none or cue.build_up.has_flown() {
     notes(edit sketch, 70, 68, cue.seconds * 0.4, 1)
   } else {
@@ -105,16 +126,29 @@ pub fn notes(edit sketch: Sketch, x: F64, y: F64, time: F64, count: Int) {
 
 pub fn captain(edit sketch: Sketch, cue: Cue) {
   look = Look { skin: olive, shirt: navy, hair: :short, hair_color: white, nose: 6.5 }
-  lean_out(edit sketch, look, if cue.got == :coffee { :startled } else { :dozing }, cue.seconds)
+
+  // He holds out his cap when he hears Gerald coming.
+  doff = if cue.knock_on == :gerald { ease(cue.since_knock_on, -0.9, -0.3) } else { 0.0 }
+  if doff > 0.0 {
+    arm(edit sketch, look, (blend(40, 53, doff), blend(60, 22, doff)))
+  }
+
+  mood: person.Mood = if cue.hit_by() == :gerald {
+    :delighted
+  } else if cue.got == :coffee {
+    :startled
+  } else {
+    :dozing
+  }
+
+  lean_out(edit sketch, look, mood, cue.seconds)
   sketch.blob(
     [(0, -16), (12, -13), (25, -13), (24, -24), (8, -24)],
     if cue.got == :coffee { brown } else { olive },
   )
   for (x, y) in ring(15, -19, 7, 2.5, 5) { sketch.dot(x, y, 0.9) }
-  sketch.surface = sketch.surface.moved(
-    0,
-    if cue.got == :coffee { 26.0 * hump(cue.since, 0, 0.8) + 3.0 } else { 0.0 },
-  )
+  leap = if cue.got == :coffee { 26.0 * hump(cue.since, 0, 0.8) + 3.0 } else { 0.0 }
+  sketch.surface = sketch.surface.moved(52.0 * doff, leap - 13.0 * doff).turned(-pi * doff)
   sketch.blob([(-17, 14), (-20, 26), (2, 31), (19, 27), (14, 15)], white)
   sketch.tube([(-16, 13), (6, 15), (24, 12)], navy, 3)
   sketch.dot(4, 23, 3.2, color: yellow)
@@ -171,6 +205,7 @@ pub fn diver(edit sketch: Sketch, cue: Cue) {
 
 pub fn banker(edit sketch: Sketch, cue: Cue) {
   look = Look { skin: peach, shirt: soot, hair: :bald, hair_color: slate, nose: 6 }
+  if cue.hit_by() == :cat { return hauled_by_the_tie(edit sketch, look, cue) }
   sketch.curve([(42, 22), (47, 27), (50, 20), (50, -24)])
   sketch.shape([(44, 8), (56, 8), (50, -20)], navy)
   arm(edit sketch, look, (47, 17))
@@ -179,13 +214,30 @@ pub fn banker(edit sketch: Sketch, cue: Cue) {
   sketch.shape([(-1, -19), (3, -34), (-3, -40), (-6, -32)], crimson, width: 2)
 }
 
+// Only his umbrella, which is hooked on the window, keeps him in.
+fn hauled_by_the_tie(edit sketch: Sketch, look: Look, cue: Cue) {
+  pull = pop(cue.since_knock_on, 0, 0.5)
+  sketch.curve([(-12, 50), (-9, 58), (-3, 53), (22, 14)])
+  sketch.shape([(-3, 42), (7, 48), (18, 20)], navy)
+  sketch.tube([(-2, 8), (26.0 * pull, 12)], look.shirt, 16)
+  sketch.surface = sketch.surface.moved(20.0 * pull, 4.0 * pull).turned(-0.65 * pull)
+  lean_out(edit sketch, look, :startled, cue.seconds)
+  mustache(edit sketch, slate)
+}
+
 pub fn granny(edit sketch: Sketch, cue: Cue) {
   look = Look { skin: olive, shirt: plum, hair: :bun, hair_color: white, nose: 4.5 }
   sketch.blob(
     [(36, 20), (60, 19), (84, 20), (82, 12), (84, 5), (60, 5), (36, 5), (38, 12)],
     crimson,
   )
-  pat = if cue.got is none { 16.0 } else { 36.0 + 5.0 * (cue.since * 6.0).sin() }
+  has_company = cue.got is not none or cue.hit_by() is not none
+  pat = if has_company {
+    36.0 + 5.0 * (max(cue.since, cue.since_knock_on) * 6.0).sin()
+  } else {
+    16.0
+  }
+
   arm(edit sketch, look, (43, pat))
   lean_out(edit sketch, look, :dozing, cue.seconds)
   spectacles(edit sketch)

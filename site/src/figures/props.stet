@@ -62,6 +62,15 @@ pub fn quaver(edit sketch: Sketch, x: F64, y: F64, color: Color) {
   sketch.oval(x, y, 5.5, 4.5, color, width: 2)
 }
 
+pub fn star(edit sketch: Sketch, x: F64, y: F64, size: F64) {
+  (tips, roots) = (ring(x, y, size, size, 10), ring(x, y, size / 2.0, size / 2.0, 10))
+  sketch.shape(
+    List.filled_by(10, i => if i % 2 == 0 { tips[i] } else { roots[i] }),
+    yellow,
+    width: 1.4,
+  )
+}
+
 // Smoke that rises from a spot.
 pub fn fumes(edit sketch: Sketch, from: Xy, drift: Xy, size: F64, seconds: F64) {
   for i in 0..3 {

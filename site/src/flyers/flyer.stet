@@ -1,6 +1,7 @@
 // Draws what flies in a knock-on.
 import math { pi }
 import ../favors/cat { biscuit, legs }
+import ../favors/favor { hearts }
 import ../favors/hat { top_hat }
 import ../figures/creatures { gerald }
 import ../figures/props { bubble_radius, soap_bubble, waltz, waltz_radius }
@@ -9,6 +10,9 @@ import ../marker/sketch { Sketch }
 import ../marker/wobble { Xy }
 import ../rules/cast { Resident }
 import ../rules/knock_ons { Flight, KnockOn }
+import ../rules/sequels { sequel }
+import ./landed_cat
+import ./landed_gerald
 
 // Where a flyer's middle is as it sets off, measured from its source's sill.
 pub table launch_spot(knock_on: KnockOn) -> Xy {
@@ -22,7 +26,7 @@ pub table launch_spot(knock_on: KnockOn) -> Xy {
 // Where it is as it lands, measured from its receiver's sill.
 pub table landing_spot(knock_on: KnockOn, receiver: Resident) -> Xy {
   :gerald | :trombonist  => (69, 61)
-  :gerald | :captain     => (54, 40)
+  :gerald | :captain     => (74, 34)
   :gerald | _            => (59, 40)
   :cat    | :banker      => (52, 22)
   :cat    | :chimney     => (0, 62)
@@ -70,6 +74,21 @@ pub fn draw_flying(edit sketch: Sketch, flight: Flight, along: F64, heading: F64
       half_turns = if flight.receiver() == :magician { 5.0 } else { 4.0 }
       sketch.surface = sketch.surface.turned(half_turns * pi * along).moved(0, -15)
       top_hat(edit sketch, 1)
+    }
+  }
+}
+
+// Draws it on its receiver's sill, some seconds after it has landed.
+pub fn draw_landed(edit sketch: Sketch, flight: Flight, since: F64) {
+  if since > 0.9 and sequel(flight).ending == :better { hearts(edit sketch, 200, since) }
+  receiver = flight.receiver()
+  match flight.knock_on {
+    :gerald => landed_gerald.draw(edit sketch, receiver, since)
+    :cat => landed_cat.draw(edit sketch, receiver, since)
+    else => {
+      (x, y) = landing_spot(flight.knock_on, receiver)
+      sketch.surface = sketch.surface.moved(x, y)
+      draw_flying(edit sketch, flight, 1, 0, since)
     }
   }
 }

@@ -80,6 +80,14 @@ test "a flyer gets there without a jump, and not before its last half second" {
   }
 }
 
+test "from every side, Gerald, the cat and the hat stay with their receivers until night" {
+  flight = each(all_flights().filter(it => it.knock_on is :gerald | :cat | :hat))
+  scene = flight_scene(flight, each(0, 1000, 7900), degrees: 30 * each(0..12))
+  receiver = marks_of(scene, :resident(flight.receiver()))
+  expect flyer_in(scene, flight.knock_on).size > 0
+  expect marks_of(scene, :flyer(flight.knock_on)).any(it => touches(it.points, receiver))
+}
+
 // How far a place is from a block's walls, as if they went on up to the top of its roof.
 fn gap_to(stance: Stance, place: Place) -> F64 {
   y = min(place.y, stance.rooftop().y)

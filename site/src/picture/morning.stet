@@ -33,6 +33,10 @@ fn Morning.since_landing(self, favor: Favor) -> F64 {
   F64(@ms - timetable.landing_ms(favor)) / 1000.0
 }
 
+fn Morning.since_arrival(self, episode: Episode) -> F64 {
+  F64(@ms - timetable.turn(@yard, episode).landing_ms) / 1000.0
+}
+
 fn Morning.home(self, resident: Resident) -> Stance {
   standing(resident.home, @yard.lot_of(resident.home))
 }
@@ -83,14 +87,16 @@ fn Morning.build_up(self, favor: Favor) -> BuildUp {
 }
 
 fn Morning.cue(self, resident: Resident) -> Cue {
+  var cue = Cue { seconds: @seconds() }
   for favor in Favor.all {
     since = @since_landing(favor)
     if since >= 0.0 and favor.delivery(@yard).receiver() == resident {
-      return Cue { seconds: @seconds(), got: favor, since, build_up: @build_up(favor) }
+      cue = Cue { ..cue, got: favor, since, build_up: @build_up(favor) }
     }
   }
 
-  Cue { seconds: @seconds() }
+  flight = @flights().first_where(it => it.receiver() == resident) else return cue
+  Cue { ..cue, knock_on: flight.knock_on, since_knock_on: @since_arrival(:knock_on(flight)) }
 }
 
 pub fn Morning.draw_resident(self, edit sketch: Sketch, resident: Resident) {
@@ -154,7 +160,12 @@ fn Morning.flyer_point(self, flight: Flight, along: F64) -> Point {
 pub fn Morning.draw_flyer(self, edit sketch: Sketch, flight: Flight) {
   if @emergence(flight.receiver()) < 0.2 { return }
   (sill, along) = (@sill(flight.receiver()), progress(@yard, flight.knock_on, @ms))
-  sketch.begin(Surface { ..sill, origin: @flyer_point(flight, along) }, 260 + Int(flight.knock_on))
+  sketch.begin(sill, 260 + Int(flight.knock_on))
+  if along == 1.0 {
+    return flyer.draw_landed(edit sketch, flight, @since_arrival(:knock_on(flight)))
+  }
+
+  sketch.surface = Surface { ..sill, origin: @flyer_point(flight, along) }
   for lag in [0.06, 0.09, 0.12, 0.15, 0.18].filter(it => it < along < 1.0) {
     (x, y) = sketch.surface.locate(@flyer_point(flight, along - lag))
     sketch.dot(x, y, 6.0 - 22.0 * lag, color: flyer.wake_color(flight.knock_on))
@@ -167,7 +178,7 @@ pub fn Morning.draw_flyer(self, edit sketch: Sketch, flight: Flight) {
 // What the receiver has to say about whatever has just landed.
 pub fn Morning.draw_cry(self, edit sketch: Sketch) {
   episode = timetable.episode_at(@yard, @ms) else return
-  since = F64(@ms - timetable.turn(@yard, episode).landing_ms) / 1000.0
+  since = @since_arrival(episode)
   if since < 0.2 { return }
   receiver = episode.receiver()
   (x, y, rise) = cry_spot(episode)
@@ -181,11 +192,12 @@ fn cry_spot(episode: Episode) -> (F64, F64, F64) {
   match (episode.receiver(), episode) {
     // These go below, since above there's a spout, a cat in mid leap, or a cat on a plank.
     (:trombonist, _) => (48, 14, -22)
-    (:parrot, _) => (34, 4, -32)
+    (:parrot, :favor(_)) => (34, 4, -32)
     (:goldfish, :knock_on(_)) => (54, 14, -22)
-    // These leave room to loop the loop, and to wear a cat.
+    // These leave room to loop the loop, to wear a cat, and to hang from a perch.
     (:goldfish, :favor(delivery)) if delivery.favor == :coffee => (44, 86, 26)
     (:banker, _) => (60, 60, 34)
+    (:parrot, _) => (86, 2, 24)
     // Nobody lives below the first floor.
     (speaker, _) if speaker.floor == 1 => (34, 4, -32)
     (speaker, _) if speaker.is_on_roof() => (38, 62, 26)

@@ -2,7 +2,7 @@ import ../marker/colors { brown, orange }
 import ../marker/letters { can_write }
 import ../marker/surface { Point, is_inside }
 import ../rules/cast { Delivery }
-import ../rules/yard { Swap, placed, shuffled }
+import ../rules/yard { Swap, all_rings, placed, shuffled }
 import ./camera { Camera }
 import ./director { close_shot }
 
@@ -78,4 +78,18 @@ test "the cat is drawn on Mr. Dunn's head when he's the one across the alley" {
   morning.draw_favor(edit sketch, :cat)
   crown = morning.sill(:banker).at(24, 72)
   expect sketch.marks.any(mark => mark.fill == orange and is_inside(crown, mark.points))
+}
+
+test "in any courtyard, a knock-on is felt by its receiver alone, from the moment that it lands" {
+  (yard, knock_on) = (each(all_rings()), each(KnockOn.all))
+  landing = timetable.knock_on_turn(yard, knock_on).landing_ms
+  receivers: List<Resident> = if knock_on.flight(yard) is some(flight) {
+    [flight.receiver()]
+  } else {
+    []
+  }
+
+  expect Resident.all.all(it => seen_from(0, yard, landing - 1).cue(it).hit_by() != knock_on)
+  expect Resident.all.filter(it => seen_from(0, yard, landing).cue(it).hit_by() == knock_on)
+    == receivers
 }
