@@ -4,7 +4,7 @@ import ../marker/colors {
   blue, brown, crimson, green, ink, orange, pink, sand, sky, tan, white, yellow,
 }
 import ../marker/sketch { Sketch }
-import ../picture/easing { hump, pop }
+import ../picture/easing { cycle, hump, pop }
 import ./cue { Cue }
 import ./person
 import ./props { arc, burst }
@@ -13,12 +13,18 @@ pub fn bulldog(edit sketch: Sketch, cue: Cue) {
   sketch.blob([(-10, 1), (-6, 24), (14, 34), (30, 20), (20, 0)], tan)
   for x in [14.0, 32.0] { sketch.oval(x, 2, 8, 5.5, white) }
   sketch.tube([(6, 27), (17, 16), (33, 17)], crimson, 5)
-  sketch.surface = sketch.surface.moved(26, 40).turned(0.12 * cue.jolt())
+  howl = if cue.hit_by() is none { 0.0 } else { pop(cue.since_knock_on, 0, 0.5) }
+  sketch.surface = sketch.surface.moved(26, 40).turned(0.12 * cue.jolt() + 0.55 * howl)
   sketch.blob([(10, 16), (23, 21), (28, 9)], brown)
   sketch.oval(0, 0, 24, 20, tan)
   sketch.blob([(-9, 17), (-22, 21), (-28, 4), (-18, 7)], brown)
-  sketch.oval(11, -17, 14, 7, white)
-  lick = if cue.got is none {
+  gape = howl * (11.0 + 3.0 * (cue.seconds * 5.0).sin())
+  sketch.oval(11, -17.0 - gape, 14, 7, white)
+  if gape > 0.0 {
+    sketch.oval(11, -17, 10, gape, crimson.mixed(ink, 0.5), width: 2)
+  }
+
+  lick = if cue.got is none or howl > 0.0 {
     0.0
   } else {
     pop(cue.since, 0.3, 0.7) * (1.0 + 0.25 * (cue.since * 9.0).sin())
@@ -42,7 +48,16 @@ pub fn bulldog(edit sketch: Sketch, cue: Cue) {
 
   sketch.oval(12, -1, 6, 4, ink)
   sketch.surface = sketch.surface.moved(2, 5)
-  person.eyes(edit sketch, if cue.got == :kiss { :delighted } else { :grumpy })
+  person.eyes(
+    edit sketch,
+    if howl > 0.0 { :wistful } else if cue.got == :kiss { :delighted } else { :grumpy },
+  )
+  if howl > 0.0 {
+    for i in 0..3 {
+      along = cycle(cue.seconds, i, 3)
+      sketch.oval(-6.0 - 24.0 * along, -26.0 * along * along, 3, 3.6, sky, width: 1.4)
+    }
+  }
 }
 
 pub fn goldfish(edit sketch: Sketch, cue: Cue) {
@@ -71,7 +86,14 @@ pub fn goldfish(edit sketch: Sketch, cue: Cue) {
     sketch.surface = sill.moved(27.0 + 3.0 * cue.seconds.sin(), 26)
   }
 
-  gerald(edit sketch, is_awake: cue.got is not none, has_beard: cue.got == :shave)
+  is_bathing = cue.hit_by() is not none
+  gerald(edit sketch, is_awake: cue.got is not none or is_bathing, has_beard: cue.got == :shave)
+  if is_bathing {
+    // A shower cap, a towel and a blush.
+    sketch.blob([(-6, 7), (-5, 14), (5, 16), (12, 9), (3, 8)], pink, width: 1.8)
+    sketch.box(-10, -11, -1, 6, white, width: 1.8)
+    sketch.dot(5, -4, 2.8, color: crimson)
+  }
 }
 
 fn bowl(edit sketch: Sketch, cue: Cue) {

@@ -11,22 +11,33 @@ import ./person { Look }
 import ./props { arc, burst, fumes, waltz, waltz_radius }
 
 pub fn bust(edit sketch: Sketch, cue: Cue) {
-  marble = gray.mixed(white, 0.35)
   sketch.tube([(-8, 0), (40, 0)], tan, 4)
   sketch.surface = sketch.surface.moved(22, 3).turned(0.08 * cue.jolt())
+  if cue.hit_by() is none { statue(edit sketch, :grumpy) }
+}
+
+pub fn statue(edit sketch: Sketch, mood: person.Mood) {
+  marble = gray.mixed(white, 0.35)
   sketch.shape([(-13, 0), (13, 0), (5, 8), (5, 14), (19, 28), (-19, 28), (-5, 14), (-5, 8)], marble)
   sketch.surface = sketch.surface.moved(1, 46)
   person.head(
     edit sketch,
     Look { skin: marble, shirt: marble, hair: :curls, hair_color: marble, nose: 6 },
-    :grumpy,
+    mood,
   )
 }
 
 pub fn cactus(edit sketch: Sketch, cue: Cue) {
   sketch.tube([(-8, 0), (42, 0)], tan, 4)
   sketch.surface = sketch.surface.moved(24, 3).turned(0.12 * cue.jolt())
-  sketch.tube([(-18, 48), (-16, 34), (0, 30), (15, 27), (19, 36)], green, 7)
+
+  // It holds out an arm for a partner.
+  reach = if cue.hit_by() is none { 0.0 } else { 22.0 * pop(cue.since_knock_on, 0.2, 0.7) }
+  sketch.tube(
+    [(-18, 48), (-16, 34), (0, 30), (15.0 + reach / 2.0, 27), (19.0 + reach, 36)],
+    green,
+    7,
+  )
   sketch.blob([(-8, 14), (-10, 44), (0, 62), (10, 44), (8, 14)], green)
   for (x, y) in [
     (8.0, 52.0), (9.0, 42.0), (-14.0, 55.0), (-3.0, 44.0), (-2.0, 30.0), (-27.0, 42.0),

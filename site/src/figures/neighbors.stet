@@ -16,8 +16,14 @@ pub fn cup(edit sketch: Sketch, color: Color) {
 
 pub fn grump(edit sketch: Sketch, cue: Cue) {
   look = Look { skin: peach, shirt: slate, hair: :bald, hair_color: gray, nose: 7.5 }
-  cup(edit sketch, white)
-  arm(edit sketch, look, (45, 23))
+  if cue.hit_by() == :bubble {
+    snatch = ease(cue.since_knock_on, 0.3, 0.9) * (32.0 + 6.0 * (cue.seconds * 9.0).sin())
+    arm(edit sketch, look, (45.0 + snatch, 23.0 + snatch / 4.0))
+  } else {
+    cup(edit sketch, white)
+    arm(edit sketch, look, (45, 23))
+  }
+
   if cue.hit_by() == :gerald {
     sketch.surface = sketch.surface.turned(0.2 * pop(cue.since_knock_on, 0, 0.4))
   }
@@ -124,13 +130,13 @@ pub fn notes(edit sketch: Sketch, x: F64, y: F64, time: F64, count: Int) {
   }
 }
 
-pub fn captain(edit sketch: Sketch, cue: Cue) {
-  look = Look { skin: olive, shirt: navy, hair: :short, hair_color: white, nose: 6.5 }
+const sea_dog = Look { skin: olive, shirt: navy, hair: :short, hair_color: white, nose: 6.5 }
 
+pub fn captain(edit sketch: Sketch, cue: Cue) {
   // He holds out his cap when he hears Gerald coming.
   doff = if cue.knock_on == :gerald { ease(cue.since_knock_on, -0.9, -0.3) } else { 0.0 }
   if doff > 0.0 {
-    arm(edit sketch, look, (blend(40, 53, doff), blend(60, 22, doff)))
+    arm(edit sketch, sea_dog, (blend(40, 53, doff), blend(60, 22, doff)))
   }
 
   mood: person.Mood = if cue.hit_by() == :gerald {
@@ -141,14 +147,25 @@ pub fn captain(edit sketch: Sketch, cue: Cue) {
     :dozing
   }
 
-  lean_out(edit sketch, look, mood, cue.seconds)
-  sketch.blob(
-    [(0, -16), (12, -13), (25, -13), (24, -24), (8, -24)],
-    if cue.got == :coffee { brown } else { olive },
-  )
-  for (x, y) in ring(15, -19, 7, 2.5, 5) { sketch.dot(x, y, 0.9) }
+  lean_out(edit sketch, sea_dog, mood, cue.seconds)
+  stubble(edit sketch, if cue.got == :coffee { brown } else { olive })
   leap = if cue.got == :coffee { 26.0 * hump(cue.since, 0, 0.8) + 3.0 } else { 0.0 }
   sketch.surface = sketch.surface.moved(52.0 * doff, leap - 13.0 * doff).turned(-pi * doff)
+  cap(edit sketch)
+}
+
+pub fn captains_head(edit sketch: Sketch) {
+  person.head(edit sketch, sea_dog, :startled)
+  stubble(edit sketch, olive)
+  cap(edit sketch)
+}
+
+fn stubble(edit sketch: Sketch, color: Color) {
+  sketch.blob([(0, -16), (12, -13), (25, -13), (24, -24), (8, -24)], color)
+  for (x, y) in ring(15, -19, 7, 2.5, 5) { sketch.dot(x, y, 0.9) }
+}
+
+fn cap(edit sketch: Sketch) {
   sketch.blob([(-17, 14), (-20, 26), (2, 31), (19, 27), (14, 15)], white)
   sketch.tube([(-16, 13), (6, 15), (24, 12)], navy, 3)
   sketch.dot(4, 23, 3.2, color: yellow)
@@ -156,8 +173,23 @@ pub fn captain(edit sketch: Sketch, cue: Cue) {
 
 pub fn sweetheart(edit sketch: Sketch, cue: Cue) {
   look = Look { skin: olive, shirt: white, hair: :short, hair_color: brown }
+  if cue.hit_by() is not none {
+    mop(edit sketch, pop(cue.since_knock_on, 0, 0.5))
+    arm(edit sketch, look, (60, 18))
+  }
+
   lean_out(edit sketch, look, :puckered, cue.seconds)
   sketch.blob([(-8, 19), (4, 30), (22, 29), (17, 17), (4, 14)], brown)
+}
+
+fn mop(edit sketch: Sketch, height: F64) {
+  top = 18.0 + 46.0 * height
+  sketch.tube([(57, top - 66.0), (66, top)], tan, 3.5)
+  for x in [-14.0, 14.0, -7.0, 7.0, 0.0] {
+    sketch.tube([(66, top), (66.0 + x * 0.8, top - 5.0), (66.0 + x, top - 28.0)], gray, 3.5)
+  }
+
+  sketch.shape([(57, top + 8.0), (75, top - 1.0), (75, top + 8.0), (57, top - 1.0)], pink, width: 2)
 }
 
 pub fn widower(edit sketch: Sketch, cue: Cue) {
@@ -171,9 +203,17 @@ pub fn widower(edit sketch: Sketch, cue: Cue) {
   }
 
   plate = if is_kissed { 8.0 } else { 20.0 }
-  arm(edit sketch, look, (52, plate - 4.0))
-  sketch.oval(62, plate + 2.0, 22, 4.5, white)
-  mood: person.Mood = if is_kissed {
+  is_dancing = cue.hit_by() is not none
+  lift = if is_dancing { pop(cue.since_knock_on, 0.2, 0.8) } else { 0.0 }
+  arm(edit sketch, look, (52.0 + 22.0 * lift, plate - 4.0 + 52.0 * lift))
+  sill = sketch.surface
+  sketch.surface = sill.moved(62.0 + 12.0 * lift, plate + 2.0 + 56.0 * lift)
+    .turned(0.2 * lift * (cue.seconds * 11.0).sin())
+  sketch.oval(0, 0, 22, 4.5, white)
+  sketch.surface = sill
+  mood: person.Mood = if is_dancing {
+    :delighted
+  } else if is_kissed {
     :startled
   } else if cue.got is none {
     :wistful

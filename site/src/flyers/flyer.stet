@@ -11,8 +11,10 @@ import ../marker/wobble { Xy }
 import ../rules/cast { Resident }
 import ../rules/knock_ons { Flight, KnockOn }
 import ../rules/sequels { sequel }
+import ./landed_bubble
 import ./landed_cat
 import ./landed_gerald
+import ./landed_waltz
 
 // Where a flyer's middle is as it sets off, measured from its source's sill.
 pub table launch_spot(knock_on: KnockOn) -> Xy {
@@ -85,6 +87,8 @@ pub fn draw_landed(edit sketch: Sketch, flight: Flight, since: F64) {
   match flight.knock_on {
     :gerald => landed_gerald.draw(edit sketch, receiver, since)
     :cat => landed_cat.draw(edit sketch, receiver, since)
+    :bubble => landed_bubble.draw(edit sketch, receiver, since)
+    :waltz => landed_waltz.draw(edit sketch, receiver, since)
     else => {
       (x, y) = landing_spot(flight.knock_on, receiver)
       sketch.surface = sketch.surface.moved(x, y)

@@ -60,8 +60,11 @@ test "in the camera's own shots of any courtyard, a bubble touches no face" {
   for since_ms in 220..4000 by 120 { expect hidden_faces(crying(yard, episode, since_ms)) == [] }
 }
 
-fn gap_to(scene: Scene, resident: Resident, point: Point) -> F64 {
-  points = marks_of(scene, :resident(resident)).flat_map(mark => mark.points)
+fn gap_to(scene: Scene, episode: Episode, point: Point) -> F64 {
+  // The bust leaves its shelf, and is then drawn with the bubble.
+  is_afloat = episode is :knock_on(_) and episode.receiver() == :bust
+  speaker = marks_of(scene, if is_afloat { :flyer(:bubble) } else { :resident(episode.receiver()) })
+  points = speaker.flat_map(mark => mark.points)
   points.map(it => distance(it, point)).sorted()[0]
 }
 
@@ -74,7 +77,6 @@ test "as anything lands, its receiver cries out, on top of the picture and insid
 
   tip = speech[2].points.max_by(it => distance(it, middle_of(speech[0].points)))
     else panic("no tail")
-  expect gap_to(scene, episode.receiver(), tip) < 30.0
-  expect gap_to(scene, episode.receiver(), tip)
-    < gap_to(scene, episode.receiver(), middle_of(speech[0].points))
+  expect gap_to(scene, episode, tip) < 30.0
+  expect gap_to(scene, episode, tip) < gap_to(scene, episode, middle_of(speech[0].points))
 }

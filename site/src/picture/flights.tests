@@ -11,6 +11,7 @@ import ./landings { touches }
 import ./scene { Scene, distance, marks_of, middle_of, morning_scene }
 import ./snapshot { setting }
 import ./stance { Stance, standing }
+import ../marker/colors
 
 // A courtyard that has the flight, with its ring moved along by some lots.
 fn staging(flight: Flight, shift: Size) -> Yard {
@@ -86,6 +87,18 @@ test "from every side, Gerald, the cat and the hat stay with their receivers unt
   receiver = marks_of(scene, :resident(flight.receiver()))
   expect flyer_in(scene, flight.knock_on).size > 0
   expect marks_of(scene, :flyer(flight.knock_on)).any(it => touches(it.points, receiver))
+}
+
+test "whoever the waltz reaches keeps Dolores's lipstick on as they dance" {
+  flight = each(KnockOn.waltz.possible_flights())
+  for since in 0..4000 by 100 {
+    scene = flight_scene(flight, since)
+    print = marks_of(scene, :favor(:kiss)).first_where(it => it.fill == colors.crimson)
+      else panic("no lipstick")
+    expect marks_of(scene, :resident(flight.receiver()))
+      .any(it => it.covers(middle_of(print.points)))
+    expect not marks_of(scene, :flyer(:waltz)).any(it => it.covers(middle_of(print.points)))
+  }
 }
 
 // How far a place is from a block's walls, as if they went on up to the top of its roof.

@@ -99,16 +99,23 @@ fn Morning.cue(self, resident: Resident) -> Cue {
   Cue { ..cue, knock_on: flight.knock_on, since_knock_on: @since_arrival(:knock_on(flight)) }
 }
 
+// Whoever the waltz reaches sways on their sill, along with any lipstick that they have on.
+fn Morning.pose(self, resident: Resident) -> Surface {
+  cue = @cue(resident)
+  if cue.hit_by() != :waltz { return @sill(resident) }
+  @sill(resident).turned(0.14 * (cue.since_knock_on * 4.5).sin())
+}
+
 pub fn Morning.draw_resident(self, edit sketch: Sketch, resident: Resident) {
   if @emergence(resident) < 0.2 { return }
-  sketch.begin(@sill(resident), 200 + Int(resident))
+  sketch.begin(@pose(resident), 200 + Int(resident))
   figure.draw(edit sketch, resident, @cue(resident))
 }
 
 fn Morning.act(self, favor: Favor) -> Act {
   delivery = favor.delivery(@yard)
   receiver = delivery.receiver()
-  (near, far) = (@sill(favor.sender), @sill(receiver))
+  (near, far) = (@sill(favor.sender), @pose(receiver))
   (x, y) = landing_spot(receiver, favor)
   since = @since_landing(favor)
   Act {
@@ -159,7 +166,7 @@ fn Morning.flyer_point(self, flight: Flight, along: F64) -> Point {
 
 pub fn Morning.draw_flyer(self, edit sketch: Sketch, flight: Flight) {
   if @emergence(flight.receiver()) < 0.2 { return }
-  (sill, along) = (@sill(flight.receiver()), progress(@yard, flight.knock_on, @ms))
+  (sill, along) = (@pose(flight.receiver()), progress(@yard, flight.knock_on, @ms))
   sketch.begin(sill, 260 + Int(flight.knock_on))
   if along == 1.0 {
     return flyer.draw_landed(edit sketch, flight, @since_arrival(:knock_on(flight)))
@@ -194,12 +201,15 @@ fn cry_spot(episode: Episode) -> (F64, F64, F64) {
     (:trombonist, _) => (48, 14, -22)
     (:parrot, :favor(_)) => (34, 4, -32)
     (:goldfish, :knock_on(_)) => (54, 14, -22)
-    // These leave room to loop the loop, to wear a cat, and to hang from a perch.
+    // These leave room to loop the loop, wear a cat, hang from a perch, and float off a shelf.
     (:goldfish, :favor(delivery)) if delivery.favor == :coffee => (44, 86, 26)
     (:banker, _) => (60, 60, 34)
     (:parrot, _) => (86, 2, 24)
+    (:bust, :knock_on(_)) => (100, 74, 30)
     // Nobody lives below the first floor.
     (speaker, _) if speaker.floor == 1 => (34, 4, -32)
+    // These are low, to miss the faces on the far side of the courtyard.
+    (:granny, _) => (52, 64, 26)
     (speaker, _) if speaker.is_on_roof() => (38, 62, 26)
     else => (46, 74, 30)
   }
