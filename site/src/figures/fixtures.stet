@@ -157,6 +157,10 @@ pub fn weathercock(edit sketch: Sketch, cue: Cue) {
   if cue.build_up.strain() > 0.0 { whirlwind(edit sketch, cue.build_up.strain(), cue.seconds) }
   sketch.surface = sketch.surface.scaled(spin(cue.since, cue.build_up), 1)
   sketch.line([(-24, 19), (24, 19), (17, 24), (17, 14), (24, 19)])
+  if cue.hit_by() is not none {
+    sketch.surface = sketch.surface.turned(0.05 * (cue.since_knock_on * 9.0).sin())
+  }
+
   sketch.blob([(9, 58), (12, 67), (16, 63), (20, 65), (20, 57)], crimson, width: 2)
   sketch.shape([(19, 56), (28, 52), (19, 49)], orange, width: 2)
   sketch.blob(

@@ -1,7 +1,7 @@
 // The people who wait at their windows.
 import math { pi }
 import ../marker/colors {
-  Color, brown, cocoa, crimson, gray, green, mint, navy, olive, orange, peach, pink, plum, sky,
+  Color, brown, cocoa, crimson, gray, green, mint, navy, olive, orange, peach, pink, plum, red, sky,
   slate, soot, tan, white, yellow,
 }
 import ../marker/sketch { Sketch, ring }
@@ -130,45 +130,52 @@ pub fn notes(edit sketch: Sketch, x: F64, y: F64, time: F64, count: Int) {
   }
 }
 
-const sea_dog = Look { skin: olive, shirt: navy, hair: :short, hair_color: white, nose: 6.5 }
-
 pub fn captain(edit sketch: Sketch, cue: Cue) {
+  look = Look { skin: olive, shirt: navy, hair: :short, hair_color: white, nose: 6.5 }
+  (sill, has_sunk) = (sketch.surface, cue.hit_by() == :bubble)
+  if has_sunk {
+    fit = ease(cue.since_knock_on, 0, 0.3)
+    soap_bubble(
+      edit sketch,
+      (blend(70, 34, fit), blend(48, 56, fit)),
+      bubble_radius - 4.0 * fit,
+      cue.seconds,
+    )
+  }
+
   // He holds out his cap when he hears Gerald coming.
   doff = if cue.knock_on == :gerald { ease(cue.since_knock_on, -0.9, -0.3) } else { 0.0 }
   if doff > 0.0 {
-    arm(edit sketch, sea_dog, (blend(40, 53, doff), blend(60, 22, doff)))
+    arm(edit sketch, look, (blend(40, 53, doff), blend(60, 22, doff)))
   }
 
   mood: person.Mood = if cue.hit_by() == :gerald {
     :delighted
-  } else if cue.got == :coffee {
+  } else if cue.got == :coffee or has_sunk {
     :startled
   } else {
     :dozing
   }
 
-  lean_out(edit sketch, sea_dog, mood, cue.seconds)
-  stubble(edit sketch, if cue.got == :coffee { brown } else { olive })
+  lean_out(edit sketch, look, mood, cue.seconds)
+  sketch.blob(
+    [(0, -16), (12, -13), (25, -13), (24, -24), (8, -24)],
+    if cue.got == :coffee { brown } else { olive },
+  )
+  for (x, y) in ring(15, -19, 7, 2.5, 5) { sketch.dot(x, y, 0.9) }
   leap = if cue.got == :coffee { 26.0 * hump(cue.since, 0, 0.8) + 3.0 } else { 0.0 }
   sketch.surface = sketch.surface.moved(52.0 * doff, leap - 13.0 * doff).turned(-pi * doff)
-  cap(edit sketch)
-}
-
-pub fn captains_head(edit sketch: Sketch) {
-  person.head(edit sketch, sea_dog, :startled)
-  stubble(edit sketch, olive)
-  cap(edit sketch)
-}
-
-fn stubble(edit sketch: Sketch, color: Color) {
-  sketch.blob([(0, -16), (12, -13), (25, -13), (24, -24), (8, -24)], color)
-  for (x, y) in ring(15, -19, 7, 2.5, 5) { sketch.dot(x, y, 0.9) }
-}
-
-fn cap(edit sketch: Sketch) {
   sketch.blob([(-17, 14), (-20, 26), (2, 31), (19, 27), (14, 15)], white)
   sketch.tube([(-16, 13), (6, 15), (24, 12)], navy, 3)
   sketch.dot(4, 23, 3.2, color: yellow)
+  sketch.surface = sill
+  if has_sunk { salute(edit sketch, look, pop(cue.since_knock_on, 0.4, 0.8)) }
+}
+
+fn salute(edit sketch: Sketch, look: Look, height: F64) {
+  (x, y) = (10.0 * height, blend(20, 62, height))
+  sketch.tube([(8, 24), (-12, 38), (x, y)], look.shirt, 7)
+  sketch.oval(x, y, 7.5, 4.5, look.skin, width: 2.4)
 }
 
 pub fn sweetheart(edit sketch: Sketch, cue: Cue) {
@@ -250,6 +257,13 @@ pub fn banker(edit sketch: Sketch, cue: Cue) {
   sketch.shape([(44, 8), (56, 8), (50, -20)], navy)
   arm(edit sketch, look, (47, 17))
   lean_out(edit sketch, look, :dozing, cue.seconds)
+  if cue.hit_by() == :hat {
+    glow = pop(cue.since_knock_on, 0.2, 0.9)
+    for (x, y, size) in [(-7.0, -6.0, 6.5), (19.0, -1.0, 4.0)] {
+      sketch.dot(x, y, size * glow, color: red)
+    }
+  }
+
   mustache(edit sketch, slate)
   sketch.shape([(-1, -19), (3, -34), (-3, -40), (-6, -32)], crimson, width: 2)
 }
@@ -271,6 +285,7 @@ pub fn granny(edit sketch: Sketch, cue: Cue) {
     [(36, 20), (60, 19), (84, 20), (82, 12), (84, 5), (60, 5), (36, 5), (38, 12)],
     crimson,
   )
+  if cue.hit_by() == :hat { return scolding(edit sketch, look, cue) }
   has_company = cue.got is not none or cue.hit_by() is not none
   pat = if has_company {
     36.0 + 5.0 * (max(cue.since, cue.since_knock_on) * 6.0).sin()
@@ -283,10 +298,26 @@ pub fn granny(edit sketch: Sketch, cue: Cue) {
   spectacles(edit sketch)
 }
 
+// With soot on her spectacles, she can't see what she's wagging her finger at.
+fn scolding(edit sketch: Sketch, look: Look, cue: Cue) {
+  grime = ramp(cue.since_knock_on, 0, 0.3)
+  sketch.tube([(47, 26), (48.0 + 5.0 * (cue.seconds * 12.0).sin(), 39)], look.skin, 3)
+  arm(edit sketch, look, (47, 24))
+  lean_out(
+    edit sketch,
+    Look { ..look, hair_color: look.hair_color.mixed(slate, grime) },
+    :grumpy,
+    cue.seconds,
+  )
+  for x in [-1.5, 11.5] { sketch.dot(x, 3.5, 6.0 * grime, color: soot) }
+  spectacles(edit sketch)
+}
+
 pub fn magician(edit sketch: Sketch, cue: Cue) {
   look = Look { skin: peach, shirt: soot, hair: :short, hair_color: gray, nose: 5.5 }
   sketch.shape([(14, 38), (-4, 52), (0, 32), (-18, 2), (8, 4)], crimson)
   arm(edit sketch, look, (62, 12))
-  lean_out(edit sketch, look, if cue.got is none { :wistful } else { :delighted }, cue.seconds)
+  has_hat = cue.got is not none or cue.hit_by() is not none
+  lean_out(edit sketch, look, if has_hat { :delighted } else { :wistful }, cue.seconds)
   sketch.shape([(2, -17), (11, -15), (10, -28)], gray, width: 2.2)
 }

@@ -14,6 +14,7 @@ import ../rules/sequels { sequel }
 import ./landed_bubble
 import ./landed_cat
 import ./landed_gerald
+import ./landed_hat
 import ./landed_waltz
 
 // Where a flyer's middle is as it sets off, measured from its source's sill.
@@ -89,10 +90,6 @@ pub fn draw_landed(edit sketch: Sketch, flight: Flight, since: F64) {
     :cat => landed_cat.draw(edit sketch, receiver, since)
     :bubble => landed_bubble.draw(edit sketch, receiver, since)
     :waltz => landed_waltz.draw(edit sketch, receiver, since)
-    else => {
-      (x, y) = landing_spot(flight.knock_on, receiver)
-      sketch.surface = sketch.surface.moved(x, y)
-      draw_flying(edit sketch, flight, 1, 0, since)
-    }
+    :hat => landed_hat.draw(edit sketch, receiver, since)
   }
 }

@@ -1,8 +1,8 @@
 // The soap bubble, and whatever it has swallowed.
 import ../figures/fixtures { statue }
-import ../figures/neighbors { captains_head, cup }
+import ../figures/neighbors { cup }
 import ../figures/props { bubble_radius, burst, soap_bubble }
-import ../marker/colors { brown, navy, olive, orange, sky, white, yellow }
+import ../marker/colors { brown, orange, sky, white, yellow }
 import ../marker/sketch { Sketch }
 import ../picture/easing { blend, cycle, ease, pop }
 import ../rules/cast { Resident }
@@ -37,25 +37,12 @@ fn to_go(edit sketch: Sketch, since: F64) {
   sketch.line([(50, 32), (64, 32)], color: brown, width: 4)
 }
 
+// The captain draws the bubble behind himself, and this is what's in front of him.
 fn as_a_helmet(edit sketch: Sketch, since: F64) {
-  (sill, fit) = (sketch.surface, ease(since, 0, 0.3))
-  soap_bubble(
-    edit sketch,
-    (blend(70, 30, fit), blend(48, 56, fit)),
-    blend(bubble_radius, 38, fit),
-    since,
-  )
   for i in 0..3 {
     along = cycle(since * 0.7, i, 3)
     sketch.oval(56.0 + 4.0 * (along * 3.0).sin(), 42.0 + 30.0 * along, 3, 3, white, width: 1.4)
   }
-
-  sketch.surface = sill.moved(24, 52)
-  captains_head(edit sketch)
-  sketch.surface = sill
-  hand = (blend(0, 10, ease(since, 0.4, 0.8)), blend(20, 62, pop(since, 0.4, 0.8)))
-  sketch.tube([(8, 24), (-12, 38), hand], navy, 7)
-  sketch.oval(hand.0, hand.1, 7.5, 4.5, olive, width: 2.4)
 }
 
 fn as_a_bath(edit sketch: Sketch, since: F64) {

@@ -18,9 +18,9 @@ pub fn draw(edit sketch: Sketch, receiver: Resident, since: F64) {
 
 fn on_the_tie(edit sketch: Sketch, since: F64) {
   pull = pop(since, 0, 0.5)
-  length = 10.0 + 22.0 * pull
+  length = 10.0 + 14.0 * pull
   sketch.surface = sketch.surface.moved(blend(36, 58, pull), blend(36, 10, pull))
-    .turned(0.5 + 0.15 * (since * 4.0).sin())
+    .turned(0.6 + 0.15 * (since * 4.0).sin())
   sketch.shape(
     [(-2, 0), (2, 0), (6, -length), (0, -length - 8.0), (-6, -length)],
     crimson,

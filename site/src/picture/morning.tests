@@ -2,9 +2,11 @@ import ../marker/colors { brown, orange }
 import ../marker/letters { can_write }
 import ../marker/surface { Point, is_inside }
 import ../rules/cast { Delivery }
+import ../rules/knock_ons { all_flights }
 import ../rules/yard { Swap, all_rings, placed, shuffled }
 import ./camera { Camera }
 import ./director { close_shot }
+import ./snapshot { setting }
 
 fn seen_from(turn: F64, yard: Yard, ms: Size) -> Morning {
   Morning { yard, lens: Lens(Camera { turn }, Point { x: 900, y: 700 }), ms }
@@ -92,4 +94,15 @@ test "in any courtyard, a knock-on is felt by its receiver alone, from the momen
   expect Resident.all.all(it => seen_from(0, yard, landing - 1).cue(it).hit_by() != knock_on)
   expect Resident.all.filter(it => seen_from(0, yard, landing).cue(it).hit_by() == knock_on)
     == receivers
+}
+
+test "each of the twenty receivers is drawn reacting to the knock-on" {
+  flight = each(all_flights())
+  yard = setting(:knock_on(flight))
+  landing = timetable.knock_on_turn(yard, flight.knock_on).landing_ms
+  cue = seen_from(0, yard, landing + 1280).cue(flight.receiver())
+  var hit = Sketch(1.0), spared = Sketch(1.0)
+  figure.draw(edit hit, flight.receiver(), cue)
+  figure.draw(edit spared, flight.receiver(), Cue { ..cue, knock_on: none })
+  expect hit.marks != spared.marks
 }

@@ -32,9 +32,7 @@ pub fn setting(episode: Episode) -> Yard {
 
 pub fn snapshot(episode: Episode, size: Point) -> Scene {
   yard = setting(episode)
-  var camera = director.landing_shot(episode, yard)
-  if episode is :favor(_) { camera.aim += 14.0 }
-  var lens = Lens(camera, size * magnification)
+  var lens = Lens(director.landing_shot(episode, yard), size * magnification)
   lens.middle -= (lens.size - size) / 2.0
   Scene { yard, lens, morning_ms: timetable.turn(yard, episode).landing_ms + reaction_ms }
 }

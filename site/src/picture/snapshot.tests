@@ -1,8 +1,9 @@
 import ../marker/colors { orange }
 import ../marker/sketch { Mark }
 import ../rules/cast { Delivery }
+import ../rules/episodes { all_episodes }
 import ../rules/stories { all_deliveries }
-import ./scene { marks_of }
+import ./scene { marks_of, marks_of_speech, middle_of }
 
 const frame = Point { x: 320, y: 200 }
 
@@ -24,4 +25,15 @@ test "every picture shows its receiver at most of their usual width" {
   receiver = delivery.receiver()
   expect width_of(marks_of(scene, :resident(receiver)))
     > 0.6 * width_of(marks_of(waiting, :resident(receiver)))
+}
+
+test "every picture has room for its cry, and for any knock-on" {
+  episode = each(all_episodes())
+  scene = snapshot(episode, frame)
+  var points = copy marks_of_speech(scene)[0].points
+  if episode is :knock_on(flight) {
+    points += marks_of(scene, :flyer(flight.knock_on)).map(it => middle_of(it.points))
+  }
+
+  expect points.all(it => 0.0 < it.x < frame.x and 0.0 < it.y < frame.y)
 }
