@@ -1,4 +1,4 @@
-import test_tabs { css }
+import test_tabs { css, wait }
 import ./helpers { canvas, caption, glimpse, open_courtyard, open_at_night, swap, wake, watch }
 
 with test_tabs
@@ -13,6 +13,9 @@ test "a night and a morning play through with the sound on" {
   wake(tab)
   watch(tab, "Shave")
   expect caption(tab).starts_with("Figaro soaps the trombone.")
+  watch(tab, "Bubble")
+  wait(1s)
+  expect caption(tab).starts_with("The bubble bursts in Gerald's bowl.")
 }
 
 test "the sound can be turned off in the middle of a tune, and on again" {

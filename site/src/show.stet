@@ -49,12 +49,13 @@ pub fn advance(ms: Size) {
 }
 
 fn advance_play(ms: Size) {
-  (was_night, earlier_walk) = (@is_night, @play.walk())
+  (was_night, earlier_ms, earlier_walk) = (@is_night, @play.morning_ms, @play.walk())
   for episode in @play.advance(ms) {
     @saved.change(it => it.keep(episode))
-    if episode is :favor(delivery) { speaker.play(score.landing(delivery)) }
+    speaker.play(score.landing(episode))
   }
 
+  if earlier_ms is some(from) { speaker.play(score.launches(@play.yard, from, from + ms)) }
   if earlier_walk is some(before) and @play.walk() is some(after) {
     speaker.play(score.tiptoeing(before, after))
   }

@@ -1,9 +1,12 @@
 // What there is to hear, as lists of notes.
 import ../picture/tiptoe
-import ../rules/cast { Delivery, Favor }
+import ../rules/cast { Favor }
+import ../rules/episodes { Episode }
+import ../rules/knock_ons { KnockOn }
 import ../rules/night { Walk }
-import ../rules/stories { Ending, story }
-import ../rules/yard { Swap }
+import ../rules/stories { Ending }
+import ../rules/timetable
+import ../rules/yard { Swap, Yard }
 
 pub type Voice = flute | pluck | brass | hiss
 
@@ -28,8 +31,13 @@ pub fn birdsong() -> List<Note> {
   [0.6, 0.75, 0.9, 1.4, 1.55].flat_map(at => slide(:flute, at, 0.09, 1800, 2600))
 }
 
-pub fn landing(delivery: Delivery) -> List<Note> {
-  impact(delivery.favor) + verdict(story(delivery).ending)
+pub fn landing(episode: Episode) -> List<Note> {
+  noise = match episode {
+    :favor(delivery) => impact(delivery.favor)
+    :knock_on(flight) => touchdown(flight.knock_on)
+  }
+
+  noise + verdict(episode.story().ending)
 }
 
 fn impact(favor: Favor) -> List<Note> {
@@ -40,6 +48,33 @@ fn impact(favor: Favor) -> List<Note> {
     :shave => tune(:hiss, 0, 0.18, [2400, 1500, 2400, 1500])
     :pancake => slide(:pluck, 0, 0.16, 240, 70) + slide(:hiss, 0, 0.1, 900, 400)
     :hat => slide(:flute, 0, 0.14, 180, 520)
+  }
+}
+
+// The sound of any knock-on that sets off after one moment of a morning, and no later than another.
+pub fn launches(yard: Yard, from_ms: Size, to_ms: Size) -> List<Note> {
+  KnockOn.all
+    .filter(it => it.is_set_off(yard) and from_ms < timetable.launch_ms(yard, it) <= to_ms)
+    .flat_map(takeoff)
+}
+
+fn takeoff(knock_on: KnockOn) -> List<Note> {
+  match knock_on {
+    :gerald => slide(:hiss, 0, 0.3, 1200, 3000) + slide(:flute, 0, 1.1, 400, 1700)
+    :cat => slide(:pluck, 0, 0.3, 90, 260) + slide(:brass, 0.1, 1.1, 900, 420)
+    :bubble => slide(:brass, 0, 0.35, 117, 175) + tune(:flute, 0.3, 0.2, [660, 740, 660, 784])
+    :waltz => tune(:flute, 0, 0.24, [294, 294, 370, 440, 440])
+    :hat => slide(:pluck, 0, 0.07, 300, 1100) + slide(:hiss, 0.06, 0.8, 3600, 900)
+  }
+}
+
+fn touchdown(knock_on: KnockOn) -> List<Note> {
+  match knock_on {
+    :gerald => slide(:flute, 0, 0.12, 900, 220) + slide(:hiss, 0.08, 0.4, 2600, 1200)
+    :cat => slide(:pluck, 0, 0.2, 160, 55) + slide(:brass, 0.15, 0.3, 600, 980)
+    :bubble => tune(:flute, 0, 0.1, [260, 520, 300, 620, 340, 760])
+    :waltz => tune(:pluck, 0, 0.24, [147, 440, 440]) + tune(:flute, 0.24, 0.24, [880, 740])
+    :hat => slide(:pluck, 0, 0.14, 200, 80) + tune(:hiss, 0.2, 0.22, [700, 520])
   }
 }
 
@@ -80,4 +115,13 @@ test "a walk has two shushes, however many frames it takes" {
   }
 
   expect notes.count(note => note.voice == :hiss) == 2
+}
+
+test "each knock-on is heard to set off once, and an ordinary morning has none" {
+  frame = each(16, 100, 250)
+  yard = Yard().after(Swap { first: :rose, second: :mint })
+  var notes = List<Note>()
+  for ms in 0..63_000 by frame { notes += launches(yard, ms, ms + frame) }
+  expect notes == takeoff(:bubble) + takeoff(:waltz)
+  expect launches(Yard(), 0, 63_000).is_empty()
 }
