@@ -118,3 +118,20 @@ h2 { display: flex; margin: 0; font-size: 1.2rem }
   .stage { position: sticky; top: 0; z-index: 1 }
   html { scroll-padding-top: min(100vw, 62svh) }
 }
+
+/* A phone on its side gives the picture its whole height, and only the list scrolls. */
+@media (max-height: 30rem) and (orientation: landscape) {
+  main {
+    grid-template: "stage title" auto "stage narrator" auto "stage notes" minmax(0, 1fr) / minmax(0, 1fr) min(20rem, 45vw);
+    gap: 0.4rem 0.7rem;
+    height: 100dvh;
+    min-height: 0;
+    padding: 0.5rem;
+  }
+
+  h1 { display: flex; gap: 0; margin: 0.2rem 0 0; font-size: 1rem; rotate: -1deg }
+  h1 .lettered { min-width: 0 }
+  html { scroll-padding-top: 0 }
+  aside { position: relative; margin-inline: -4px; padding: 0 4px 4px; overflow-y: auto }
+  aside > * { flex: none }
+}

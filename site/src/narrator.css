@@ -3,7 +3,12 @@
 p { flex: 1; margin: 0 0 0 0.3rem; font-size: clamp(0.95rem, 1.5vw, 1.3rem); font-weight: 700; line-height: 1.3 }
 .buttons { display: flex; gap: 0.5rem }
 
-@media (max-width: 56rem) {
+@media (max-width: 56rem), (max-height: 30rem) and (orientation: landscape) {
   .narrator { flex-direction: column; align-items: stretch; gap: 0.3rem; height: auto; min-height: 7.2rem }
   .buttons .primary { flex: 1 }
+}
+
+@media (max-height: 30rem) and (orientation: landscape) {
+  .narrator { min-height: 8.1rem }
+  .buttons button { padding: 0 0.5rem; line-height: 1.1; white-space: normal }
 }

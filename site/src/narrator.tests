@@ -61,3 +61,27 @@ test "on any phone, the longest caption doesn't push the buttons into the list" 
     expect not tab.bounding_box(css(".buttons")).overlaps(tab.bounding_box(css("aside")))
   }
 }
+
+test "a phone on its side shows a tall picture, the longest caption and its buttons at once" {
+  set_time_limit(120s)
+  tab = helpers.open_at_dawn_after([("Tomato Towers", "Rose Villa")])
+  watch(tab, "Hat")
+  expect caption(tab).starts_with("The Great Zucchini")
+  if each(false, true) { tab.click("Skip to night") }
+  for (width, height) in [(568, 320), (667, 375), (932, 400), (800, 370)] {
+    tab.resize(width, height)
+    picture = tab.bounding_box(helpers.canvas())
+    expect picture.height > F64(height - 30) and picture.width > F64(width) * 0.48
+    for box in tab.bounding_boxes(css("#caption, .narrator button")) {
+      expect box.y >= 0.0 and box.y + box.height <= F64(height) and not box.overlaps(picture)
+      expect box.x + box.width <= F64(width - 6)
+    }
+
+    expect not tab.overflows_horizontally(css("html"))
+  }
+
+  // Reaching the end of the list moves nothing else.
+  before = tab.bounding_boxes(css("#stage, .buttons"))
+  tab.click("Sound")
+  expect tab.bounding_boxes(css("#stage, .buttons")) == before
+}
