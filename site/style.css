@@ -99,6 +99,10 @@ h2 { display: flex; margin: 0; font-size: 1.2rem }
 .tiles small { color: var(--soft-text); font-size: 0.85rem; font-weight: 400 }
 .tiles .lit { --soft-text: var(--ink); color: var(--ink); background: var(--highlight) }
 
+/* The diary's lines close up as knock-ons are added, so that all ten fit beside the picture. */
+.tiles.diary { grid-auto-rows: minmax(min-content, 3.7rem) }
+.tiles.diary button { height: 100%; min-height: 2.75rem; padding-block: 0 }
+
 .hint { display: flex; align-items: center; gap: 0.5rem; margin: auto 0 0; font-size: 0.95rem; font-style: italic; line-height: 1.3 }
 .hint svg { flex: none; fill: #f0588a }
 .extras { display: flex; gap: 0.5rem }
