@@ -10,5 +10,5 @@ p { flex: 1; margin: 0 0 0 0.3rem; font-size: clamp(0.95rem, 1.5vw, 1.3rem); fon
 
 @media (max-height: 30rem) and (orientation: landscape) {
   .narrator { min-height: 8.1rem }
-  .buttons button { padding: 0 0.5rem; line-height: 1.1; white-space: normal }
+  .buttons button { min-width: 2.75rem; padding: 0 0.5rem; line-height: 1.1; white-space: normal }
 }
