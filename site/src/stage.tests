@@ -1,5 +1,8 @@
 import test_tabs { BrowserTab, css, wait }
-import ./helpers { canvas, caption, glimpse, open_at_night, open_courtyard, swap, wake }
+import ./helpers {
+  canvas, caption, glimpse, open_at_dawn_after, open_at_night, open_courtyard, swap, wake, watch,
+  wind,
+}
 
 with test_tabs
 
@@ -75,4 +78,25 @@ test "after a swap, the canvas has the cat reach the parrot just as the caption 
   expect not is_cat_at_parrot(tab) and caption(tab).starts_with("Pip slides out the plank")
   wait(250ms)
   expect is_cat_at_parrot(tab) and caption(tab).contains("parrot")
+}
+
+fn is_cat_on_cushion(tab: BrowserTab) -> Bool {
+  row = List.filled_by(5, i => tab.color_at(canvas(), 515.0 + 8.0 * F64(i), 400))
+  row.any(pixel => (pixel.r, pixel.g, pixel.b) == (247, 146, 46))
+}
+
+test "the canvas has the flung cat on Granny Oona's cushion, until the morning is wound back" {
+  set_time_limit(120s)
+  tab = open_at_dawn_after([("Bluebell Court", "Mint Cottage")])
+  tab.set_reduced_motion(true)
+  watch(tab, "7:10")
+  for _ in 0..2 {
+    // The camera has cut to her by now.
+    wind(tab, "7:30")
+    wait(3750ms)
+    expect not is_cat_on_cushion(tab) and caption(tab).starts_with("Meanwhile")
+    wait(1s)
+    expect is_cat_on_cushion(tab) and caption(tab).contains("Granny Oona's cushion")
+    wind(tab, "7:25")
+  }
 }

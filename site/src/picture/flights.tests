@@ -1,7 +1,9 @@
 // Where and when each of the twenty knock-ons is drawn on its way.
 import ../marker/sketch { Mark }
 import ../marker/surface { Point }
+import ../rules/cast { Favor }
 import ../rules/knock_ons { Flight, KnockOn, all_flights }
+import ../rules/play { Play, dawn_after }
 import ../rules/timetable { knock_on_turn, launch_ms, nightfall_ms }
 import ../rules/yard { Block, Yard, lot_count, placed }
 import ./build_ups { is_flyer }
@@ -99,6 +101,29 @@ test "whoever the waltz reaches keeps Dolores's lipstick on as they dance" {
       .any(it => it.covers(middle_of(print.points)))
     expect not marks_of(scene, :flyer(:waltz)).any(it => it.covers(middle_of(print.points)))
   }
+}
+
+// Whether the cat is drawn with its favor, and whether with its knock-on.
+fn cats_in(play: Play) -> (Bool, Bool) {
+  scene = Scene { ..morning_scene(play.yard, 0, 0), morning_ms: play.morning_ms }
+  (body_of(:cat, marks_of(scene, :favor(:cat))).size > 0, flyer_in(scene, :cat).size > 0)
+}
+
+test "winding back, night and a new dawn each undo a knock-on, in the air or landed" {
+  var play = dawn_after([:bluebell, :mint])
+  _ = play.advance(each(45_000, 47_000))
+  expect cats_in(play) == (false, true)
+
+  var wound = copy play
+  wound.wind_to(:favor(Favor.hat.delivery(play.yard)))
+  expect cats_in(wound) == (true, false)
+
+  play.skip_to_night()
+  expect cats_in(play) == (false, false)
+  play.ask_for_dawn()
+  _ = play.advance(1)
+  _ = play.advance(3000)
+  expect cats_in(play) == (true, false)
 }
 
 // How far a place is from a block's walls, as if they went on up to the top of its roof.
