@@ -1,4 +1,5 @@
 // The proof that a night's plan is carried out. Nothing here runs on the page.
+import ./knock_ons { KnockOn }
 import ./play { Play }
 
 type FrameMs = u32 where it > 0
@@ -42,6 +43,7 @@ pub fn putting_back_restores_the_first_dawn(edit play: Play, frames: [FrameMs]) 
   claim play.yard == first.yard and play.morning_ms == first.morning_ms and play.seen == first.seen
   claim play.night == first.night and play.is_dawn_due == first.is_dawn_due
   claim play.begun == first.begun
+  claim every knock_on: KnockOn { knock_on.flight(play.yard) is none }
 
   play.put_back()
   wait_for_dawn(edit play, frames)

@@ -11,8 +11,25 @@ pub type Episode = favor(Delivery) | knock_on(Flight)
 pub fn episodes(yard: Yard) -> List<Episode> {
   claim every episode: Episode { result.has(episode) == episode.happens_in(yard) }
 
-  Favor.all.map(favor => Episode.favor(favor.delivery(yard)))
-    + KnockOn.all.filter_map(it => it.flight(yard)).map(flight => Episode.knock_on(flight))
+  favors = Favor.all.map(favor => Episode.favor(favor.delivery(yard)))
+  flights = KnockOn.all.filter_map(it => it.flight(yard))
+  knock_ons = flights.map(flight => Episode.knock_on(flight))
+  prove every favor: Favor { favors.has(:favor(favor.delivery(yard))) }
+  prove every flight: Flight {
+    flights.has(flight) == (flight.knock_on.flight(yard) == flight)
+  }
+
+  prove every flight in flights { knock_ons.has(:knock_on(flight)) }
+  prove every episode: Episode {
+    if episode.happens_in(yard) {
+      match episode {
+        :favor(delivery) => favors[Int(delivery.favor)] == episode and favors.has(episode)
+        :knock_on(flight) => flights.has(flight) and knock_ons.has(episode)
+      }
+    }
+  }
+
+  favors + knock_ons
 }
 
 pub spec fn Episode.happens_in(self, yard: Yard) -> Bool {

@@ -74,7 +74,3 @@ pub proof fn knock_ons_never_meet(yard: Yard, one: Flight, other: Flight) {
   claim one.receiver() != other.knock_on.source
   claim one == other or one.receiver() != other.receiver()
 }
-
-pub proof fn an_ordinary_morning_has_none(knock_on: KnockOn) {
-  claim knock_on.flight(Yard()) is none
-}

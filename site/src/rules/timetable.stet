@@ -81,4 +81,44 @@ pub proof fn every_landing_has_the_stage(yard: Yard, episode: Episode) {
 
   spec landing = turn(yard, episode).landing_ms
   claim 0 < landing < nightfall_ms(yard) and episode_at(yard, landing) == episode
+
+  prove every other in episodes(yard) {
+    other == episode or not (turn(yard, other).start_ms <= landing < turn(yard, other).end_ms)
+  } by {
+    turns_never_overlap(yard, episode, other)
+  }
+}
+
+proof fn turns_never_overlap(yard: Yard, one: Episode, other: Episode) {
+  require one.happens_in(yard) and other.happens_in(yard)
+  claim one == other
+    or turn(yard, one).end_ms <= turn(yard, other).start_ms
+    or turn(yard, other).end_ms <= turn(yard, one).start_ms
+}
+
+// Whatever is set off, no favor loses a moment of its turn.
+pub proof fn favors_keep_their_turns(yard: Yard, favor: Favor, ms: Int) {
+  spec start = 3500 + 6500 * Int(favor)
+  claim (episode_at(yard, ms) == Episode.favor(favor.delivery(yard)))
+    == (start <= ms < start + 6500)
+  claim turn(yard, :favor(favor.delivery(yard))).landing_ms == start + 2500
+}
+
+// A knock-on comes after every favor, its own mishap included, and before the closing caption.
+pub proof fn knock_ons_come_later(yard: Yard, knock_on: KnockOn, favor: Favor) {
+  require knock_on.is_set_off(yard)
+
+  spec own = knock_on_turn(yard, knock_on)
+  claim favor_turn(favor).end_ms <= own.start_ms and own.end_ms <= turns_end_ms(yard)
+  claim own.landing_ms == own.start_ms + 4000 and own.end_ms == own.start_ms + 8000
+  claim own.start_ms < launch_ms(yard, knock_on) < own.landing_ms
+}
+
+pub proof fn knock_ons_keep_their_favors_order(yard: Yard, first: KnockOn, second: KnockOn) {
+  require first.is_set_off(yard) and Int(first.favor) < Int(second.favor)
+  claim knock_on_turn(yard, first).end_ms <= knock_on_turn(yard, second).start_ms
+}
+
+pub proof fn each_knock_on_adds_eight_seconds(yard: Yard) {
+  claim nightfall_ms(yard) == 47_000 + 8000 * KnockOn.all.count(it => it.flight(yard) is not none)
 }
