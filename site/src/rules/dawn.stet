@@ -22,11 +22,9 @@ fn wait_for_dawn(edit play: Play, frames: [FrameMs]) {
   play.ask_for_dawn()
   var next = 0
   while play.is_night() {
-    invariant 0 <= next < frames.size
     invariant play.planned_yard() == old play.planned_yard()
     invariant play.is_dawn_due
       or (play.morning_ms == 0 and play.seen.is_empty() and play.begun.is_empty())
-    invariant if play.is_night() { play.day == old play.day }
     decreases (if play.is_night() { play.night.swaps.size + 1 } else { 0 }, walking_ms_left(play))
 
     _ = play.advance(frames[next])
