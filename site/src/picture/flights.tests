@@ -1,4 +1,5 @@
 // Where and when each of the twenty knock-ons is drawn on its way.
+import ../marker/colors
 import ../marker/sketch { Mark }
 import ../marker/surface { Point }
 import ../rules/cast { Favor }
@@ -13,7 +14,6 @@ import ./landings { touches }
 import ./scene { Scene, distance, marks_of, middle_of, morning_scene }
 import ./snapshot { setting }
 import ./stance { Stance, standing }
-import ../marker/colors
 
 // A courtyard that has the flight, with its ring moved along by some lots.
 fn staging(flight: Flight, shift: Size) -> Yard {

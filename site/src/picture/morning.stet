@@ -9,6 +9,7 @@ import ../marker/bubble
 import ../marker/sketch { Sketch }
 import ../marker/surface { Point, Surface }
 import ../rules/cast { Favor, Resident }
+import ../rules/episodes { Episode }
 import ../rules/knock_ons { Flight, KnockOn }
 import ../rules/stories { story }
 import ../rules/timetable
@@ -18,7 +19,6 @@ import ./course { Course, progress }
 import ./easing { ease, pop, ramp }
 import ./ground { lot_angle }
 import ./stance { Stance, Wall, standing }
-import ../rules/episodes { Episode }
 
 // How far from the courtyard's middle two neighbors' center lines cross.
 const corner_distance = 392.0
