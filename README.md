@@ -35,7 +35,8 @@ that's held sideways shows the courtyard, the caption and its buttons without sc
 
 ## Knock-ons
 
-Five mishaps build up through the morning, and then set off a knock-on.
+Five mishaps build up through the morning, and then set off a knock-on. The camera stays with the
+favors meanwhile, so turn the courtyard to watch one swell.
 
 | Mishap | Knock-on |
 |-|-|
@@ -76,10 +77,24 @@ measure the marks that are drawn. In their units a head is 36 across, and a bloc
 **They keep their timing.**
 
 - *Proved:* in every arrangement, the morning's clock keeps time, and a favor lands just when it
-  passes that favor's time, which is between dawn and nightfall. No block changes its lot as a morning
-  passes, and none is out walking in one. Below four frames a second, the whole play slows down.
-- *Only tested:* what the six times are. Seen head on, each favor is drawn clear of the part that it
-  will hit until its last second, is still on its way 0.3 s before its time, and has arrived at it.
+  passes that favor's time, which is 6 s for the first and 6.5 s later for each of the others. No block
+  changes its lot as a morning passes, and none is out walking in one. Below four frames a second, the
+  whole play slows down.
+- *Only tested:* seen head on, each favor is drawn clear of the part that it will hit until its last
+  second, is still on its way 0.3 s before its time, and has arrived at it.
+
+**A knock-on follows its mishap, and reaches whoever is one block further on.**
+
+- *Proved:* in every arrangement, a knock-on happens exactly when its favor reaches the one that sets
+  it off. It reaches exactly the resident who faces that favor's sender, on the same floor, two lots
+  along, and there's a story to tell. It has 8 seconds to itself, after every favor and in the favors'
+  order, and lands just when the clock passes their middle. Each puts off the night by 8 seconds, and
+  no favor's turn moves.
+- *Only tested:* which five mishaps they are, and how each story is stamped. Each is drawn swelling,
+  and then gone from where it was. Its course keeps clear of every block, and the camera keeps it in
+  sight. It's drawn touching its receiver as it lands, on every lot and from twelve sides, and only
+  that receiver is cued to react. Lipstick, which is the only mark that they can already have, stays
+  on. Winding back and nightfall undo the cat's flight in the picture.
 
 **Blocks never pass through each other.**
 
@@ -98,19 +113,21 @@ measure the marks that are drawn. In their units a head is 36 across, and a bloc
   just that swap to the night's plan, "Put them back" makes the plan the original courtyard, and
   nothing else changes it. Every dawn is on the planned courtyard. Once it's asked for and left alone,
   dawn does come, however uneven the frames are. So after "Put them back", only the day's number tells
-  the play at dawn from the first.
+  the play at dawn from the first, and that morning has no knock-on.
 - *Only tested:* that the picture is the same too, by twelve of its pixels. That's with less motion,
   since the clouds and the quiver of the lines otherwise go on from day to day.
 
-It's also proved that the record behind the diary holds only this morning's courtyard's deliveries
-and gains just those that land, and that keeping a story in the scrapbook loses no other. Two claims
-are about the page itself, and rest on Stet's experimental model of pages: the limit of 250 ms, and
-that only code that has waited for a frame can pass time. That it passes time just once a frame is
-only tested.
+It's also proved that the record behind the morning's list holds only this morning's courtyard's
+stories and gains just those that land, and that a knock-on is listed just when its mishap has been
+seen or its turn has begun. Keeping a story in the scrapbook adds no other and loses none, and a
+knock-on's clue is one fixed sentence until its mishap is kept. Two claims are about the page itself,
+and rest on Stet's experimental model of pages: the limit of 250 ms, and that only code that has
+waited for a frame can pass time. That it passes time just once a frame is only tested.
 
-That each control calls the right rule is tested through the page, as are the lists and saving. One
-landing is followed to the canvas's pixels. Whether the drawings look like what they're meant to be
-was checked by eye. Tests turn the sound on and off, and its level was measured once by hand, but
+That each control calls the right rule is tested through the page, as are the lists, the layouts and
+saving. One favor and one knock-on are followed to the canvas's pixels. That a cry touches no face is
+tested in all 120 orders of the ring. Whether the drawings look like what they're meant to be was
+checked by eye. Tests turn the sound on and off, and the favors' level was measured once by hand, but
 nobody has listened to it. That a saved story could have happened is checked at run time, as the
 scrapbook is read.
 
@@ -120,10 +137,10 @@ To check it all, run `stet prove --thorough` and `stet test --thorough --scripts
 
 | | |
 |-|-|
-| rules/ | The courtyard, the cast, the stories, the walk and the round of days, with their claims. clearance, motion and dawn are there only for the proofs |
+| rules/ | The courtyard, the cast, the stories, the knock-ons and their sequels, the walk and the round of days, with their claims. clearance, motion and dawn are there only for the proofs |
 | marker/ | Wobbly lines, scribbles and hand lettering, and painting them on a canvas |
 | picture/ | The camera, the sky, the ground and the blocks, put together in scene.stet |
-| figures/, favors/ | Those who wait at their windows, and the six favors with their senders |
+| figures/, favors/, flyers/ | Those who wait at their windows, the six favors with their senders, and the five knock-ons once they have flown |
 | sound/ | The notes, and the speaker that plays them |
 | show.stet, viewpoint.stet | The page's state. The other files beside them are its views |
 
@@ -132,6 +149,6 @@ leaves these:
 
 - extra/zoomable pans and zooms a flat picture, and this one has to turn.
 - extra/sortable shifts rows along, where a swap has to leave the other blocks alone.
-- extra/data_table has no table to show. The two lists are each six buttons.
+- extra/data_table has no table to show. The two lists are just a few buttons each.
 - widgets/shortcuts has no commands to list. The only keys are the camera's, which come from
   extra/gestures, and Escape.
