@@ -89,12 +89,12 @@ measure the marks that are drawn. In their units a head is 36 across, and a bloc
   it off. It reaches exactly the resident who faces that favor's sender, on the same floor, two lots
   along, and there's a story to tell. It has 8 seconds to itself, after every favor and in the favors'
   order, and lands just when the clock passes their middle. Each puts off the night by 8 seconds, and
-  no favor's turn moves.
+  no favor's turn moves. Only the waltz can reach someone who has had a favor, and that's the kiss.
 - *Only tested:* which five mishaps they are, and how each story is stamped. Each is drawn swelling,
   and then gone from where it was. Its course keeps clear of every block, and the camera keeps it in
   sight. It's drawn touching its receiver as it lands, on every lot and from twelve sides, and only
-  that receiver is cued to react. Lipstick, which is the only mark that they can already have, stays
-  on. Winding back and nightfall undo the cat's flight in the picture.
+  that receiver is cued to react. The lipstick stays on whoever the kiss reached. Winding back and
+  nightfall undo the cat's flight in the picture.
 
 **Blocks never pass through each other.**
 

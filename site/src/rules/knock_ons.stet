@@ -74,3 +74,11 @@ pub proof fn knock_ons_never_meet(yard: Yard, one: Flight, other: Flight) {
   claim one.receiver() != other.knock_on.source
   claim one == other or one.receiver() != other.receiver()
 }
+
+// They rely on this too: the only mark that a knock-on can find on its receiver is lipstick.
+pub proof fn only_the_waltz_follows_a_favor(yard: Yard, flight: Flight, favor: Favor) {
+  require flight.knock_on.flight(yard) == flight
+  claim if flight.receiver() == favor.delivery(yard).receiver() {
+    flight.knock_on == :waltz and favor == :kiss
+  }
+}
