@@ -16,7 +16,7 @@ It's written in Stet, whose pages are experimental, and has been tried only in C
 - **At night,** tap two blocks, or pick them from the list. Arrows on the lawn show which way each
   favor will go. A second tap, a tap on the sky or Escape lets a block go back to sleep. Pairs that
   you pick during a walk wait their turn. Then bring the dawn, which waits for the walkers, and is
-  called off if you pick another block. "Put them back" has no undo.
+  called off if you pick another block or press Undo.
 - The buttons below the picture change as a morning runs out or a dawn breaks, so for 0.6 s they take
   no presses.
 - **The scrapbook** has a picture of each story that you've watched, and a clue to the others. It's
@@ -31,7 +31,24 @@ nobody's morning. A favor that's sent over a short block reaches whatever is on 
 
 In the camera's own shots, a cry's speech bubble hides nobody's face. Figures are flat, so if you turn
 an alley end on they overlap, and a hidden resident's cry shows over the block in front. A phone
-that's held sideways shows the courtyard, the caption and its buttons without scrolling.
+that's held sideways shows the courtyard, the caption and its buttons without scrolling. On an upright
+one they stay in sight as the list scrolls, and leave room for at least two of its lines.
+
+## Undo
+
+A *step* is picking a pair, or pressing "Put them back". Undo takes back tonight's latest step that
+still stands, so that dawn would come on the courtyard that was planned just before it.
+
+- **How far.** Each press takes back one more step, as far as nightfall and never into an earlier
+  night. An Undo isn't a step, and there's no redo. It leaves the scrapbook alone.
+- **A block that's awake without a partner** goes back to sleep, and that press does nothing else.
+- **Who walks.** A pair that's no longer wanted goes back to sleep if it's waiting its turn, or still
+  getting to its feet. Once it's on its feet it finishes its walk first, since no walker turns round.
+  Pairs that are in line ahead of an undone one keep their turns. Otherwise the blocks go back by the
+  fewest swaps, which needn't be the pairs that you picked.
+- **A dawn that's waiting** is called off.
+- **The button** is off unless there's a step to take back or a lone block awake, even if a dawn is
+  waiting.
 
 ## Knock-ons
 
