@@ -10,7 +10,7 @@ import ./snapshot { setting }
 
 // The picks that make a courtyard are those that would undo it, backward.
 fn picks_for(yard: Yard) -> List<Block> {
-  swap = yard.swap_toward_home() else return []
+  swap = yard.swap_toward(Yard()) else return []
   picks_for(yard.after(swap)) + [swap.first, swap.second]
 }
 

@@ -91,8 +91,13 @@ pub fn Night.send_home(edit self, yard: Yard) {
 
   @picked = none
   @swaps.truncate(1)
-  while @planned(yard).swap_toward_home() is some(swap) {
-    decreases @planned(yard).stray_count()
+  @go_on_to(yard, Yard())
+}
+
+// Adds the fewest swaps that make `goal` the plan.
+fn Night.go_on_to(edit self, yard: Yard, goal: Yard) {
+  while @planned(yard).swap_toward(goal) is some(swap) {
+    decreases @planned(yard).stray_count(goal)
 
     @swaps.push(swap)
   }

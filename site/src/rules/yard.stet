@@ -81,20 +81,21 @@ pub proof fn swapping_twice_changes_nothing(yard: Yard, swap: Swap) {
   claim yard.after(swap).after(swap) == yard
 }
 
-// The next swap on the way back to the ordinary courtyard, or none if every block is home.
-pub fn Yard.swap_toward_home(self) -> Swap? {
-  claim (result is none) == (self == Yard())
-  claim if result is some(swap) { @after(swap).stray_count() < @stray_count() }
+// The next swap on a shortest way to another courtyard, or none if every block is there.
+pub fn Yard.swap_toward(self, goal: Yard) -> Swap? {
+  claim (result is none) == (self == goal)
+  claim if result is some(swap) { @after(swap).stray_count(goal) < @stray_count(goal) }
 
-  home = Yard()
   for lot in 0..lot_count {
-    if @blocks[lot] != home.blocks[lot] {
-      return Swap { first: @blocks[lot], second: home.blocks[lot] }
+    if @blocks[lot] != goal.blocks[lot] {
+      return Swap { first: @blocks[lot], second: goal.blocks[lot] }
     }
   }
 
   none
 }
 
-// How many blocks are away from their own lots.
-pub fn Yard.stray_count(self) -> Int { Block.all.count(block => @blocks[Int(block)] != block) }
+// How many blocks are away from the lots that they have in another courtyard.
+pub fn Yard.stray_count(self, goal: Yard) -> Int {
+  Block.all.count(block => @lot_of(block) != goal.lot_of(block))
+}

@@ -24,7 +24,7 @@ expect Set.of(all_rings()).size == 120
 test "a swap moves its two blocks and no others" {
   yard = shuffled([Swap { first: :mustard, second: :mint }])
   expect yard.blocks == [:tomato, :mint, :rose, :bluebell, :mustard, :plum]
-  expect yard.stray_count() == 2
+  expect yard.stray_count(Yard()) == 2
 }
 
 test "the ring closes between the last lot and the first" {
@@ -35,8 +35,18 @@ test "the ring closes between the last lot and the first" {
 test "five swaps bring any courtyard home" (swaps: List<Swap>) {
   var yard = shuffled(swaps)
   for _ in 0..5 {
-    if yard.swap_toward_home() is some(swap) { yard = yard.after(swap) }
+    if yard.swap_toward(Yard()) is some(swap) { yard = yard.after(swap) }
   }
 
   expect yard == Yard()
+}
+
+test "no other way from one courtyard to another is shorter" (start: List<Swap>, way: List<Swap>) {
+  var yard = shuffled(start)
+  goal = shuffled(start + way)
+  for _ in 0..min(way.size, 5) {
+    if yard.swap_toward(goal) is some(swap) { yard = yard.after(swap) }
+  }
+
+  expect yard == goal
 }
