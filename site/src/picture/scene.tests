@@ -69,8 +69,8 @@ pub fn middle_of(points: [Point]) -> Point {
 // The scene when a swap has gone some of the way, from 0 to 255.
 fn during(yard: Yard, swap: Swap, progress: u8) -> Scene {
   var night = Night()
-  night.pick(swap.first)
-  night.pick(swap.second)
+  night.pick(yard, swap.first)
+  night.pick(yard, swap.second)
   walk = night.walk(yard) else panic("two picks make a walk")
   Scene { ..scene_of(yard), walk: Walk { ..walk, ms: walk.whole_ms * progress / 255 } }
 }

@@ -21,6 +21,8 @@ pub fn Walk.position(self, yard: Yard, block: Block) -> Position {
 pub type Night {
   pub readonly picked: Block? = none,
   pub readonly swaps: List<Swap> = [],
+  // The courtyard that was planned just before each of tonight's steps that still stands.
+  pub readonly earlier_plans: List<Yard> = [],
   walked_ms: Size = 0,
 }
   // So a pair that's picked starts from its lots, and not part of the way round.
@@ -31,7 +33,7 @@ pub type Night {
 pub fn Night.new() -> Night { Night {} }
 
 // A second block makes a pair, and picking the same one again lets it go.
-pub fn Night.pick(edit self, block: Block) {
+pub fn Night.pick(edit self, yard: Yard, block: Block) {
   claim @walked_ms == old @walked_ms
   claim @picked == (if old @picked is none { some(block) } else { none })
   claim if old @picked is some(first) and first != block {
@@ -42,7 +44,10 @@ pub fn Night.pick(edit self, block: Block) {
 
   match @picked.take() {
     none => @picked = block
-    some(first) => if first != block { @swaps.push(Swap { first, second: block }) }
+    some(first) => if first != block {
+      @earlier_plans.push(@planned(yard))
+      @swaps.push(Swap { first, second: block })
+    }
   }
 }
 
@@ -90,8 +95,21 @@ pub fn Night.send_home(edit self, yard: Yard) {
   claim if old @swaps.first() is some(swap) { @swaps.first() == swap }
 
   @picked = none
+  @earlier_plans.push(@planned(yard))
   @swaps.truncate(1)
   @go_on_to(yard, Yard())
+}
+
+pub fn Night.can_undo(self) -> Bool { @picked is not none or not @earlier_plans.is_empty() }
+
+// Lets a lone block sleep, or else takes back the latest step.
+pub fn Night.undo(edit self, yard: Yard) {
+  if @picked.take() is not none { return }
+  goal = @earlier_plans.pop() else return
+
+  // Waiting pairs leave from the back of the line, so those that are still wanted keep their turns.
+  while @swaps.size > 1 and @planned(yard) != goal { _ = @swaps.pop() }
+  @go_on_to(yard, goal)
 }
 
 // Adds the fewest swaps that make `goal` the plan.

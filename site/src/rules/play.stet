@@ -78,7 +78,7 @@ pub fn Play.pick(edit self, block: Block) {
 
   if @is_night() {
     @is_dawn_due = false
-    @night.pick(block)
+    @night.pick(@yard, block)
   }
 }
 
@@ -96,6 +96,13 @@ pub fn Play.put_back(edit self) {
   claim if @is_night() { @planned_yard() == Yard() }
 
   if @is_night() { @night.send_home(@yard) }
+}
+
+pub fn Play.undo(edit self) {
+  if @night.can_undo() {
+    @is_dawn_due = false
+    @night.undo(@yard)
+  }
 }
 
 pub fn Play.skip_to_night(edit self) {

@@ -5,16 +5,18 @@ pub type Step =
   | pick(Block)
   | drop_pick
   | put_back
+  | undo
   | night
   | dawn
   | wind(line: u8)
   | pass(tenths: u8)
 
-fn take_step(edit play: Play, step: Step) {
+pub fn take_step(edit play: Play, step: Step) {
   match step {
     :pick(block) => play.pick(block)
     :drop_pick => play.drop_pick()
     :put_back => play.put_back()
+    :undo => play.undo()
     :night => play.skip_to_night()
     :dawn => play.ask_for_dawn()
     :wind(line) => {
@@ -38,7 +40,7 @@ pub fn dawn_after(picks: [Block]) -> Play {
 }
 
 // Waits for dawn, and returns each episode of that morning with the time at which it landed.
-fn watch_next_morning(edit play: Play) -> List<(Int, Episode)> {
+pub fn watch_next_morning(edit play: Play) -> List<(Int, Episode)> {
   play.ask_for_dawn()
   while play.is_night() { _ = play.advance(500) }
 

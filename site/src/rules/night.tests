@@ -1,0 +1,169 @@
+import ./cast { Resident }
+import ./play { Play, Step, played, take_step, watch_next_morning }
+import ./timetable { nightfall_ms }
+
+fn pair(first: Block, second: Block) -> List<Step> { [:pick(first), :pick(second)] }
+
+fn press(edit play: Play, steps: [Step]) {
+  for step in steps { take_step(edit play, step) }
+}
+
+// Waits for everyone to sit down, and returns the pairs that left their lots meanwhile.
+fn settle(edit play: Play) -> List<Swap> {
+  var walked = List<Swap>(), was_out = false
+  while play.walk() is some(walk) {
+    if walk.tick() > 0 and not was_out { walked.push(walk.swap) }
+    was_out = walk.tick() > 0
+    _ = play.advance(100)
+  }
+
+  walked
+}
+
+// The first night, with time to sit down after each group of presses.
+fn unhurried(groups: [List<Step>]) -> Play {
+  var play = played([:night])
+  for steps in groups {
+    press(edit play, steps)
+    _ = settle(edit play)
+  }
+
+  play
+}
+
+// What lands in the next morning, apart from the favors that go as usual.
+fn surprises(take play: Play) -> List<(Int, Text, Resident)> {
+  watch_next_morning(edit play)
+    .filter(((_, it)) => it is :knock_on(_) or it.story().ending != :ordinary)
+    .map(((ms, it)) => (ms, it.title(), it.receiver()))
+}
+
+test "a swap that's undone leaves an ordinary morning" {
+  play = unhurried([pair(:tomato, :mint), [:undo]])
+  expect play.yard == Yard() and not play.night.can_undo()
+  expect surprises(play).is_empty() and nightfall_ms(play.yard) == 47_000
+}
+
+test "each Undo takes back one more swap" {
+  var play = unhurried([pair(:mustard, :rose), pair(:rose, :mint), [:undo]])
+  expect surprises(play)
+    == [(6000, "Coffee", :trombonist), (12_500, "Kiss", :cactus), (19_000, "Cat", :chimney)]
+  play.undo()
+  expect surprises(play).is_empty()
+}
+
+test "an undone pair that's waiting never leaves its lots, and a waiting dawn is called off" {
+  var play = played([:night] + pair(:tomato, :mint) + [:pass(10)] + pair(:rose, :plum))
+  if each(false, true) { play.ask_for_dawn() }
+  expect Block.all.filter(it => play.night.is_waiting(it)) == [:rose, :plum]
+  play.undo()
+  expect not Block.all.any(it => play.night.is_waiting(it))
+  expect settle(edit play) == [Swap { first: :tomato, second: :mint }]
+  _ = play.advance(10_000)
+  expect play.is_night()
+  expect surprises(play).last() == some((46_500, "Gerald", :captain))
+  expect nightfall_ms(play.yard) == 55_000
+}
+
+test "pairs that are in line ahead of an undone one keep their turns" {
+  wanted = [Step.night] + pair(:tomato, :mint) + pair(:plum, :rose) + pair(:rose, :mustard)
+  expect played(wanted + pair(:bluebell, :mint) + [:undo]) == played(wanted)
+}
+
+test "putting them back is one step, however many swaps it takes" {
+  var play = unhurried([pair(:tomato, :plum), pair(:rose, :bluebell), [:put_back], [:undo]])
+  expect surprises(play).count(it => it.0 > 42_500) == 4 and nightfall_ms(play.yard) == 79_000
+  play.undo()
+  expect settle(edit play).size == 1
+  expect surprises(play).filter(it => it.0 > 42_500)
+    == [(46_500, "Gerald", :grump), (54_500, "Sooty hat", :magician)]
+  expect nightfall_ms(play.yard) == 63_000
+}
+
+test "undoing Put them back part of the way home leaves the others where they are" {
+  var play = unhurried([pair(:tomato, :plum), pair(:rose, :bluebell), pair(:mustard, :mint)])
+  yard = play.yard
+  press(edit play, [:put_back, :pass(10), :undo])
+  walked = settle(edit play)
+  expect walked.size == 2 and walked.all(it => it.moves(:tomato) and it.moves(:plum))
+  expect play.yard == yard
+}
+
+test "undoing Put them back wakes a waiting pair that it had sent to sleep" {
+  before = [Step.night] + pair(:tomato, :mint) + [:pass(10)] + pair(:rose, :plum)
+  expect played(before + [:put_back, :undo]) == played(before)
+}
+
+test "Undo goes back as far as nightfall, and no further" {
+  var play = unhurried([pair(:bluebell, :mint), [:dawn, :pass(1), :night]])
+  nightfall = play
+  expect not play.night.can_undo()
+  for step in [Step.undo, :put_back, :undo, :undo] {
+    take_step(edit play, step)
+    _ = settle(edit play)
+    expect (play == nightfall) == (step != :put_back)
+  }
+
+  expect surprises(play).last() == some((46_500, "Flung cat", :granny))
+}
+
+test "with a lone block awake, Undo only lets it sleep" {
+  play = unhurried([pair(:mustard, :bluebell), [:pick(:plum)], [:undo]])
+  expect play == unhurried([pair(:mustard, :bluebell)]) and play.night.can_undo()
+  expect surprises(play)[0] == (6000, "Coffee", :nurse)
+}
+
+// A slow model, from the ticket's words. It keeps the steps themselves, and replays those that
+// stand.
+type Deed = swap(Swap) | put_back
+type Model { nightfall: Yard, deeds: List<Deed> = [], awake: Block? = none }
+
+fn Model.plan(self) -> Yard {
+  var yard = @nightfall
+  for deed in @deeds {
+    yard = if deed is :swap(swap) { yard.after(swap) } else { Yard() }
+  }
+
+  yard
+}
+
+fn Model.hear(edit self, step: Step) {
+  match step {
+    :pick(second) => match @awake.take() {
+      none => @awake = second
+      some(first) => if first != second { @deeds.push(:swap(Swap { first, second })) }
+    }
+    :put_back => {
+      @awake = none
+      @deeds.push(:put_back)
+    }
+    :undo => if @awake.take() is none { _ = @deeds.pop() }
+    :drop_pick | :dawn => @awake = none
+    :night | :wind(_) | :pass(_) => {}
+  }
+}
+
+// Plain steps seldom make a line of pairs, or several Undos in a row.
+data Burst { pairs: List<Swap>, other: Step, tenths: u8, undos: u8 }
+
+fn Burst.steps(self) -> List<Step> {
+  @pairs.flat_map(it => pair(it.first, it.second))
+    + [@other, :pass(@tenths % 40)]
+    + List.filled(@undos % 5, Step.undo)
+}
+
+test "night after night, the plan is that of the steps that still stand" (bursts: List<Burst>) {
+  var play = played([:night]), model = Model { nightfall: Yard() }
+  for step in bursts.flat_map(it => it.steps()) {
+    take_step(edit play, step)
+    model.hear(step)
+    if not play.is_night() {
+      expect play.yard == model.plan()
+      model = Model { nightfall: play.yard }
+      play.skip_to_night()
+    }
+
+    expect play.planned_yard() == model.plan() and play.night.picked == model.awake
+    expect play.night.can_undo() == (model.awake is not none or not model.deeds.is_empty())
+  }
+}
