@@ -4,13 +4,14 @@ import ./rules/narration { narrate }
 import ./rules/yard { Yard }
 import ./show
 
-type Button = pause | put_back | move_on
+type Button = pause | undo | put_back | move_on
 
 fn obey(button: Button, event: PointerEvent) {
   // The buttons change as the day turns, so this press was meant for one that's gone.
   if show.has_just_turned { return }
   match button {
     :pause => show.toggle_pause()
+    :undo => show.undo()
     :put_back => show.put_back()
     // It brings both night and dawn, so the second half of a double click would undo the first.
     :move_on if event.click_count > 1 => {}
@@ -25,6 +26,9 @@ pub view Narrator() {
     <p id="caption" role="status">{@words}</p>
     <div class="buttons">
       if show.is_night {
+        <button disabled={not show.play.night.can_undo()} on.click={obey(:undo, event)}>
+          "Undo"
+        </button>
         <button disabled={show.play.planned_yard() == Yard()} on.click={obey(:put_back, event)}>
           "Put them back"
         </button>

@@ -1,5 +1,5 @@
 import test_tabs { BrowserTab, becomes_true, css, wait }
-import ./helpers { caption, open_at_night, swap, wake, watch }
+import ./helpers { caption, diary, open_at_night, pick, swap, wake, watch }
 
 with test_tabs
 
@@ -24,7 +24,8 @@ test "reaching for Pause as night falls doesn't put the blocks back" {
 
 test "a press that was on its way as the day turned leaves the new morning or night as it is" {
   set_time_limit(240s)
-  (is_nightfall, button, lateness) = (each(false, true), each(0, 1), each(0ms, 400ms))
+  (is_nightfall, lateness) = (each(false, true), each(0ms, 400ms))
+  button = if is_nightfall { each(0, 1) } else { each(0, 1, 2) }
   tab = open_at_night()
   swap(tab, "Mint Cottage", "Mustard House")
   if is_nightfall {
@@ -84,4 +85,100 @@ test "a phone on its side shows a tall picture, the longest caption and its butt
   before = tab.bounding_boxes(css("#stage, .buttons"))
   tab.click("Sound")
   expect tab.bounding_boxes(css("#stage, .buttons")) == before
+}
+
+// The blocks in the order of their lots.
+fn ring(tab: BrowserTab) -> Text? { tab.attribute(helpers.canvas(), "aria-label") }
+
+test "Undo is on while a step stands, sends the pair back, and leaves the scrapbook alone" {
+  set_time_limit(120s)
+  tab = helpers.open_courtyard()
+  watch(tab, "Coffee")
+  expect not tab.is_visible("Undo")
+  tab.click("Skip to night")
+  (original, saved) = (ring(tab), tab.stored(:local, "scrapbook"))
+  expect tab.is_disabled("Undo") and saved is not none
+  swap(tab, "Tomato Towers", "Mint Cottage")
+  wait(7s)
+  expect tab.is_enabled("Undo") and ring(tab) != original
+  tab.click("Undo")
+  wait(7s)
+  expect tab.is_disabled("Undo") and tab.is_disabled("Put them back") and ring(tab) == original
+  expect tab.is_visible("Scrapbook: 1 of 50") and tab.stored(:local, "scrapbook") == saved
+}
+
+test "two quick presses of Undo take back two steps" {
+  set_time_limit(120s)
+  tab = open_at_night()
+  swap(tab, "Mustard House", "Rose Villa")
+  swap(tab, "Rose Villa", "Mint Cottage")
+  tab.double_click("Undo")
+  expect tab.is_disabled("Undo") and tab.is_disabled("Put them back")
+}
+
+test "Undo sends a waiting pair back to sleep, and calls off the dawn" {
+  set_time_limit(120s)
+  tab = open_at_night()
+  swap(tab, "Tomato Towers", "Mint Cottage")
+  wait(1s)
+  swap(tab, "Rose Villa", "Plum Mansions")
+  tab.click("Bring the dawn")
+  tab.click("Undo")
+  expect not becomes_true(16s, () => caption(tab).contains("Rose Villa"))
+  expect caption(tab).starts_with("Nobody heard a thing.")
+  wake(tab)
+  for line in ["Coffee", "7:30"] { watch(tab, line) }
+  wait(1s)
+  expect diary(tab)[6..] == ["7:30 Gerald to Captain Stubbs better!"]
+}
+
+test "Undo takes back Put them back, but not last night's swap" {
+  set_time_limit(120s)
+  tab = helpers.open_at_dawn_after([("Bluebell Court", "Mint Cottage")])
+  swapped = ring(tab)
+  wait(1s)
+  tab.click("Skip to night")
+  expect tab.is_disabled("Undo")
+  tab.click("Put them back")
+  wait(7s)
+  expect ring(tab) != swapped
+  tab.click("Undo")
+  expect tab.is_disabled("Undo") and tab.is_enabled("Put them back")
+  wake(tab)
+  expect ring(tab) == swapped
+}
+
+test "Undo is on for a lone block, and only lets it sleep" {
+  set_time_limit(120s)
+  tab = open_at_night()
+  has_step = each(false, true)
+  if has_step { swap(tab, "Mustard House", "Bluebell Court") }
+  wait(7s)
+  before = (ring(tab), caption(tab))
+  pick(tab, "Plum Mansions")
+  tab.click("Undo")
+  expect tab.count(css(".roster [aria-pressed=true]")) == 0 and tab.is_enabled("Undo") == has_step
+  expect not becomes_true(2s, () => (ring(tab), caption(tab)) != before)
+}
+
+test "the night's three buttons show side by side without scrolling" {
+  set_time_limit(120s)
+  tab = open_at_night()
+  expect tab.texts(css(".narrator button")) == ["Undo", "Put them back", "Bring the dawn"]
+
+  // A button tilts while the pointer is on it.
+  tab.hover(helpers.canvas())
+  wait(500ms)
+  desks = [(1280, 800), (1090, 700), (900, 700)]
+  for (width, height) in desks[..] + [(800, 370), (568, 320), (375, 667), (320, 568), (280, 650)] {
+    tab.resize(width, height)
+    expect tab.bounding_box(css("#caption")).height <= tab.bounding_box(css(".narrator")).height
+    boxes = tab.bounding_boxes(css(".narrator button"))
+    for box in boxes {
+      expect box.y == boxes[0].y and box.y + box.height <= F64(height)
+      expect box.width >= 44.0 and box.x + box.width <= F64(width - 6)
+    }
+
+    expect not tab.overflows_horizontally(css("html, .narrator button"))
+  }
 }

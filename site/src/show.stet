@@ -91,6 +91,8 @@ pub fn drop_pick() { @play.drop_pick() }
 
 pub fn put_back() { @play.put_back() }
 
+pub fn undo() { @play.undo() }
+
 pub fn ask_for_dawn() { @play.ask_for_dawn() }
 
 fn resume() {
