@@ -51,8 +51,8 @@ fn at_night(play: Play) -> Text {
   }
 
   if play.is_dawn_due { return "The sun is waiting for everyone to sit down." }
-  if play.walk() is some(walk) {
-    return "{walk.swap.first.title} and {walk.swap.second.title} are changing places. Shhh."
+  if play.night.swaps.first() is some(swap) {
+    return "{swap.first.title} and {swap.second.title} are changing places. Shhh."
   }
 
   if play.yard == Yard() {

@@ -23,14 +23,21 @@ pub type Night {
   pub readonly swaps: List<Swap> = [],
   // The courtyard that was planned just before each of tonight's steps that still stands.
   pub readonly earlier_plans: List<Yard> = [],
+  // A pair that was undone as it got to its feet. It sits down again, so walked_ms runs backward.
+  pub readonly called_off: Swap? = none,
   walked_ms: Size = 0,
 }
   // So a pair that's picked starts from its lots, and not part of the way round.
-  claim if @swaps.is_empty() { @walked_ms == 0 }
+  claim if @is_still() { @walked_ms == 0 }
+  // No pair is called off once it has left its lots.
+  claim @called_off is none or @walked_ms < hitching_ms
   // The longest walk has seven legs.
   claim @walked_ms < 2 * hitching_ms + 7 * leg_ms
 
 pub fn Night.new() -> Night { Night {} }
+
+// Whether everyone has sat down.
+pub fn Night.is_still(self) -> Bool { @swaps.is_empty() and @called_off is none }
 
 // A second block makes a pair, and picking the same one again lets it go.
 pub fn Night.pick(edit self, yard: Yard, block: Block) {
@@ -60,7 +67,7 @@ pub fn Night.is_waiting(self, block: Block) -> Bool {
 }
 
 pub fn Night.walk(self, yard: Yard) -> Walk? {
-  swap = try @swaps.first()
+  swap = @called_off else try @swaps.first()
   legs = route(yard, swap, swap.first).leg_count()
   Walk { swap, ms: @walked_ms, whole_ms: 2 * hitching_ms + legs * leg_ms }
 }
@@ -96,7 +103,7 @@ pub fn Night.send_home(edit self, yard: Yard) {
 
   @picked = none
   @earlier_plans.push(@planned(yard))
-  @swaps.truncate(1)
+  @swaps.truncate(if @called_off is none { 1 } else { 0 })
   @go_on_to(yard, Yard())
 }
 
@@ -109,6 +116,15 @@ pub fn Night.undo(edit self, yard: Yard) {
 
   // Waiting pairs leave from the back of the line, so those that are still wanted keep their turns.
   while @swaps.size > 1 and @planned(yard) != goal { _ = @swaps.pop() }
+
+  // The first pair can drop out too until it's on its feet, unless its walk would be of use.
+  if @swaps is [first] and @walked_ms < hitching_ms {
+    if yard.after(first).stray_count(goal) >= yard.stray_count(goal) {
+      if @called_off is none { @called_off = first }
+      @swaps.clear()
+    }
+  }
+
   @go_on_to(yard, goal)
 }
 
@@ -133,6 +149,12 @@ pub fn Night.advance(edit self, edit yard: Yard, ms: Size) {
     }
   } else {
     yard == old yard and self == old self
+  }
+
+  if @called_off is not none {
+    @walked_ms = max(0, @walked_ms - ms)
+    if @walked_ms == 0 { @called_off = none }
+    return
   }
 
   walk = @walk(yard) else return

@@ -1,4 +1,5 @@
 import ./cast { Resident }
+import ./narration { narrate }
 import ./play { Play, Step, played, take_step, watch_next_morning }
 import ./timetable { nightfall_ms }
 
@@ -68,6 +69,35 @@ test "an undone pair that's waiting never leaves its lots, and a waiting dawn is
 test "pairs that are in line ahead of an undone one keep their turns" {
   wanted = [Step.night] + pair(:tomato, :mint) + pair(:plum, :rose) + pair(:rose, :mustard)
   expect played(wanted + pair(:bluebell, :mint) + [:undo]) == played(wanted)
+}
+
+test "an undone pair sits down again if it isn't yet on its feet, and otherwise walks both ways" {
+  var play = played([:night] + pair(:tomato, :mint))
+  ms = each(0, 300, 699, 700, 2000)
+  _ = play.advance(ms)
+  play.undo()
+  expect settle(edit play).size == (if ms < 700 { 0 } else { 2 })
+  expect play == played([:night])
+}
+
+test "a pair sits down again as gently as it got up, and the dawn or the next pair waits for it" {
+  var play = played([:night] + pair(:tomato, :mint) + [:pass(6), :undo])
+  expect narrate(play).starts_with("Night.")
+  wants_dawn = each(false, true)
+  press(edit play, if wants_dawn { [:dawn] } else { pair(:rose, :plum) })
+  for ms in [600, 500, 400, 300, 200, 100] {
+    expect play.walk() is some(walk) and walk.swap.moves(:tomato) and walk.ms == ms
+    _ = play.advance(100)
+  }
+
+  expect play.yard == Yard() and play.is_night() != wants_dawn
+  if not wants_dawn { expect play == played([:night] + pair(:rose, :plum)) }
+}
+
+test "a second Undo doesn't call off a pair that's getting up to go back" {
+  var play = unhurried([pair(:tomato, :plum), pair(:rose, :bluebell)])
+  press(edit play, [:undo, :pass(3), :undo])
+  expect settle(edit play).map(it => it.moves(:rose)) == [true, false] and play.yard == Yard()
 }
 
 test "putting them back is one step, however many swaps it takes" {
@@ -165,5 +195,36 @@ test "night after night, the plan is that of the steps that still stand" (bursts
 
     expect play.planned_yard() == model.plan() and play.night.picked == model.awake
     expect play.night.can_undo() == (model.awake is not none or not model.deeds.is_empty())
+  }
+}
+
+// Each ring of blocks that want one another's lots takes one swap fewer than it has blocks.
+fn fewest_swaps(yard: Yard, goal: Yard) -> Int {
+  var seen = Set<Block>(), rings = 0
+  for start in Block.all {
+    if not seen.has(start) { rings += 1 }
+    var block = start
+    while not seen.has(block) {
+      seen.add(block)
+      block = yard.blocks[goal.lot_of(block)]
+    }
+  }
+
+  Block.all.size - rings
+}
+
+test "Undo either just shortens the line, or leaves the fewest swaps" (bursts: List<Burst>) {
+  var play = Play()
+  for step in bursts.flat_map(it => it.steps()) {
+    play.skip_to_night()
+    (line, walk) = (play.night.swaps, play.walk())
+    take_step(edit play, step)
+    left = play.night.swaps
+    if step != :undo or (left.size <= line.size and left == line[..left.size]) { continue }
+    if walk is some(out) and out.ms >= 700 {
+      expect left.size == 1 + fewest_swaps(play.yard.after(out.swap), play.planned_yard())
+    } else {
+      expect left.size == fewest_swaps(play.yard, play.planned_yard())
+    }
   }
 }

@@ -23,7 +23,7 @@ pub type Play {
   pub readonly begun: List<Episode> = [],
 }
   // The sun never catches a block out walking.
-  claim @morning_ms is none or @night.swaps.is_empty()
+  claim @morning_ms is none or @night.is_still()
   // Nothing is left over from one night to the next, which would then end or begin by itself.
   claim @morning_ms is none or (@night.picked is none and not @is_dawn_due)
   // The diary never tells of another morning's courtyard.
@@ -174,7 +174,7 @@ pub fn Play.advance(edit self, ms: Size) -> List<Episode> {
 
   // Dawn comes just when it has been asked for and everyone has sat down, on the planned courtyard.
   claim if old @is_night() {
-    if old @is_dawn_due and @night.swaps.is_empty() {
+    if old @is_dawn_due and @night.is_still() {
       self == Play { yard: old @planned_yard(), day: @day } and @day == old @day + 1
     } else {
       @is_night() and @is_dawn_due == old @is_dawn_due and @day == old @day
@@ -198,5 +198,5 @@ fn Play.advance_night(edit self, ms: Size) {
   require @is_night()
 
   @night.advance(edit @yard, ms)
-  if @is_dawn_due and @night.swaps.is_empty() { self = Play { yard: @yard, day: @day + 1 } }
+  if @is_dawn_due and @night.is_still() { self = Play { yard: @yard, day: @day + 1 } }
 }
