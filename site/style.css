@@ -67,6 +67,8 @@ main > header { grid-area: title }
 h1 { display: grid; justify-items: start; gap: 0.1em; margin: 0.3rem 0; font-size: 2.1rem; rotate: -2deg }
 h1 .lettered:last-child { color: var(--marker) }
 
+.theater { display: contents }
+
 .stage {
   grid-area: stage;
   position: relative;
@@ -110,7 +112,8 @@ h2 { display: flex; margin: 0; font-size: 1.2rem }
 
 @media (max-width: 56rem) {
   main {
-    grid-template: "title" auto "stage" min(100vw, 62svh) "narrator" auto "notes" 1fr / minmax(0, 1fr);
+    grid-template: "title" auto "theater" auto "notes" 1fr / minmax(0, 1fr);
+    gap: 0.35rem;
     height: auto;
     min-height: 100dvh;
     padding: 0.6rem;
@@ -118,9 +121,24 @@ h2 { display: flex; margin: 0; font-size: 1.2rem }
 
   h1 { font-size: 1.25rem }
 
-  /* The picture stays in sight while the list below it is used. */
-  .stage { position: sticky; top: 0; z-index: 1 }
-  html { scroll-padding-top: min(100vw, 62svh) }
+  /* The picture leaves 21rem for the caption, its buttons and the list's two tallest lines. */
+  :root { --stage-height: min(100vw, 62svh, max(100svh - 21rem, 40svh)) }
+
+  /* The picture, the caption and its buttons stay in sight, and the list slides under them. */
+  .theater {
+    grid-area: theater;
+    position: sticky;
+    top: 0;
+    z-index: 1;
+    display: grid;
+    grid-template: "stage" var(--stage-height) "narrator" auto / minmax(0, 1fr);
+    gap: 0.4rem;
+    margin-inline: -0.6rem;
+    padding: 0.4rem 0.6rem;
+    background: inherit;
+  }
+
+  aside button { scroll-margin-top: calc(var(--stage-height) + 10rem) }
 }
 
 /* A phone on its side gives the picture its whole height, and only the list scrolls. */
@@ -135,7 +153,8 @@ h2 { display: flex; margin: 0; font-size: 1.2rem }
 
   h1 { display: flex; gap: 0; margin: 0.2rem 0 0; font-size: 1rem; rotate: -1deg }
   h1 .lettered { min-width: 0 }
-  html { scroll-padding-top: 0 }
+  .theater { display: contents }
+  aside button { scroll-margin-top: 0 }
   aside { position: relative; margin-inline: -4px; padding: 0 4px 4px; overflow-y: auto }
   aside > * { flex: none }
 }

@@ -21,8 +21,10 @@ view Page() {
     <header>
       <h1><Lettered text="Same Window, "/><Lettered text="Wrong Neighbor"/></h1>
     </header>
-    <Stage/>
-    <Narrator/>
+    <div class="theater">
+      <Stage/>
+      <Narrator/>
+    </div>
     <aside tabindex="-1">
       if show.is_night { <Roster/> } else { <Diary/> }
       <Extras/>
