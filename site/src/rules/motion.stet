@@ -46,7 +46,10 @@ pub proof fn only_time_moves_a_block(before: Play, after: Play, ms: Size, block:
     walks_are_drawn_from_lot_to_lot(after.night, after.yard, later, later.ms, block)
   }
 
-  if before.walk() is some(walk) {
+  if before.walk() is some(walk) and before.night.called_off is not none {
+    walks_are_drawn_from_lot_to_lot(before.night, before.yard, walk, walk.ms, block)
+    prove whereabouts(before, block) == whereabouts(after, block)
+  } else if before.walk() is some(walk) {
     if after.walk() is some(later) and walk.ms <= later.ms {
       walks_are_drawn_going_forward(walk, later.ms, before.yard, block)
     }

@@ -99,7 +99,7 @@ pub fn Night.send_home(edit self, yard: Yard) {
   claim terminates
   claim @planned(yard) == Yard() and @picked is none
   claim @walked_ms == old @walked_ms
-  claim if old @swaps.first() is some(swap) { @swaps.first() == swap }
+  claim if old @walk(yard) is some(walk) { @walk(yard) == walk }
 
   @picked = none
   @earlier_plans.push(@planned(yard))
@@ -111,14 +111,38 @@ pub fn Night.can_undo(self) -> Bool { @picked is not none or not @earlier_plans.
 
 // Lets a lone block sleep, or else takes back the latest step.
 pub fn Night.undo(edit self, yard: Yard) {
+  claim terminates
+  claim @picked is none and @walked_ms == old @walked_ms
+  claim if old @walk(yard) is some(walk) { @walk(yard) == walk }
+  claim if old @picked is none and old @earlier_plans.last() is some(plan) {
+    @planned(yard) == plan and @earlier_plans + [plan] == old @earlier_plans
+  } else {
+    identical(self, Night { ..old self, picked: none })
+  }
+
+  // If the step was the last pair in line, and that isn't on its feet, it just leaves the line.
+  spec line = old @swaps
+  spec ahead = line[..max(0, line.size - 1)]
+  spec is_last_waiting = line.size > (if old @walked_ms < hitching_ms { 0 } else { 1 })
+  spec just_leaves = is_last_waiting and old @earlier_plans.last() == after_all(yard, ahead)
+  claim if old @picked is none and just_leaves { @swaps == ahead }
+
   if @picked.take() is not none { return }
   goal = @earlier_plans.pop() else return
+  prove if just_leaves { @planned(yard) == goal.after(line[line.size - 1]) }
+  prove if just_leaves { @planned(yard) != goal }
 
   // Waiting pairs leave from the back of the line, so those that are still wanted keep their turns.
-  while @swaps.size > 1 and @planned(yard) != goal { _ = @swaps.pop() }
+  while @swaps.size > 1 and @planned(yard) != goal {
+    invariant if just_leaves { @swaps == line or @swaps == ahead }
+    decreases @swaps.size
+
+    _ = @swaps.pop()
+  }
 
   // The first pair can drop out too until it's on its feet, unless its walk would be of use.
   if @swaps is [first] and @walked_ms < hitching_ms {
+    prove @planned(yard) == yard.after(first) and yard.after(first) != yard
     if yard.after(first).stray_count(goal) >= yard.stray_count(goal) {
       if @called_off is none { @called_off = first }
       @swaps.clear()
@@ -130,6 +154,12 @@ pub fn Night.undo(edit self, yard: Yard) {
 
 // Adds the fewest swaps that make `goal` the plan.
 fn Night.go_on_to(edit self, yard: Yard, goal: Yard) {
+  claim terminates
+  claim @planned(yard) == goal
+  claim identical(self, Night { ..old self, swaps: @swaps })
+  claim if old @swaps.first() is some(swap) { @swaps.first() == swap }
+  claim if old @planned(yard) == goal { @swaps == old @swaps }
+
   while @planned(yard).swap_toward(goal) is some(swap) {
     decreases @planned(yard).stray_count(goal)
 
@@ -140,7 +170,11 @@ fn Night.go_on_to(edit self, yard: Yard, goal: Yard) {
 // The courtyard changes only when a pair has sat down. A pair hurries if others are waiting.
 pub fn Night.advance(edit self, edit yard: Yard, ms: Size) {
   claim @planned(yard) == old @planned(yard) and @picked == old @picked
-  claim if old @walk(yard) is some(walk) {
+  claim @earlier_plans == old @earlier_plans
+  claim @called_off == (if @walked_ms == 0 { none } else { old @called_off })
+  claim if old @called_off is not none {
+    yard == old yard and @swaps == old @swaps and @walked_ms == max(0, old @walked_ms - ms)
+  } else if old @walk(yard) is some(walk) {
     walked = walk.ms + (if old @swaps.size > 1 { 2 * ms } else { ms })
     if walked < walk.whole_ms {
       yard == old yard and @swaps == old @swaps and @walked_ms == walked

@@ -26,6 +26,8 @@ pub type Play {
   claim @morning_ms is none or @night.is_still()
   // Nothing is left over from one night to the next, which would then end or begin by itself.
   claim @morning_ms is none or (@night.picked is none and not @is_dawn_due)
+  // Nor is any step, so Undo can't reach back into an earlier night.
+  claim @morning_ms is none or @night.earlier_plans.is_empty()
   // The diary never tells of another morning's courtyard.
   claim @morning_ms is none or every episode in @seen { episode.happens_in(@yard) }
 
@@ -54,11 +56,17 @@ pub fn Play.listed(self) -> List<Episode> {
 }
 
 // All that may happen to the blocks in some time: a walk goes on, at twice its pace at most, or it
-// reaches its end and the pair's lots are swapped. Any new walk begins at its beginning.
+// reaches its end and the pair's lots are swapped, or a pair that was called off on its lots sits
+// down again. Any new walk begins at its beginning.
 // motion.stet proves from this that no block jumps.
 pub spec fn Play.follows(self, before: Play, ms: Size) -> Bool {
   is_fresh = (@walk()?.ms else 0) == 0
   walk = before.walk() else return @yard == before.yard and is_fresh
+  if before.night.called_off is not none {
+    sinks = @walk() is some(lower) and lower.swap == walk.swap and lower.ms == walk.ms - ms
+    return @yard == before.yard and (sinks or (walk.ms <= ms and is_fresh))
+  }
+
   furthest = walk.ms + 2 * ms
   goes_on = @walk() is some(later) and later.swap == walk.swap and walk.ms <= later.ms <= furthest
   (goes_on and @yard == before.yard)
@@ -72,8 +80,9 @@ pub fn Play.pick(edit self, block: Block) {
     == (if @is_night() and old @night.picked is none { some(block) } else { none })
   claim if old @night.picked is some(first) and first != block {
     @planned_yard() == (old @planned_yard()).after(Swap { first, second: block })
+      and @night.earlier_plans == old @night.earlier_plans + [old @planned_yard()]
   } else {
-    @planned_yard() == old @planned_yard()
+    @planned_yard() == old @planned_yard() and @night.earlier_plans == old @night.earlier_plans
   }
 
   if @is_night() {
@@ -86,6 +95,7 @@ pub fn Play.drop_pick(edit self) {
   claim identical(self, Play { ..old self, night: @night })
   claim @follows(old self, 0)
   claim @night.picked is none and @planned_yard() == old @planned_yard()
+  claim @night.earlier_plans == old @night.earlier_plans
 
   @night.drop_pick()
 }
@@ -94,11 +104,31 @@ pub fn Play.put_back(edit self) {
   claim identical(self, Play { ..old self, night: @night })
   claim @follows(old self, 0)
   claim if @is_night() { @planned_yard() == Yard() }
+  claim if @is_night() {
+    @night.earlier_plans == old @night.earlier_plans + [old @planned_yard()]
+  }
 
   if @is_night() { @night.send_home(@yard) }
 }
 
 pub fn Play.undo(edit self) {
+  claim if old @night.picked is none and old @night.earlier_plans.is_empty() {
+    identical(self, old self)
+  } else {
+    identical(self, Play { ..old self, night: @night, is_dawn_due: false })
+  }
+
+  claim @follows(old self, 0)
+  claim @night.picked is none
+  claim if old @night.picked is none and old @night.earlier_plans.last() is some(plan) {
+    @planned_yard() == plan and @night.earlier_plans + [plan] == old @night.earlier_plans
+  } else {
+    @night.swaps == old @night.swaps and @night.earlier_plans == old @night.earlier_plans
+  }
+
+  // The button is off just when a press would do nothing.
+  claim old @night.can_undo() == (self != old self)
+
   if @night.can_undo() {
     @is_dawn_due = false
     @night.undo(@yard)
@@ -115,6 +145,7 @@ pub fn Play.ask_for_dawn(edit self) {
   claim identical(self, Play { ..old self, night: @night, is_dawn_due: @is_night() })
   claim @follows(old self, 0)
   claim @planned_yard() == old @planned_yard()
+  claim @night.earlier_plans == old @night.earlier_plans
 
   @is_dawn_due = @is_night()
   @night.drop_pick()
@@ -136,6 +167,7 @@ pub fn Play.wind_to(edit self, episode: Episode) {
 pub fn Play.advance(edit self, ms: Size) -> List<Episode> {
   claim @follows(old self, ms)
   claim @planned_yard() == old @planned_yard()
+  claim if @is_night() { @night.earlier_plans == old @night.earlier_plans }
   claim if not old @is_night() { @yard == old @yard }
   claim if old @morning_ms is some(from) {
     every episode: Episode {

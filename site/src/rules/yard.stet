@@ -88,14 +88,38 @@ pub fn Yard.swap_toward(self, goal: Yard) -> Swap? {
 
   for lot in 0..lot_count {
     if @blocks[lot] != goal.blocks[lot] {
-      return Swap { first: @blocks[lot], second: goal.blocks[lot] }
+      swap = Swap { first: @blocks[lot], second: goal.blocks[lot] }
+      prove @lot_of(swap.first) == lot and goal.lot_of(swap.second) == lot
+      prove @is_stray(swap.first, goal) and @is_stray(swap.second, goal)
+      prove Block.all[Int(swap.second)] == swap.second
+        and not @after(swap).is_stray(swap.second, goal)
+      proof strays_dwindle(self, @after(swap), goal, Block.all)
+      return swap
     }
   }
 
   none
 }
 
-// How many blocks are away from the lots that they have in another courtyard.
+// Whether a block is away from the lot that it has in another courtyard.
+fn Yard.is_stray(self, block: Block, goal: Yard) -> Bool { @lot_of(block) != goal.lot_of(block) }
+
 pub fn Yard.stray_count(self, goal: Yard) -> Int {
-  Block.all.count(block => @lot_of(block) != goal.lot_of(block))
+  claim result >= 0 and (result == 0) == (self == goal)
+
+  Block.all.count(block => @is_stray(block, goal))
+}
+
+// If no block newly strays, each one that stops straying lowers the count.
+proof fn strays_dwindle(before: Yard, after: Yard, goal: Yard, blocks: [Block]) {
+  require every block: Block {
+    before.is_stray(block, goal) or not after.is_stray(block, goal)
+  }
+
+  claim blocks.count(it => before.is_stray(it, goal)) - blocks.count(it => after.is_stray(it, goal))
+    == blocks.count(it => before.is_stray(it, goal) and not after.is_stray(it, goal))
+
+  if blocks.size > 0 {
+    strays_dwindle(before, after, goal, blocks[..blocks.size - 1])
+  }
 }
