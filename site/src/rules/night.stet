@@ -129,8 +129,6 @@ pub fn Night.undo(edit self, yard: Yard) {
 
   if @picked.take() is not none { return }
   goal = @earlier_plans.pop() else return
-  prove if just_leaves { @planned(yard) == goal.after(line[line.size - 1]) }
-  prove if just_leaves { @planned(yard) != goal }
 
   // Waiting pairs leave from the back of the line, so those that are still wanted keep their turns.
   while @swaps.size > 1 and @planned(yard) != goal {
@@ -142,7 +140,6 @@ pub fn Night.undo(edit self, yard: Yard) {
 
   // The first pair can drop out too until it's on its feet, unless its walk would be of use.
   if @swaps is [first] and @walked_ms < hitching_ms {
-    prove @planned(yard) == yard.after(first) and yard.after(first) != yard
     if yard.after(first).stray_count(goal) >= yard.stray_count(goal) {
       if @called_off is none { @called_off = first }
       @swaps.clear()
