@@ -32,7 +32,7 @@ nobody's morning. A favor that's sent over a short block reaches whatever is on 
 In the camera's own shots, a cry's speech bubble hides nobody's face. Figures are flat, so if you turn
 an alley end on they overlap, and a hidden resident's cry shows over the block in front. A phone
 that's held sideways shows the courtyard, the caption and its buttons without scrolling. On an upright
-one they stay in sight as the list scrolls, and leave room for at least two of its lines.
+one they stay in sight as the list scrolls, and the picture shrinks to leave room for two of its lines.
 
 ## Undo
 
@@ -116,11 +116,11 @@ measure the marks that are drawn. In their units a head is 36 across, and a bloc
 **Blocks never pass through each other.**
 
 - *Proved:* no two blocks' circles ever overlap, and no block is lost or on two lots. A walker gets up
-  on its old lot, never goes back along its route, and sits down on its new one. No press moves a
-  block. In a frame, a block's middle moves at most 6 units along each axis, plus 2 for each
-  millisecond, even as one walk gives way to the next or to dawn. The page lets at most 250 ms pass at
-  once, and in that time no block moves as far as its circle is wide, so two can't trade places
-  between frames.
+  on its old lot, never goes back along its route, and sits down on its new one. Undo can call it off
+  only while it's still on the old one. No press moves a block. In a frame, a block's middle moves at
+  most 6 units along each axis, plus 2 for each millisecond, even as one walk gives way to the next or
+  to dawn. The page lets at most 250 ms pass at once, and in that time no block moves as far as its
+  circle is wide, so two can't trade places between frames.
 - *Only tested:* that the walls and roofs are drawn inside those circles, give or take the marker's
   wobble, and that a walker turns, leans and lifts without a jump.
 
@@ -128,11 +128,22 @@ measure the marks that are drawn. In their units a head is 36 across, and a bloc
 
 - *Proved:* a swap moves just its two blocks, and doing it twice changes nothing. Picking a pair adds
   just that swap to the night's plan, "Put them back" makes the plan the original courtyard, and
-  nothing else changes it. Every dawn is on the planned courtyard. Once it's asked for and left alone,
-  dawn does come, however uneven the frames are. So after "Put them back", only the day's number tells
-  the play at dawn from the first, and that morning has no knock-on.
+  nothing else but Undo changes it. Every dawn is on the planned courtyard. Once it's asked for and
+  left alone, dawn does come, however uneven the frames are. So after "Put them back", only the day's
+  number tells the play at dawn from the first, and that morning has no knock-on.
 - *Only tested:* that the picture is the same too, by twelve of its pixels. That's with less motion,
   since the clouds and the quiver of the lines otherwise go on from day to day.
+
+**Undo takes back one step, and only tonight's.**
+
+- *Proved:* after a step and its Undo, dawn comes on the same courtyard as if neither had happened,
+  however far the blocks had walked in between. Each step, and nothing else, records the plan before
+  it, and each Undo restores and forgets just the latest. No record outlasts a dawn, so Undo never
+  reaches an earlier night. With a lone block awake it only lets that sleep. It calls off a waiting
+  dawn, and the button's rule says "off" just when a press would do nothing. If the step is the last
+  pair in line, and that isn't yet on its feet, it leaves the line and the others keep their turns.
+- *Only tested:* that the blocks otherwise go back by the fewest swaps, and that the scrapbook is left
+  alone.
 
 It's also proved that the record behind the morning's list holds only this morning's courtyard's
 stories and gains just those that land, and that a knock-on is listed just when its mishap has been
