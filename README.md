@@ -78,8 +78,9 @@ favors meanwhile, so turn the courtyard to watch one swell.
 
 ## The rules that it keeps
 
-The proofs are about the values in rules/, and stop where drawing begins. Tests take over there, and
-measure the marks that are drawn. In their units a head is 36 across, and a block's circle is 214.
+The proofs cover the rules, and not the drawing, the controls or saving, which are only tested.
+Distances are in the picture's own units. A head is 36 across, and each block keeps within a circle
+on the ground that's 214 across.
 
 **Residents keep their floor and direction, and reach whatever is really there.**
 
@@ -93,10 +94,9 @@ measure the marks that are drawn. In their units a head is 36 across, and a bloc
 
 **They keep their timing.**
 
-- *Proved:* in every arrangement, the morning's clock keeps time, and a favor lands just when it
-  passes that favor's time, which is 6 s for the first and 6.5 s later for each of the others. No block
-  changes its lot as a morning passes, and none is out walking in one. Below four frames a second, the
-  whole play slows down.
+- *Proved:* in every arrangement, the first favor lands at 6 s by the morning's clock, and each of
+  the others 6.5 s after the one before. No block walks or changes its lot in a morning. The clock
+  moves on by at most 250 ms at once, so below four frames a second the whole play slows down.
 - *Only tested:* seen head on, each favor is drawn clear of the part that it will hit until its last
   second, is still on its way 0.3 s before its time, and has arrived at it.
 
@@ -105,8 +105,8 @@ measure the marks that are drawn. In their units a head is 36 across, and a bloc
 - *Proved:* in every arrangement, a knock-on happens exactly when its favor reaches the one that sets
   it off. It reaches exactly the resident who faces that favor's sender, on the same floor, two lots
   along, and there's a story to tell. It has 8 seconds to itself, after every favor and in the favors'
-  order, and lands just when the clock passes their middle. Each puts off the night by 8 seconds, and
-  no favor's turn moves. Only the waltz can reach someone who has had a favor, and that's the kiss.
+  order, and lands halfway through them. Each puts off the night by 8 seconds, and no favor's turn
+  moves. Nobody gets both a favor and a knock-on, except that the waltz can follow the kiss.
 - *Only tested:* which five mishaps they are, and how each story is stamped. Each is drawn swelling,
   and then gone from where it was. Its course keeps clear of every block, and the camera keeps it in
   sight. It's drawn touching its receiver as it lands, on every lot and from twelve sides, and only
@@ -117,10 +117,8 @@ measure the marks that are drawn. In their units a head is 36 across, and a bloc
 
 - *Proved:* no two blocks' circles ever overlap, and no block is lost or on two lots. A walker gets up
   on its old lot, never goes back along its route, and sits down on its new one. Undo can call it off
-  only while it's still on the old one. No press moves a block. In a frame, a block's middle moves at
-  most 6 units along each axis, plus 2 for each millisecond, even as one walk gives way to the next or
-  to dawn. The page lets at most 250 ms pass at once, and in that time no block moves as far as its
-  circle is wide, so two can't trade places between frames.
+  only while it's still on the old one. No press makes a block jump. Even in the slowest frame, no
+  block moves as far as its circle is wide, so two can't trade places between frames.
 - *Only tested:* that the walls and roofs are drawn inside those circles, give or take the marker's
   wobble, and that a walker turns, leans and lifts without a jump.
 
@@ -129,28 +127,31 @@ measure the marks that are drawn. In their units a head is 36 across, and a bloc
 - *Proved:* a swap moves just its two blocks, and doing it twice changes nothing. Picking a pair adds
   just that swap to the night's plan, "Put them back" makes the plan the original courtyard, and
   nothing else but Undo changes it. Every dawn is on the planned courtyard. Once it's asked for and
-  left alone, dawn does come, however uneven the frames are. So after "Put them back", only the day's
-  number tells the play at dawn from the first, and that morning has no knock-on.
+  left alone, dawn does come, however uneven the frames are. So the morning after "Put them back" has
+  the same favors as the first, at the same times, and no knock-on.
 - *Only tested:* that the picture is the same too, by twelve of its pixels. That's with less motion,
   since the clouds and the quiver of the lines otherwise go on from day to day.
 
 **Undo takes back one step, and only tonight's.**
 
 - *Proved:* after a step and its Undo, dawn comes on the same courtyard as if neither had happened,
-  however far the blocks had walked in between. Each step, and nothing else, records the plan before
-  it, and each Undo restores and forgets just the latest. No record outlasts a dawn, so Undo never
-  reaches an earlier night. With a lone block awake it only lets that sleep. It calls off a waiting
-  dawn, and the button's rule says "off" just when a press would do nothing. If the step is the last
-  pair in line, and that isn't yet on its feet, it leaves the line and the others keep their turns.
+  however far the blocks had walked in between. Each press takes back just the latest step, and never
+  one from an earlier night. With a lone block awake, it only lets that sleep. It calls off a waiting
+  dawn, and it's off just when a press would do nothing. If the step is the last pair in line, and
+  that isn't yet on its feet, it leaves the line and the others keep their turns.
 - *Only tested:* that the blocks otherwise go back by the fewest swaps, and that the scrapbook is left
   alone.
+- *Not covered:* "Put them back" doesn't call off a waiting dawn. If that dawn comes before you press
+  Undo, the step can't be taken back.
 
-It's also proved that the record behind the morning's list holds only this morning's courtyard's
-stories and gains just those that land, and that a knock-on is listed just when its mishap has been
-seen or its turn has begun. Keeping a story in the scrapbook adds no other and loses none, and a
-knock-on's clue is one fixed sentence until its mishap is kept. Two claims are about the page itself,
-and rest on Stet's experimental model of pages: the limit of 250 ms, and that only code that has
-waited for a frame can pass time. That it passes time just once a frame is only tested.
+**The morning's list and the scrapbook tell what you've seen.**
+
+- *Proved:* a story counts as seen just when it lands that morning. A knock-on is listed just when its
+  mishap has been seen or its turn has begun. Adding a story to the scrapbook adds no other and loses
+  none. A knock-on's clue gives nothing away until its mishap is in the scrapbook.
+
+It's also proved that time can't pass until a frame has come. That and the limit of 250 ms rest on
+Stet's experimental model of pages. That time passes just once a frame is only tested.
 
 That each control calls the right rule is tested through the page, as are the lists, the layouts and
 saving. One favor and one knock-on are followed to the canvas's pixels. That a cry touches no face is
