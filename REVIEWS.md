@@ -36,3 +36,40 @@ All in Chromium, apart from the second item. Nobody listened to the sound.
    takes some planning.
 5. **Does the smallest phone matter?** At 320 by 454, the night's list has 138 px, and its two
    tallest neighboring lines need 163. The seven larger upright sizes had room for any two.
+
+## 2027-01-08, a second look, away from the night's buttons (5d5c699)
+
+**No bug found.** The five questions above still stand.
+
+### What was tried
+
+All on the built page, in Chromium.
+
+- All 120 orders of the ring, each turned a random way, against a separate model. Every favor's and
+  knock-on's receiver agreed, and so did the time of nightfall.
+- Filling the scrapbook by its own clues. Each of the 19 that were followed led to its story, and
+  they reached 50 of 50. All fifty pictures were compared with their captions by eye.
+- Two tabs playing different mornings at once, which lost no story, and storage that's blocked.
+- 782 taps across the picture on a scrolled phone. Their map matched the blocks as they're drawn.
+- Five fingers, a pinch down to one point, huge wheel turns, the other mouse buttons, a drag that
+  ends over the list, and windows from 1 by 1 to 3840 by 2160. Nothing stopped the play.
+- The sound of a night and a morning of four knock-ons, rendered and measured. Each launch and
+  landing sounds on time, and the peak is 0.22 of full scale. Still nobody has listened to it.
+- A morning in real time, and at 30, 144 and 240 frames a second. Night fell at 47 s in each.
+- Opening the scrapbook and switching the sound 45 times, with no leak to speak of.
+- Escape with the focus in six places, Shift+Tab under the phone's picture, dark mode, forced colors,
+  and text at 150%.
+
+### For the owner to decide
+
+None of these loses anything.
+
+1. **Should the scrapbook's Close button stay in sight?** It scrolls away with the tabs. At 375 by
+   667 the full page of knock-ons is 5,663 px long, so Close is about eight screens up from its end.
+2. **Should two quick presses of Enter on "Skip to night" count as one, as a double click does?**
+   With 0.12 s between them, the second brings the dawn, and the morning starts again.
+3. **Should "Drag to turn the courtyard" go away once it has been read?** At 375 by 667, in the first
+   night's own shot, it covers part of the word on the pancake's arrow.
+4. **Should the notice that saving failed keep clear of the buttons?** With storage blocked, at 1280
+   by 800, it covers the caption's end, Pause and most of "Skip to night". Once it's dismissed, it
+   stays away.
