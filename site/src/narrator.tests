@@ -148,6 +148,26 @@ test "Undo takes back Put them back, but not last night's swap" {
   expect ring(tab) == swapped
 }
 
+test "a slip on Put them back while the dawn waits can still be undone" {
+  set_time_limit(240s)
+  tab = open_at_night()
+  original = ring(tab)
+  swap(tab, "Tomato Towers", "Plum Mansions")
+  swap(tab, "Rose Villa", "Bluebell Court")
+  expect becomes_true(10s, () => caption(tab).starts_with("Rose Villa and Bluebell Court"))
+  tab.click("Bring the dawn")
+  tab.click("Put them back")
+  wait(30s)
+  expect caption(tab).starts_with("Night.") and ring(tab) == original
+  tab.click("Undo")
+  expect becomes_true(30s, () => caption(tab).starts_with("Nobody heard a thing."))
+  wake(tab)
+  expect ring(tab) is some(order)
+    and order.contains(
+      "Plum Mansions, Mustard House, Bluebell Court, Rose Villa, Mint Cottage, Tomato Towers"
+    )
+}
+
 test "Undo is on for a lone block, and only lets it sleep" {
   set_time_limit(120s)
   tab = open_at_night()

@@ -124,6 +124,32 @@ test "undoing Put them back wakes a waiting pair that it had sent to sleep" {
   expect played(before + [:put_back, :undo]) == played(before)
 }
 
+// Dawn is asked for while the second of two pairs walks, and then Put them back is pressed.
+fn put_back_as_dawn_waits() -> Play {
+  var play = unhurried([pair(:tomato, :plum)])
+  press(edit play, pair(:rose, :bluebell) + [:pass(10), :dawn, :put_back])
+  play
+}
+
+test "Put them back calls off a waiting dawn, and its Undo brings back only the plan" {
+  var play = put_back_as_dawn_waits()
+  half_a_minute = List.filled(300, Step.pass(1))
+  press(edit play, half_a_minute)
+  expect play.is_night() and play.yard == Yard() and play.night.can_undo()
+  press(edit play, [Step.undo] + half_a_minute)
+  expect play.is_night()
+  expect surprises(play).count(it => it.0 > 42_500) == 4 and nightfall_ms(play.yard) == 79_000
+}
+
+test "a dawn that's asked for again after Put them back waits for the walkers, and then comes" {
+  var play = put_back_as_dawn_waits()
+  press(edit play, [:dawn, :pass(1)])
+  expect play.is_night()
+  _ = settle(edit play)
+  expect play.morning_ms == 0 and play.yard == Yard()
+  expect surprises(play).is_empty() and nightfall_ms(play.yard) == 47_000
+}
+
 test "Undo goes back as far as nightfall, and no further" {
   var play = unhurried([pair(:bluebell, :mint), [:dawn, :pass(1), :night]])
   nightfall = play
