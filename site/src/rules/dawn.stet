@@ -29,7 +29,7 @@ fn wait_for_dawn(edit play: Play, frames: [FrameMs]) {
   var next = 0
   while play.is_night() {
     invariant play.planned_yard() == old play.planned_yard()
-    invariant play.is_dawn_due
+    invariant play.is_dawn_due()
       or (play.morning_ms == 0 and play.seen.is_empty() and play.begun.is_empty())
     decreases (if play.is_night() { pairs_left(play) + 1 } else { 0 }, walking_ms_left(play))
 
@@ -45,7 +45,7 @@ pub fn putting_back_restores_the_first_dawn(edit play: Play, frames: [FrameMs]) 
   claim terminates
   claim never panics
   claim play.yard == first.yard and play.morning_ms == first.morning_ms and play.seen == first.seen
-  claim play.night == first.night and play.is_dawn_due == first.is_dawn_due
+  claim play.night == first.night and play.dawn_due_on == first.dawn_due_on
   claim play.begun == first.begun
   claim every knock_on: KnockOn { knock_on.flight(play.yard) is none }
 
@@ -67,7 +67,7 @@ fn undoing_a_step_restores_the_dawn(
   require play.is_night() and frames.size > 0 and play.day < Int.max_value()
   require step == :put_back or play.night.picked is none
   claim terminates
-  claim result or (step == :put_back and old play.is_dawn_due)
+  claim result or (step == :put_back and old play.is_dawn_due())
   claim if result {
     play.morning_ms == 0 and play.yard == old play.planned_yard()
   }
@@ -81,7 +81,7 @@ fn undoing_a_step_restores_the_dawn(
 
   for ms in meanwhile {
     invariant play.is_night() and play.day == old play.day and play.night.picked is none
-    invariant play.is_dawn_due == (step == :put_back and old play.is_dawn_due)
+    invariant play.is_dawn_due() == (step == :put_back and old play.is_dawn_due())
     invariant play.night.earlier_plans.last() == old play.planned_yard()
 
     _ = play.advance(ms)

@@ -50,7 +50,7 @@ fn at_night(play: Play) -> Text {
     return "{block.title} is awake. Pick another block to swap with it."
   }
 
-  if play.is_dawn_due { return "The sun is waiting for everyone to sit down." }
+  if play.is_dawn_due() { return "The sun is waiting for everyone to sit down." }
   if play.night.swaps.first() is some(swap) {
     return "{swap.first.title} and {swap.second.title} are changing places. Shhh."
   }

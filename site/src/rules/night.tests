@@ -172,7 +172,13 @@ test "with a lone block awake, Undo only lets it sleep" {
 // A slow model, from the ticket's words. It keeps the steps themselves, and replays those that
 // stand.
 type Deed = swap(Swap) | put_back
-type Model { nightfall: Yard, deeds: List<Deed> = [], awake: Block? = none }
+
+type Model {
+  nightfall: Yard,
+  deeds: List<Deed> = [],
+  awake: Block? = none,
+  wants_dawn: Bool = false,
+}
 
 fn Model.plan(self) -> Yard {
   var yard = @nightfall
@@ -183,7 +189,11 @@ fn Model.plan(self) -> Yard {
   yard
 }
 
+fn Model.can_undo(self) -> Bool { @awake is not none or not @deeds.is_empty() }
+
 fn Model.hear(edit self, step: Step) {
+  if step == :dawn { @wants_dawn = true }
+  if step is :pick(_) | :put_back or (step == :undo and @can_undo()) { @wants_dawn = false }
   match step {
     :pick(second) => match @awake.take() {
       none => @awake = second
@@ -200,10 +210,11 @@ fn Model.hear(edit self, step: Step) {
 }
 
 // Plain steps seldom make a line of pairs, or several Undos in a row.
-data Burst { pairs: List<Swap>, other: Step, tenths: u8, undos: u8 }
+data Burst { pairs: List<Swap>, asks_for_dawn: Bool, other: Step, tenths: u8, undos: u8 }
 
 fn Burst.steps(self) -> List<Step> {
   @pairs.flat_map(it => pair(it.first, it.second))
+    + List.filled(if @asks_for_dawn { 1 } else { 0 }, Step.dawn)
     + [@other, :pass(@tenths % 40)]
     + List.filled(@undos % 5, Step.undo)
 }
@@ -214,13 +225,13 @@ test "night after night, the plan is that of the steps that still stand" (bursts
     take_step(edit play, step)
     model.hear(step)
     if not play.is_night() {
-      expect play.yard == model.plan()
+      expect model.wants_dawn and play.yard == model.plan()
       model = Model { nightfall: play.yard }
       play.skip_to_night()
     }
 
     expect play.planned_yard() == model.plan() and play.night.picked == model.awake
-    expect play.night.can_undo() == (model.awake is not none or not model.deeds.is_empty())
+    expect play.night.can_undo() == model.can_undo() and play.is_dawn_due() == model.wants_dawn
   }
 }
 

@@ -16,8 +16,8 @@ pub type Play {
   // How far the morning has got, or none at night.
   pub readonly morning_ms: Size? = 0,
   pub readonly night: Night = Night(),
-  // Whether dawn has been asked for, and is waiting for the walkers.
-  pub readonly is_dawn_due: Bool = false,
+  // If a dawn is waiting for the walkers, the courtyard that was planned when it was asked for.
+  pub readonly dawn_due_on: Yard? = none,
   // What has been seen to land since the last dawn, and whose turns have begun.
   pub readonly seen: List<Episode> = [],
   pub readonly begun: List<Episode> = [],
@@ -25,15 +25,19 @@ pub type Play {
   // The sun never catches a block out walking.
   claim @morning_ms is none or @night.is_still()
   // Nothing is left over from one night to the next, which would then end or begin by itself.
-  claim @morning_ms is none or (@night.picked is none and not @is_dawn_due)
+  claim @morning_ms is none or (@night.picked is none and @dawn_due_on is none)
   // Nor is any step, so Undo can't reach back into an earlier night.
   claim @morning_ms is none or @night.earlier_plans.is_empty()
+  // Whatever changes the plan has to call off a waiting dawn.
+  claim if @dawn_due_on is some(asked_for) { asked_for == @night.planned(@yard) }
   // The diary never tells of another morning's courtyard.
   claim @morning_ms is none or every episode in @seen { episode.happens_in(@yard) }
 
 pub fn Play.new() -> Play { Play {} }
 
 pub fn Play.is_night(self) -> Bool { @morning_ms is none }
+
+pub fn Play.is_dawn_due(self) -> Bool { @dawn_due_on is not none }
 
 pub fn Play.walk(self) -> Walk? { @night.walk(@yard) }
 
@@ -74,7 +78,7 @@ pub spec fn Play.follows(self, before: Play, ms: Size) -> Bool {
 }
 
 pub fn Play.pick(edit self, block: Block) {
-  claim identical(self, Play { ..old self, night: @night, is_dawn_due: false })
+  claim identical(self, Play { ..old self, night: @night, dawn_due_on: none })
   claim @follows(old self, 0)
   claim @night.picked
     == (if @is_night() and old @night.picked is none { some(block) } else { none })
@@ -86,7 +90,7 @@ pub fn Play.pick(edit self, block: Block) {
   }
 
   if @is_night() {
-    @is_dawn_due = false
+    @dawn_due_on = none
     @night.pick(@yard, block)
   }
 }
@@ -115,7 +119,7 @@ pub fn Play.undo(edit self) {
   claim if old @night.picked is none and old @night.earlier_plans.is_empty() {
     identical(self, old self)
   } else {
-    identical(self, Play { ..old self, night: @night, is_dawn_due: false })
+    identical(self, Play { ..old self, night: @night, dawn_due_on: none })
   }
 
   claim @follows(old self, 0)
@@ -130,7 +134,7 @@ pub fn Play.undo(edit self) {
   claim old @night.can_undo() == (self != old self)
 
   if @night.can_undo() {
-    @is_dawn_due = false
+    @dawn_due_on = none
     @night.undo(@yard)
   }
 }
@@ -142,12 +146,13 @@ pub fn Play.skip_to_night(edit self) {
 }
 
 pub fn Play.ask_for_dawn(edit self) {
-  claim identical(self, Play { ..old self, night: @night, is_dawn_due: @is_night() })
+  claim identical(self, Play { ..old self, night: @night, dawn_due_on: @dawn_due_on })
+  claim @dawn_due_on == (if @is_night() { some(old @planned_yard()) } else { none })
   claim @follows(old self, 0)
   claim @planned_yard() == old @planned_yard()
   claim @night.earlier_plans == old @night.earlier_plans
 
-  @is_dawn_due = @is_night()
+  if @is_night() { @dawn_due_on = @planned_yard() }
   @night.drop_pick()
 }
 
@@ -206,12 +211,15 @@ pub fn Play.advance(edit self, ms: Size) -> List<Episode> {
 
   // Dawn comes just when it has been asked for and everyone has sat down, on the planned courtyard.
   claim if old @is_night() {
-    if old @is_dawn_due and @night.is_still() {
+    if old @is_dawn_due() and @night.is_still() {
       self == Play { yard: old @planned_yard(), day: @day } and @day == old @day + 1
     } else {
-      @is_night() and @is_dawn_due == old @is_dawn_due and @day == old @day
+      @is_night() and @dawn_due_on == old @dawn_due_on and @day == old @day
     }
   }
+
+  // No dawn comes on a courtyard that it wasn't asked for.
+  claim if old @is_night() and not @is_night() { old @dawn_due_on == @yard }
 
   before = @morning_ms else {
     @advance_night(ms)
@@ -230,5 +238,5 @@ fn Play.advance_night(edit self, ms: Size) {
   require @is_night()
 
   @night.advance(edit @yard, ms)
-  if @is_dawn_due and @night.is_still() { self = Play { yard: @yard, day: @day + 1 } }
+  if @is_dawn_due() and @night.is_still() { self = Play { yard: @yard, day: @day + 1 } }
 }
