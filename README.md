@@ -16,7 +16,8 @@ It's written in Stet, whose pages are experimental, and has been tried only in C
 - **At night,** tap two blocks, or pick them from the list. Arrows on the lawn show which way each
   favor will go. A second tap, a tap on the sky or Escape lets a block go back to sleep. Pairs that
   you pick during a walk wait their turn. Then bring the dawn, which waits for the walkers, and is
-  called off if you pick another block or press Undo.
+  called off if you pick another block, or press "Put them back" or Undo. It then stays night until
+  you ask again.
 - The buttons below the picture change as a morning runs out or a dawn breaks, so for 0.6 s they take
   no presses.
 - **The scrapbook** has a picture of each story that you've watched, and a clue to the others. It's
@@ -46,7 +47,7 @@ still stands, so that dawn would come on the courtyard that was planned just bef
   getting to its feet. Once it's on its feet it finishes its walk first, since no walker turns round.
   Pairs that are in line ahead of an undone one keep their turns. Otherwise the blocks go back by the
   fewest swaps, which needn't be the pairs that you picked.
-- **A dawn that's waiting** is called off.
+- **A dawn that's waiting** is called off. One that the step itself called off isn't asked for again.
 - **The button** is off unless there's a step to take back or a lone block awake, even if a dawn is
   waiting.
 
@@ -126,9 +127,10 @@ on the ground that's 214 across.
 
 - *Proved:* a swap moves just its two blocks, and doing it twice changes nothing. Picking a pair adds
   just that swap to the night's plan, "Put them back" makes the plan the original courtyard, and
-  nothing else but Undo changes it. Every dawn is on the planned courtyard. Once it's asked for and
-  left alone, dawn does come, however uneven the frames are. So the morning after "Put them back" has
-  the same favors as the first, at the same times, and no knock-on.
+  nothing else but Undo changes it. Each of the three calls off a waiting dawn, so dawn comes only on
+  the courtyard that was planned when it was last asked for. Once it's asked for and left alone, dawn
+  does come, however uneven the frames are. So the morning after "Put them back" has the same favors
+  as the first, at the same times, and no knock-on.
 - *Only tested:* that the picture is the same too, by twelve of its pixels. That's with less motion,
   since the clouds and the quiver of the lines otherwise go on from day to day.
 
@@ -141,8 +143,6 @@ on the ground that's 214 across.
   that isn't yet on its feet, it leaves the line and the others keep their turns.
 - *Only tested:* that the blocks otherwise go back by the fewest swaps, and that the scrapbook is left
   alone.
-- *Not covered:* "Put them back" doesn't call off a waiting dawn. If that dawn comes before you press
-  Undo, the step can't be taken back.
 
 **The morning's list and the scrapbook tell what you've seen.**
 

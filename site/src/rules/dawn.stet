@@ -57,20 +57,16 @@ type Step = pair(Swap) | put_back
 
 // However far the blocks get between a step and its Undo, dawn comes on the courtyard that was
 // planned before it. By wait_for_dawn, that's where it would have come if neither had happened.
-// Returns false if a dawn that was already due came first, so that there was no Undo.
 fn undoing_a_step_restores_the_dawn(
   edit play: Play,
   step: Step,
   meanwhile: [FrameMs],
   frames: [FrameMs],
-) -> Bool {
+) {
   require play.is_night() and frames.size > 0 and play.day < Int.max_value()
   require step == :put_back or play.night.picked is none
   claim terminates
-  claim result or (step == :put_back and old play.is_dawn_due())
-  claim if result {
-    play.morning_ms == 0 and play.yard == old play.planned_yard()
-  }
+  claim play.morning_ms == 0 and play.yard == old play.planned_yard()
 
   if step is :pair(swap) {
     play.pick(swap.first)
@@ -81,16 +77,14 @@ fn undoing_a_step_restores_the_dawn(
 
   for ms in meanwhile {
     invariant play.is_night() and play.day == old play.day and play.night.picked is none
-    invariant play.is_dawn_due() == (step == :put_back and old play.is_dawn_due())
+    invariant not play.is_dawn_due()
     invariant play.night.earlier_plans.last() == old play.planned_yard()
 
     _ = play.advance(ms)
-    if not play.is_night() { return false }
   }
 
   play.undo()
   wait_for_dawn(edit play, frames)
-  true
 }
 
 // Nobody has to watch a swap that was undone before its turn, and no other pair loses its own.

@@ -105,14 +105,17 @@ pub fn Play.drop_pick(edit self) {
 }
 
 pub fn Play.put_back(edit self) {
-  claim identical(self, Play { ..old self, night: @night })
+  claim identical(self, Play { ..old self, night: @night, dawn_due_on: none })
   claim @follows(old self, 0)
   claim if @is_night() { @planned_yard() == Yard() }
   claim if @is_night() {
     @night.earlier_plans == old @night.earlier_plans + [old @planned_yard()]
   }
 
-  if @is_night() { @night.send_home(@yard) }
+  if @is_night() {
+    @dawn_due_on = none
+    @night.send_home(@yard)
+  }
 }
 
 pub fn Play.undo(edit self) {
