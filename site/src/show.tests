@@ -1,5 +1,8 @@
+import json
 import test_tabs { BrowserTab, css, open_blank_tab, wait }
 import ./helpers { watch }
+import ./rules/cast { Favor }
+import ./rules/knock_ons { KnockOn, all_flights }
 
 with test_tabs
 
@@ -66,4 +69,74 @@ test "with nothing saved, or a story saved twice, nothing is said or set aside" 
   expect not tells_of_loss(tab, count)
   watch(tab, "Coffee")
   expect not tells_of_loss(tab, count + 1) and tab.stored_keys(:local) == ["scrapbook"]
+}
+
+const unreadables: List<Text> = [
+  "7",
+  "null",
+  `"coffee"`,
+  "[]",
+  "\{}",
+  "1e999",
+  `{"favor":"hat"}`,
+  `{"knock_on":"hat","block":3}`,
+  `{"favor":"tea","block":"rose"}`,
+  `{"favor":"hat","favor":"cat","block":"mint"}`,
+  `{"favor":"\ud800","block":"mint"}`,
+  "[".repeat(500) + "]".repeat(500),
+]
+
+// Any block may be named, so some of the stories couldn't have happened.
+type Entry = favor(Favor, Block) | knock_on(KnockOn, Block) | junk(is_favor: Bool, kind: u8)
+
+fn saved_text(entries: [Entry]) -> Text {
+  var kept = List<Text>(), knock_ons = List<Text>()
+  for entry in entries {
+    match entry {
+      :favor(favor, block) => kept.push(json.fill(`{"favor":?,"block":?}`, favor, block))
+      :knock_on(it, block) => knock_ons.push(json.fill(`{"knock_on":?,"block":?}`, it, block))
+      :junk(true, kind) => kept.push(unreadables[kind % unreadables.size])
+      :junk(false, kind) => knock_ons.push(unreadables[kind % unreadables.size])
+    }
+  }
+
+  "\{\"kept\":[{kept.join(",")}],\"knock_ons\":[{knock_ons.join(",")}]}"
+}
+
+// Which of the fifty it is, if any.
+fn Entry.episode(self) -> Episode? {
+  match self {
+    :favor(favor, block) =>
+      :favor(try favor.possible_deliveries().first_where(it => it.block == block))
+    :knock_on(knock_on, block) =>
+      :knock_on(try all_flights().first_where(it => it.knock_on == knock_on and it.block == block))
+    :junk(_, _) => none
+  }
+}
+
+// The text is there as the page opens, or another tab saves it, which this one may not hear of.
+type Arrival = before | heard | unheard
+
+test "whatever is saved beside them, just the possible stories are shown and saved again" (
+  entries: List<Entry>,
+  arrival: Arrival,
+) {
+  set_time_limit(240s)
+  text = saved_text(entries)
+  var good = Set.of(entries.filter_map(it => it.episode()))
+  tab = open_with_saved(if arrival == :before { some(text) } else { none })
+  if arrival != :before {
+    tab.store(:local, "scrapbook", text, is_heard: arrival == :heard)
+  }
+
+  if arrival != :unheard { expect tab.is_visible("Scrapbook: {good.size} of 50") }
+
+  watch(tab, "Coffee")
+  good.add(:favor(Favor.coffee.delivery(yard.Yard())))
+  expect tab.is_visible("Scrapbook: {good.size} of 50")
+  book = json.decode<Scrapbook>(tab.stored(:local, "scrapbook") else "")
+  expect book.count() == good.size
+  for episode in good { expect book.has(episode) }
+  is_damaged = entries.any(it => it.episode() is none)
+  expect tab.stored(:local, "scrapbook.unread") == (if is_damaged { some(text) } else { none })
 }
