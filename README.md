@@ -21,8 +21,12 @@ It's written in Stet, whose pages are experimental, and has been tried only in C
 - The buttons below the picture change as a morning runs out or a dawn breaks, so for 0.6 s they take
   no presses.
 - **The scrapbook** has a picture of each story that you've watched, and a clue to the others. It's
-  kept in the browser. The courtyard isn't, so every visit begins with an ordinary morning. If any
-  of a saved scrapbook can't be read, the whole of it is set aside under "scrapbook.unread".
+  kept in the browser. The courtyard isn't, so every visit begins with an ordinary morning.
+- **A saved story that can't be read,** or couldn't have happened, is left out, and the others are
+  kept. Text that isn't a scrapbook at all, as when it's cut short, gives an empty one. Either way,
+  the open scrapbook says so for the rest of that visit, and the old text is set aside whole before
+  anything is saved over it. That's under "scrapbook.unread", or "scrapbook.unread.2" and so on if
+  that's taken, and it's never read back.
 - Sound is off until you turn it on. If your device asks for less motion, the lines don't quiver and
   the camera cuts between shots.
 
@@ -147,8 +151,10 @@ on the ground that's 214 across.
 **The morning's list and the scrapbook tell what you've seen.**
 
 - *Proved:* a story counts as seen just when it lands that morning. A knock-on is listed just when its
-  mishap has been seen or its turn has begun. Adding a story to the scrapbook adds no other and loses
+  mishap has been seen or its turn has begun. Adding stories to the scrapbook adds no others and loses
   none. A knock-on's clue gives nothing away until its mishap is in the scrapbook.
+- *Only tested:* that a saved story that can't be read never costs another that can, on generated
+  mixtures of good and bad ones.
 
 It's also proved that time can't pass until a frame has come. That and the limit of 250 ms rest on
 Stet's experimental model of pages. That time passes just once a frame is only tested.

@@ -31,3 +31,4 @@ li:nth-child(even) canvas { rotate: 1deg }
 .gap { place-items: center; border-style: dashed; font-size: 4rem; opacity: 0.35 }
 p { margin: 0.5rem 0 0; font-size: 0.95rem; line-height: 1.35 }
 .clue { color: var(--soft-text) }
+.loss { margin: 0; color: var(--marker); font-weight: 700 }

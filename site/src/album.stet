@@ -18,6 +18,7 @@ pub view Album() {
       <h2><Lettered text="Scrapbook"/></h2>
       <button on.click={show.set_reading(false)}>"Close"</button>
     </header>
+    if show.has_lost_stories { <p class="loss">"Some saved stories couldn't be read."</p> }
     <tabs.Tabs
       id="stories"
       aria-label="Stories"

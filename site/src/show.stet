@@ -2,7 +2,7 @@
 import storage
 import ./rules/episodes { Episode }
 import ./rules/play { Play }
-import ./rules/scrapbook { Scrapbook }
+import ./rules/scrapbook { Scrapbook, salvage }
 import ./rules/yard { Block, lot_count }
 import ./sound/score
 import ./sound/speaker
@@ -11,14 +11,28 @@ import ./viewpoint
 const twilight_ms = 1400.0
 const rousing_ms = 250.0
 const reaction_time = 600ms
+const scrapbook_key = "scrapbook"
 
 pub var play = Play()
 pub var is_paused = false
 
 // The play waits while the scrapbook is open.
 pub var is_reading = false
-live saved = storage.slot("scrapbook", Scrapbook {})
-pub live scrapbook = @saved.value
+
+// The slot reads all of a text or none of it, and sets aside what it can't read before it saves. So
+// the good stories of a damaged text are held beside it, and join it at the next save.
+live saved = storage.slot(scrapbook_key, Scrapbook {})
+var salvaged = salvage_saved_text()
+pub var has_lost_stories = @salvaged is not none
+
+// The slot's own handler doesn't hear of a text that it can't read.
+live other_tabs = storage.watch(scrapbook_key, on.outside_change: check_for_damage())
+
+pub live scrapbook = {
+  var book = @saved.value
+  if @salvaged is some(salvaged) { book.keep_all(salvaged) }
+  book
+}
 
 // How dark it is, from 0 to 1, and a clock for whatever merely drifts or quivers.
 pub var darkness = 0.0
@@ -38,6 +52,23 @@ action notice_turn() {
   await sleep(reaction_time)
 }
 
+fn salvage_saved_text() -> Scrapbook? { salvage(try Storage.get(:local, scrapbook_key)) }
+
+fn check_for_damage() {
+  @salvaged = salvage_saved_text()
+  if @salvaged is not none { @has_lost_stories = true }
+}
+
+fn keep(episode: Episode) {
+  // The text may have changed without this tab hearing of it.
+  check_for_damage()
+  good_stories = @salvaged else Scrapbook {}
+  @saved.change(it => {
+    it.keep_all(good_stories)
+    it.keep(episode)
+  })
+}
+
 pub fn advance(ms: Size) {
   if @is_paused or @is_reading { return }
   advance_play(ms)
@@ -51,7 +82,7 @@ pub fn advance(ms: Size) {
 fn advance_play(ms: Size) {
   (was_night, earlier_ms, earlier_walk) = (@is_night, @play.morning_ms, @play.walk())
   for episode in @play.advance(ms) {
-    @saved.change(it => it.keep(episode))
+    keep(episode)
     speaker.play(score.landing(episode))
   }
 

@@ -71,6 +71,37 @@ test "with nothing saved, or a story saved twice, nothing is said or set aside" 
   expect not tells_of_loss(tab, count + 1) and tab.stored_keys(:local) == ["scrapbook"]
 }
 
+const damaged = `{"kept":[7,{"favor":"hat","block":"mint"}]}`
+
+test "with no room to set a damaged text aside, it isn't saved over, and its stories still show" {
+  set_time_limit(120s)
+  tab = open_with_saved(damaged)
+  tab.set_storage_full(true)
+  watch(tab, "Coffee")
+  expect tab.is_visible("Scrapbook: 2 of 50") and tab.stored(:local, "scrapbook") == damaged
+  tab.set_storage_full(false)
+  watch(tab, "Cat")
+  tab.reload()
+  expect tab.is_visible("Scrapbook: 3 of 50") and tab.stored(:local, "scrapbook.unread") == damaged
+}
+
+test "two tabs that open a damaged scrapbook at once both add to it, and both go on saying so" {
+  set_time_limit(120s)
+  (one, other) = (open_with_saved(damaged), helpers.open_courtyard())
+  helpers.wind(one, "Cat")
+  wait(250ms)
+  watch(other, "Kiss")
+  expect tells_of_loss(one, 3) and tells_of_loss(other, 3)
+  expect one.stored_keys(:local) == ["scrapbook", "scrapbook.unread"]
+}
+
+test "what was kept from a damaged text goes when another tab replaces or erases that" {
+  tab = open_with_saved(damaged)
+  expect tab.is_visible("Scrapbook: 1 of 50")
+  tab.store(:local, "scrapbook", each(none, some("7"), some("\{}")))
+  expect tab.is_visible("Scrapbook: 0 of 50")
+}
+
 const unreadables: List<Text> = [
   "7",
   "null",
@@ -114,29 +145,50 @@ fn Entry.episode(self) -> Episode? {
   }
 }
 
+fn possible(entries: [Entry]) -> Set<Episode> { Set.of(entries.filter_map(it => it.episode())) }
+
+fn expect_just(book: Scrapbook, stories: Set<Episode>) {
+  expect book.count() == stories.size
+  for episode in stories { expect book.has(episode) }
+}
+
+test "whatever is saved beside them, just the possible stories are shown" (
+  entries: List<Entry>,
+  is_from_another_tab: Bool,
+) {
+  set_time_limit(240s)
+  (text, good) = (saved_text(entries), possible(entries))
+  expect (salvage(text) is none) == entries.all(it => it.episode() is not none)
+  expect_just(salvage(text) else json.decode<Scrapbook>(text), good)
+
+  tab = open_blank_tab()
+  if is_from_another_tab { tab.visit("/") }
+  tab.store(:local, "scrapbook", text)
+  if not is_from_another_tab { tab.visit("/") }
+  expect tab.is_visible("Scrapbook: {good.size} of 50")
+}
+
 // The text is there as the page opens, or another tab saves it, which this one may not hear of.
 type Arrival = before | heard | unheard
 
-test "whatever is saved beside them, just the possible stories are shown and saved again" (
-  entries: List<Entry>,
-  arrival: Arrival,
-) {
+test "the possible stories are saved again with the next, and only damaged text is set aside" {
   set_time_limit(240s)
+  (arrival, is_damaged) = (each(Arrival.all), each(false, true))
+  junk = List.filled_by(2 * unreadables.size, i => Entry.junk(i % 2 == 0, u8(i / 2)))
+  stories = Block.all.filter(block => block != :mustard).flat_map(block => {
+    Favor.all.map(it => Entry.favor(it, block)) + KnockOn.all.map(it => Entry.knock_on(it, block))
+  })
+
+  entries = (junk + stories).filter(it => is_damaged or it.episode() is not none)
   text = saved_text(entries)
-  var good = Set.of(entries.filter_map(it => it.episode()))
   tab = open_with_saved(if arrival == :before { some(text) } else { none })
   if arrival != :before {
     tab.store(:local, "scrapbook", text, is_heard: arrival == :heard)
   }
 
-  if arrival != :unheard { expect tab.is_visible("Scrapbook: {good.size} of 50") }
-
   watch(tab, "Coffee")
-  good.add(:favor(Favor.coffee.delivery(yard.Yard())))
+  good = possible(entries + [:favor(:coffee, :mustard)])
   expect tab.is_visible("Scrapbook: {good.size} of 50")
-  book = json.decode<Scrapbook>(tab.stored(:local, "scrapbook") else "")
-  expect book.count() == good.size
-  for episode in good { expect book.has(episode) }
-  is_damaged = entries.any(it => it.episode() is none)
+  expect_just(json.decode<Scrapbook>(tab.stored(:local, "scrapbook") else ""), good)
   expect tab.stored(:local, "scrapbook.unread") == (if is_damaged { some(text) } else { none })
 }
