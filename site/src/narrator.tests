@@ -50,6 +50,41 @@ test "a press that was on its way as the day turned leaves the new morning or ni
   expect not caption(tab).starts_with(opening)
 }
 
+test "on a phone, a second tap on Skip to night doesn't put the blocks back, and a later one does" {
+  set_time_limit(120s)
+  tab = helpers.open_at_dawn_after([("Tomato Towers", "Mint Cottage")])
+  tab.resize(375, 667)
+  wait(2s)
+  (row, skip) = (tab.bounding_box(css(".buttons")), tab.bounding_box("Skip to night"))
+  for i, delay in [0ms, 550ms, 450ms] {
+    wait(delay)
+    tab.finger_down(css(".buttons"), skip.x - row.x + 30.0, row.height / 2.0)
+    tab.finger_up()
+    is_sent_home = i == 2
+    expect caption(tab).starts_with("Nobody heard a thing.") != is_sent_home
+    expect tab.is_enabled("Undo") == is_sent_home
+      and tab.is_enabled("Put them back") != is_sent_home
+  }
+}
+
+test "a second Enter on Skip to night doesn't skip the night too, and blocks can be picked at once" {
+  set_time_limit(120s)
+  tab = helpers.open_courtyard()
+  wait(2500ms)
+  tab.press_in("Skip to night", "enter")
+  wait(120ms)
+  tab.press("enter")
+  wait(5s)
+  expect caption(tab).starts_with("Night.")
+  tab.press("enter")
+  wait(1s)
+  expect caption(tab).starts_with("Dawn.")
+  tab.click("Skip to night")
+  wait(200ms)
+  pick(tab, "Rose Villa")
+  expect caption(tab).starts_with("Rose Villa is awake.")
+}
+
 test "on any phone, the longest caption doesn't push the buttons into the list" {
   set_time_limit(120s)
   tab = open_at_night()
