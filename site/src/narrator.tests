@@ -85,6 +85,68 @@ test "a second Enter on Skip to night doesn't skip the night too, and blocks can
   expect caption(tab).starts_with("Rose Villa is awake.")
 }
 
+type Way = mouse | finger | key
+
+fn press_by(tab: BrowserTab, way: Way, target: Str) {
+  match way {
+    :mouse => tab.click(target)
+    :finger => tab.tap(target)
+    :key => tab.press_in(target, "enter")
+  }
+}
+
+type Turn = runs_out | skip(Way) | skip_from_pause | dawn_at_once | dawn_after_walk
+
+// Returns just as night falls or dawn breaks.
+fn turn_the_day(tab: BrowserTab, turn: Turn) {
+  match turn {
+    :runs_out => {
+      watch(tab, "Hat")
+      expect becomes_true(10s, () => tab.is_visible("Undo"))
+    }
+    :skip(way) => press_by(tab, way, "Skip to night")
+    :skip_from_pause => {
+      tab.click("Pause")
+      tab.click("Skip to night")
+    }
+    :dawn_at_once | :dawn_after_walk => {
+      tab.click("Skip to night")
+      wait(1s)
+      if turn == :dawn_after_walk { swap(tab, "Mint Cottage", "Plum Mansions") }
+      wake(tab)
+    }
+  }
+}
+
+test "however night falls or dawn breaks, no button takes any kind of press for just 0.6 s" {
+  set_time_limit(240s)
+  skips = Way.all.map(way => Turn.skip(way))
+  turn = each(skips + [:skip_from_pause, :runs_out, :dawn_at_once, :dawn_after_walk])
+  tab = helpers.open_courtyard()
+  turn_the_day(tab, turn)
+
+  // With a pair picked, each of the night's buttons has something to do.
+  if tab.is_visible("Undo") { swap(tab, "Mustard House", "Rose Villa") }
+  buttons = List.filled_by(tab.count(css(".narrator button")), i => {
+    css(".narrator button:nth-child({i + 1})")
+  })
+
+  for delay in [0ms, 590ms] {
+    wait(delay)
+    before = (tab.screen(), tab.name_of(buttons[0]))
+    for button in buttons {
+      for way in Way.all {
+        press_by(tab, way, button)
+        expect (tab.screen(), tab.name_of(buttons[0])) == before
+      }
+    }
+  }
+
+  wait(20ms)
+  tab.click(buttons[0])
+  expect tab.is_visible("Play") or tab.is_disabled("Undo")
+}
+
 test "on any phone, the longest caption doesn't push the buttons into the list" {
   set_time_limit(120s)
   tab = open_at_night()
