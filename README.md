@@ -18,8 +18,8 @@ It's written in Stet, whose pages are experimental, and has been tried only in C
   you pick during a walk wait their turn. Then bring the dawn, which waits for the walkers, and is
   called off if you pick another block, or press "Put them back" or Undo. It then stays night until
   you ask again.
-- The buttons below the picture change as a morning runs out or a dawn breaks, so for 0.6 s they take
-  no presses.
+- The buttons below the picture change as night falls or dawn breaks, so for 0.6 s they take no
+  presses, even if you skipped to night yourself. Blocks can be picked meanwhile.
 - **The scrapbook** has a picture of each story that you've watched, and a clue to the others. It's
   kept in the browser. The courtyard isn't, so every visit begins with an ordinary morning.
 - **A saved story that can't be read,** or couldn't have happened, is left out, and the others are

@@ -128,13 +128,13 @@ test "with less motion, a morning that's put back is the first one again, pixel 
   watch(tab, "Kiss")
   first = glimpse(tab)
 
-  tab.click("Skip to night")
+  helpers.skip_to_night(tab)
   swap(tab, "Mustard House", "Mint Cottage")
   wake(tab)
   watch(tab, "Kiss")
   expect glimpse(tab) != first
 
-  tab.click("Skip to night")
+  helpers.skip_to_night(tab)
   swap(tab, "Mint Cottage", "Mustard House")
   wake(tab)
   watch(tab, "Kiss")

@@ -27,6 +27,12 @@ pub fn watch(tab: BrowserTab, favor: Str) {
   wait(3s)
 }
 
+// Skips the morning, and waits until the buttons take presses again.
+pub fn skip_to_night(tab: BrowserTab) {
+  tab.click("Skip to night")
+  wait(750ms)
+}
+
 pub fn open_at_night() -> BrowserTab {
   tab = open_courtyard()
   tab.click("Skip to night")

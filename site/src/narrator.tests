@@ -110,8 +110,7 @@ fn turn_the_day(tab: BrowserTab, turn: Turn) {
       tab.click("Skip to night")
     }
     :dawn_at_once | :dawn_after_walk => {
-      tab.click("Skip to night")
-      wait(1s)
+      helpers.skip_to_night(tab)
       if turn == :dawn_after_walk { swap(tab, "Mint Cottage", "Plum Mansions") }
       wake(tab)
     }
@@ -234,7 +233,7 @@ test "Undo takes back Put them back, but not last night's swap" {
   tab = helpers.open_at_dawn_after([("Bluebell Court", "Mint Cottage")])
   swapped = ring(tab)
   wait(1s)
-  tab.click("Skip to night")
+  helpers.skip_to_night(tab)
   expect tab.is_disabled("Undo")
   tab.click("Put them back")
   wait(7s)

@@ -34,7 +34,7 @@ test "a swap sends the coffee into the trombone, and putting it back sends it to
   watch(tab, "Coffee")
   expect diary(tab)[0] == "7:00 Coffee to Otis's trombone oops!"
 
-  tab.click("Skip to night")
+  helpers.skip_to_night(tab)
   tab.click("Put them back")
   wake(tab)
   watch(tab, "Coffee")

@@ -43,13 +43,18 @@ pub var rousing = [0.0; lot_count]
 
 pub live is_night = @play.is_night()
 
-// Whether night or dawn has come so lately that the viewer may not have noticed.
-pub live has_just_turned = notice_turn.running
+// Which morning or night it is, and the latest one that the viewer has had time to notice.
+live half_day = (@play.day, @is_night)
+var noticed = @half_day
 
-action notice_turn() {
-  restart if running
+// Whether night or dawn has come so lately that the viewer may not have noticed.
+pub live has_just_turned = @noticed != @half_day
+
+task notice_turn {
+  restart on @half_day
 
   await sleep(reaction_time)
+  @noticed = @half_day
 }
 
 fn salvage_saved_text() -> Scrapbook? { salvage(try Storage.get(:local, scrapbook_key)) }
@@ -91,7 +96,6 @@ fn advance_play(ms: Size) {
     speaker.play(score.tiptoeing(before, after))
   }
 
-  if was_night != @is_night { notice_turn() }
   if was_night and not @is_night {
     viewpoint.let_go()
     speaker.play(score.birdsong())
