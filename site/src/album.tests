@@ -1,7 +1,12 @@
-import test_tabs { css, open_blank_tab, wait }
+import json
+import test_tabs { BrowserTab, css, open_blank_tab, wait }
 import ./helpers {
-  caption, open_at_dawn_after, open_at_night, open_courtyard, swap, wake, watch, wind,
+  caption, expect_in_sight, open_at_dawn_after, open_at_night, open_courtyard, swap, wake, watch,
+  wind,
 }
+import ./rules/cast { Favor }
+import ./rules/knock_ons { all_flights }
+import ./rules/scrapbook { Scrapbook }
 
 with test_tabs
 
@@ -105,4 +110,44 @@ test "a knock-on that night cuts short isn't kept, and comes again the next morn
   expect tab.is_visible("Scrapbook: 1 of 50")
   wait(250ms)
   expect tab.is_visible("Scrapbook: 2 of 50")
+}
+
+fn open_full_scrapbook() -> BrowserTab {
+  kept = Favor.all.flat_map(it => it.possible_deliveries())
+  tab = open_blank_tab()
+  tab.store(:local, "scrapbook", json.encode(Scrapbook { kept, knock_ons: all_flights() }))
+  tab.visit("/")
+  tab.set_frame_rate(4)
+  tab
+}
+
+// Scrolls the open page by a share of its list's height.
+fn scroll_album(tab: BrowserTab, share: F64) {
+  tab.scroll_by(css(".album"), 0, share * tab.bounding_box(css(".album ul")).height)
+  wait(250ms)
+}
+
+test "Close is in sight in the middle of the knock-ons, and with the last story at their end" {
+  set_time_limit(240s)
+  (width, height) = each((375, 667), (800, 370), (1280, 800))
+  tab = open_full_scrapbook()
+  tab.resize(width, height)
+  for share in [0.5, 2.0] {
+    tab.click("Scrapbook: 50 of 50")
+    tab.click("Knock-ons 20/20")
+    scroll_album(tab, share)
+    expect tab.bounding_box(css("[role=tablist]")).y < 0.0
+    expect_in_sight(tab, height, ["Close"])
+    if share > 1.0 {
+      expect_in_sight(tab, height, [
+        css(".album li:last-child canvas"),
+        css(".album li:last-child p"),
+      ])
+    }
+
+    tab.point_at("Close", 20, 20)
+    tab.pointer_down()
+    tab.pointer_up()
+    expect not tab.is_visible(css(".album"))
+  }
 }

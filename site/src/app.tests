@@ -1,6 +1,6 @@
 import test_tabs { BrowserTab, css, wait }
 import ./helpers {
-  canvas, caption, glimpse, open_courtyard, open_at_dawn_after, open_at_night, swap, wake, watch,
+  canvas, caption, expect_in_sight, glimpse, open_courtyard, open_at_dawn_after, open_at_night, swap, wake, watch,
 }
 
 with test_tabs
@@ -48,15 +48,6 @@ fn scroll_to(tab: BrowserTab, line: Str) {
     buttons = tab.bounding_box(css(".buttons"))
     tab.scroll_by(css("#caption"), 0, tab.bounding_box(line).y - buttons.y - buttons.height - 10.0)
     wait(250ms)
-  }
-}
-
-// Each of them is wholly on the screen. Pointing at it fails if anything lies over it.
-fn expect_in_sight(tab: BrowserTab, height: Int, targets: [Text]) {
-  for target in targets {
-    box = tab.bounding_box(target)
-    expect box.y >= 0.0 and box.y + box.height <= F64(height)
-    for y in [3.0, box.height - 3.0] { tab.point_at(target, box.width / 2.0, y) }
   }
 }
 

@@ -15,6 +15,15 @@ pub fn glimpse(tab: BrowserTab) -> List<TestColor> {
   List.filled_by(12, i => tab.color_at(canvas(), 150.0 + 50.0 * F64(i), 380))
 }
 
+// Each of them is wholly on the screen. Pointing at it fails if anything lies over it.
+pub fn expect_in_sight(tab: BrowserTab, height: Int, targets: [Text]) {
+  for target in targets {
+    box = tab.bounding_box(target)
+    expect box.y >= 0.0 and box.y + box.height <= F64(height)
+    for y in [3.0, box.height - 3.0] { tab.point_at(target, box.width / 2.0, y) }
+  }
+}
+
 pub fn caption(tab: BrowserTab) -> Text { tab.texts(css("#caption")).join("") }
 
 pub fn diary(tab: BrowserTab) -> List<Text> { tab.texts(css(".diary button")) }
