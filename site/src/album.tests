@@ -124,7 +124,14 @@ fn open_full_scrapbook() -> BrowserTab {
 // Scrolls the open page by a share of its list's height.
 fn scroll_album(tab: BrowserTab, share: F64) {
   tab.scroll_by(css(".album"), 0, share * tab.bounding_box(css(".album ul")).height)
-  wait(250ms)
+}
+
+fn expect_last_story_whole(tab: BrowserTab, height: Int) {
+  // The picture is tilted, so it reaches a little higher than its story's own box.
+  picture = tab.bounding_box(css(".album li:last-child > :first-child"))
+  bar = tab.bounding_box(css(".album header"))
+  expect picture.y >= bar.y + bar.height
+  expect_in_sight(tab, height, [css(".album li:last-child")])
 }
 
 test "Close is in sight in the middle of the knock-ons, and with the last story at their end" {
@@ -138,16 +145,29 @@ test "Close is in sight in the middle of the knock-ons, and with the last story 
     scroll_album(tab, share)
     expect tab.bounding_box(css("[role=tablist]")).y < 0.0
     expect_in_sight(tab, height, ["Close"])
-    if share > 1.0 {
-      expect_in_sight(tab, height, [
-        css(".album li:last-child canvas"),
-        css(".album li:last-child p"),
-      ])
-    }
-
+    if share > 1.0 { expect_last_story_whole(tab, height) }
     tab.point_at("Close", 20, 20)
     tab.pointer_down()
     tab.pointer_up()
     expect not tab.is_visible(css(".album"))
+  }
+}
+
+test "on every page and screen, Close stays in sight, and hides neither the last story nor a tab" {
+  set_time_limit(240s)
+  (width, height) = each((320, 454), (375, 667), (667, 375), (800, 370), (1280, 800))
+  tab = if each(false, true) { open_full_scrapbook() } else { open_courtyard() }
+  tab.resize(width, height)
+  tab.click(css(".extras button", showing: "Scrapbook"))
+  for page in tab.texts(css("[role=tab]")) {
+    // It's reached by keyboard, from wherever the last page was left.
+    tab.press_in(page, "enter")
+    expect not tab.bounding_box(page).overlaps(tab.bounding_box(css(".album header")))
+    for share in [0.4, 2.0] {
+      scroll_album(tab, share)
+      expect_in_sight(tab, height, ["Close"])
+    }
+
+    expect_last_story_whole(tab, height)
   }
 }
