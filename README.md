@@ -21,7 +21,8 @@ It's written in Stet, whose pages are experimental, and has been tried only in C
 - The buttons below the picture change as night falls or dawn breaks, so for 0.6 s they take no
   presses, even if you skipped to night yourself. Blocks can be picked meanwhile.
 - **The scrapbook** has a picture of each story that you've watched, and a clue to the others. It's
-  kept in the browser. The courtyard isn't, so every visit begins with an ordinary morning.
+  kept in the browser. The courtyard isn't, so every visit begins with an ordinary morning. Its
+  Close button stays in sight however far a page is scrolled.
 - **A saved story that can't be read,** or couldn't have happened, is left out, and the others are
   kept. Text that isn't a scrapbook at all, as when it's cut short, gives an empty one. Either way,
   the open scrapbook says so for the rest of that visit, and the old text is set aside whole before
