@@ -39,6 +39,7 @@ In the camera's own shots, a cry's speech bubble hides nobody's face. Figures ar
 an alley end on they overlap, and a hidden resident's cry shows over the block in front. A phone
 that's held sideways shows the courtyard, the caption and its buttons without scrolling. On an upright
 one they stay in sight as the list scrolls, and the picture shrinks to leave room for two of its lines.
+On the very shortest, under 510 px, there may be room for only one, as there is at 320 by 454.
 
 ## Undo
 

@@ -1,5 +1,9 @@
 # Reviews
 
+The owner has answered all nine questions below, in the ticket "One slip shouldn't cost so much".
+Questions 1 to 3 of the first review, and 1 and 2 of the second, led to changes. The others are
+settled as built. README.md has the rules as they now stand.
+
 ## 2027-01-08, after Undo (92ef233)
 
 **No bug found.**

@@ -1,6 +1,7 @@
 import test_tabs { BrowserTab, css, wait }
 import ./helpers {
-  canvas, caption, expect_in_sight, glimpse, open_courtyard, open_at_dawn_after, open_at_night, swap, wake, watch,
+  canvas, caption, expect_in_sight, glimpse, open_courtyard, open_at_dawn_after, open_at_night,
+  swap, wake, watch,
 }
 
 with test_tabs
@@ -55,11 +56,11 @@ fn expect_theater_in_sight(tab: BrowserTab, height: Int) {
   expect_in_sight(tab, height, [canvas(), css("#caption"), css(".buttons")])
 }
 
-fn expect_room_for_any_two_lines(tab: BrowserTab, height: Int) {
+fn expect_room_for_lines(tab: BrowserTab, height: Int, count: Int) {
   lines = List.filled_by(tab.count(css(".tiles li")), i => css(".tiles li:nth-child({i + 1})"))
-  for i in 1..lines.size {
-    scroll_to(tab, lines[i - 1])
-    expect_in_sight(tab, height, lines[i - 1..=i])
+  for i in 0..=lines.size - count {
+    scroll_to(tab, lines[i])
+    expect_in_sight(tab, height, lines[i..i + count])
     expect_theater_in_sight(tab, height)
   }
 }
@@ -71,7 +72,7 @@ test "an upright phone keeps the picture, the caption and Undo in sight of the n
   height = each(667, 553)
   tab = open_at_night()
   tab.resize(375, height)
-  expect_room_for_any_two_lines(tab, height)
+  expect_room_for_lines(tab, height, 2)
 
   plum = css(".roster button", showing: "Plum Mansions")
   scroll_to(tab, plum)
@@ -108,8 +109,20 @@ test "on an upright phone, even the longest caption leaves room for two lines" {
   tab.resize(375, 667)
   watch(tab, "Hat")
   tab.click("Pause")
-  expect_room_for_any_two_lines(tab, 667)
+  expect_room_for_lines(tab, 667, 2)
   expect caption(tab).starts_with("The Great Zucchini")
+}
+
+test "the shortest upright phones have room for one line, and for two from 510 px" {
+  set_time_limit(240s)
+  tab = open_at_dawn_after([("Tomato Towers", "Rose Villa")])
+  watch(tab, "Hat")
+  expect caption(tab).starts_with("The Great Zucchini")
+  tab.click(each("Pause", "Skip to night"))
+  for (height, count) in [(454, 1), (510, 2)] {
+    tab.resize(320, height)
+    expect_room_for_lines(tab, height, count)
+  }
 }
 
 test "with less motion, a morning that's put back is the first one again, pixel for pixel" {
