@@ -34,8 +34,8 @@ pub fn Scrapbook.keep(edit self, episode: Episode) {
 pub fn Scrapbook.keep_all(edit self, other: Scrapbook) {
   claim every episode: Episode { @has(episode) == (other.has(episode) or (old self).has(episode)) }
 
-  @kept.append(other.kept.filter(it => not @kept.has(it)))
-  @knock_ons.append(other.knock_ons.filter(it => not @knock_ons.has(it)))
+  for delivery in other.kept { @keep(:favor(delivery)) }
+  for flight in other.knock_ons { @keep(:knock_on(flight)) }
 }
 
 // A saved scrapbook with its lists left unread, so that a fault in one can't spoil the other.
