@@ -32,7 +32,9 @@ pub fn Scrapbook.keep(edit self, episode: Episode) {
 }
 
 pub fn Scrapbook.keep_all(edit self, other: Scrapbook) {
-  claim every episode: Episode { @has(episode) == (other.has(episode) or (old self).has(episode)) }
+  claim every episode: Episode {
+    @has(episode) == (other.has(episode) or (old self).has(episode))
+  }
 
   for delivery in other.kept { @keep(:favor(delivery)) }
   for flight in other.knock_ons { @keep(:knock_on(flight)) }
@@ -128,7 +130,8 @@ test "a list that's no list doesn't cost the other its stories" {
 }
 
 test "nothing is guessed from a scrapbook that's cut short, or from text that isn't one" {
-  whole = `{"kept":[{"favor":"hat","block":"mint"}],"knock_ons":[{"knock_on":"cat","block":"plum"}]}`
+  whole =
+    `{"kept":[{"favor":"hat","block":"mint"}],"knock_ons":[{"knock_on":"cat","block":"plum"}]}`
   expect salvage(whole) is none
   for size in 0..whole.size { expect salvage(whole.first_bytes(size)) == Scrapbook {} }
   for text in ["null", "[{whole}]", whole + whole] { expect salvage(text) == Scrapbook {} }
