@@ -186,6 +186,53 @@ test "a phone on its side shows a tall picture, the longest caption and its butt
 // The blocks in the order of their lots.
 fn ring(tab: BrowserTab) -> Text? { tab.attribute(helpers.canvas(), "aria-label") }
 
+// The pair has a little over four seconds left to walk.
+fn ask_for_dawn_during_a_walk() -> BrowserTab {
+  tab = open_at_night()
+  swap(tab, "Rose Villa", "Plum Mansions")
+  wait(1s)
+  tab.click("Bring the dawn")
+  tab
+}
+
+fn expect_dawn_just_after_four_seconds(tab: BrowserTab) {
+  wait(4s)
+  expect caption(tab) == "The sun is waiting for everyone to sit down."
+  wait(500ms)
+  expect caption(tab) == "Dawn. Everyone does exactly what they always do."
+}
+
+test "neither Escape nor a tap on the sky calls off a waiting dawn" {
+  set_time_limit(120s)
+  tab = ask_for_dawn_during_a_walk()
+  tab.press("escape")
+  tab.finger_down(helpers.canvas(), 30, 30)
+  tab.finger_up()
+  expect_dawn_just_after_four_seconds(tab)
+}
+
+test "the walkers and the dawn wait while the scrapbook is open" {
+  set_time_limit(120s)
+  tab = ask_for_dawn_during_a_walk()
+  tab.click("Scrapbook: 0 of 50")
+  wait(30s)
+  tab.click("Close")
+  expect_dawn_just_after_four_seconds(tab)
+}
+
+test "bringing the dawn lets a lone block sleep, and it's still asleep the next night" {
+  set_time_limit(120s)
+  tab = open_at_night()
+  original = ring(tab)
+  pick(tab, "Plum Mansions")
+  tab.click("Bring the dawn")
+  wait(1s)
+  expect caption(tab).starts_with("Dawn.") and ring(tab) == original
+  helpers.skip_to_night(tab)
+  expect caption(tab).starts_with("Night.") and tab.count(css(".roster [aria-pressed=true]")) == 0
+  expect tab.is_disabled("Undo")
+}
+
 test "Undo is on while a step stands, sends the pair back, and leaves the scrapbook alone" {
   set_time_limit(120s)
   tab = helpers.open_courtyard()

@@ -35,6 +35,27 @@ test "the arrow keys turn it too" {
   expect tab.is_visible("Follow the action")
 }
 
+test "the camera is given back by a line of the list, a skip or a dawn, but not as night falls" {
+  set_time_limit(120s)
+  tab = open_courtyard()
+  tab.press_in(canvas(), "left")
+  expect tab.is_visible("Follow the action")
+  wind(tab, "Hat")
+  expect not tab.is_visible("Follow the action")
+
+  tab.press_in(canvas(), "left")
+  wait(12s)
+  expect caption(tab).starts_with("Night.") and tab.is_visible("Follow the action")
+  wake(tab)
+  expect not tab.is_visible("Follow the action")
+
+  tab.press_in(canvas(), "left")
+  wait(1s)
+  expect tab.is_visible("Follow the action")
+  tab.click("Skip to night")
+  expect not tab.is_visible("Follow the action")
+}
+
 test "the keys, the wheel and a pinch each zoom in, and back out to the whole courtyard" {
   set_time_limit(120s)
   tab = open_at_night()
