@@ -1,8 +1,8 @@
 import json
-import test_tabs { BrowserTab, css, open_blank_tab, wait }
+import test_tabs { BrowserTab, css, wait }
 import ./helpers {
-  caption, expect_in_sight, open_at_dawn_after, open_at_night, open_courtyard, swap, wake, watch,
-  wind,
+  caption, expect_in_sight, open_at_dawn_after, open_at_night, open_courtyard, open_with_saved,
+  swap, wake, watch, wind,
 }
 import ./rules/cast { Favor }
 import ./rules/knock_ons { all_flights }
@@ -51,6 +51,23 @@ test "following the hint gives two people a better morning, and brings the next 
   expect tab.texts(css(".hint")) == ["Mr. Finch holds out an empty plate."]
 }
 
+test "the hints pass over a match that's already kept, and end once all three are made" {
+  set_time_limit(120s)
+  tab = open_with_saved(`{"kept":[{"favor":"pancake","block":"bluebell"}]}`)
+  helpers.skip_to_night(tab)
+  swap(tab, "Tomato Towers", "Rose Villa")
+  wake(tab)
+  wait(5s)
+  expect tab.texts(css(".hint")) == ["Nurse Ada comes home to an empty mug."]
+  wait(2s)
+  expect tab.texts(css(".hint")) == ["The Great Zucchini has nowhere to keep his rabbit."]
+  wait(32s)
+  expect tab.texts(css(".hint")) == ["You've made three matches. Can one morning hold them all?"]
+  wait(5s)
+  expect caption(tab) == "2 mishaps, but 4 lonely people had a better morning."
+  expect tab.is_visible("Scrapbook: 7 of 50")
+}
+
 test "two tabs that play at once fill the same scrapbook" {
   set_time_limit(120s)
   (one, other) = (open_courtyard(), open_courtyard())
@@ -60,20 +77,9 @@ test "two tabs that play at once fill the same scrapbook" {
   expect one.is_visible("Scrapbook: 2 of 50") and other.is_visible("Scrapbook: 2 of 50")
 }
 
-test "a saved story that could never have happened doesn't stop the page" {
-  set_time_limit(120s)
-  tab = open_blank_tab()
-  tab.store(:local, "scrapbook", `{"kept":[{"favor":"coffee","block":"tomato"}]}`)
-  tab.visit("/")
-  tab.click("Scrapbook: 0 of 50")
-  expect tab.count(css(".clue")) == 5
-}
-
 test "a scrapbook from before knock-ons opens, and has clues only for the mishap that it holds" {
   set_time_limit(120s)
-  tab = open_blank_tab()
-  tab.store(:local, "scrapbook", `{"kept":[{"favor":"coffee","block":"plum"}]}`)
-  tab.visit("/")
+  tab = open_with_saved(`{"kept":[{"favor":"coffee","block":"plum"}]}`)
   tab.click("Scrapbook: 1 of 50")
   tab.click("Knock-ons 0/20")
   clues = tab.texts(css(".clue"))
@@ -114,11 +120,7 @@ test "a knock-on that night cuts short isn't kept, and comes again the next morn
 
 fn open_full_scrapbook() -> BrowserTab {
   kept = Favor.all.flat_map(it => it.possible_deliveries())
-  tab = open_blank_tab()
-  tab.store(:local, "scrapbook", json.encode(Scrapbook { kept, knock_ons: all_flights() }))
-  tab.visit("/")
-  tab.set_frame_rate(4)
-  tab
+  open_with_saved(json.encode(Scrapbook { kept, knock_ons: all_flights() }))
 }
 
 // Scrolls the open page by a share of its list's height.

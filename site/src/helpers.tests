@@ -1,10 +1,19 @@
-import test_tabs { BrowserTab, TestColor, becomes_true, css, open_tab, wait }
+import test_tabs { BrowserTab, TestColor, becomes_true, css, open_blank_tab, open_tab, wait }
 
 pub fn canvas() -> Text { css("#stage") }
 
 // A few frames a second are enough to get through a morning.
 pub fn open_courtyard() -> BrowserTab {
   tab = open_tab("/")
+  tab.set_frame_rate(4)
+  wait(500ms)
+  tab
+}
+
+pub fn open_with_saved(text: Str?) -> BrowserTab {
+  tab = open_blank_tab()
+  tab.store(:local, "scrapbook", text)
+  tab.visit("/")
   tab.set_frame_rate(4)
   wait(500ms)
   tab

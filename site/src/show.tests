@@ -1,19 +1,10 @@
 import json
 import test_tabs { BrowserTab, css, open_blank_tab, wait }
-import ./helpers { watch }
+import ./helpers { open_with_saved, watch }
 import ./rules/cast { Favor }
 import ./rules/knock_ons { KnockOn, all_flights }
 
 with test_tabs
-
-fn open_with_saved(text: Str?) -> BrowserTab {
-  tab = open_blank_tab()
-  tab.store(:local, "scrapbook", text)
-  tab.visit("/")
-  tab.set_frame_rate(4)
-  wait(500ms)
-  tab
-}
 
 // Opens the scrapbook, which has to hold that many stories, and closes it again.
 fn tells_of_loss(tab: BrowserTab, count: Int) -> Bool {
@@ -29,7 +20,7 @@ test "an impossible story is left out, the others are kept, and that's said for 
     + `{"favor":"coffee","block":"rose"}]}`
   tab = open_with_saved(text)
   tab.click("Scrapbook: 2 of 50")
-  expect tab.is_visible("Coffee 2/5")
+  expect tab.is_visible("Coffee 2/5") and tab.count(css(".clue")) == 3
   tab.click("Close")
   expect tells_of_loss(tab, 2) and tab.stored(:local, "scrapbook") == text
   watch(tab, "Coffee")
@@ -71,6 +62,24 @@ test "with nothing saved, or a story saved twice, nothing is said or set aside" 
   expect not tells_of_loss(tab, count + 1) and tab.stored_keys(:local) == ["scrapbook"]
 }
 
+test "JSON with only unknown fields gives an empty scrapbook that says nothing, and is copied" {
+  set_time_limit(120s)
+  text = `{"foo":1}`
+  tab = open_with_saved(text)
+  expect not tells_of_loss(tab, 0)
+  watch(tab, "Coffee")
+  expect tab.stored(:local, "scrapbook.replaced") == text
+}
+
+test "text that names a list twice gives an empty scrapbook that says so, and is set aside" {
+  set_time_limit(120s)
+  text = `{"kept":[{"favor":"hat","block":"mint"}],"kept":[{"favor":"cat","block":"mint"}]}`
+  tab = open_with_saved(text)
+  expect tells_of_loss(tab, 0)
+  watch(tab, "Coffee")
+  expect tab.stored(:local, "scrapbook.unread") == text
+}
+
 const damaged = `{"kept":[7,{"favor":"hat","block":"mint"}]}`
 
 test "with no room to set a damaged text aside, it isn't saved over, and its stories still show" {
@@ -83,6 +92,17 @@ test "with no room to set a damaged text aside, it isn't saved over, and its sto
   watch(tab, "Cat")
   tab.reload()
   expect tab.is_visible("Scrapbook: 3 of 50") and tab.stored(:local, "scrapbook.unread") == damaged
+}
+
+test "a damaged text is set aside beside an earlier one, and not over it" {
+  set_time_limit(120s)
+  tab = open_with_saved(damaged)
+  tab.store(:local, "scrapbook.unread", "older")
+  tab.reload()
+  wait(6500ms)
+  expect tab.is_visible("Scrapbook: 2 of 50")
+  expect tab.stored(:local, "scrapbook.unread") == "older"
+  expect tab.stored(:local, "scrapbook.unread.2") == damaged
 }
 
 test "two tabs that open a damaged scrapbook at once both add to it, and both go on saying so" {
