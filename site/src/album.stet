@@ -8,6 +8,7 @@ import ./marker/paint
 import ./picture/snapshot { snapshot }
 import ./rules/episodes { Episode }
 import ./rules/scrapbook { Page, pages }
+import ./saving
 import ./show
 
 pub view Album() {
@@ -18,7 +19,7 @@ pub view Album() {
       <h2><Lettered text="Scrapbook"/></h2>
       <button on.click={show.set_reading(false)}>"Close"</button>
     </header>
-    if show.has_lost_stories { <p class="loss">"Some saved stories couldn't be read."</p> }
+    if saving.has_lost_stories { <p class="loss">"Some saved stories couldn't be read."</p> }
     <tabs.Tabs
       id="stories"
       aria-label="Stories"
@@ -27,14 +28,14 @@ pub view Album() {
       on.select={@page = value}
     >
       view label(it) {
-        "{it.title()} {show.scrapbook.count_for(it)}/{it.episodes().size}"
+        "{it.title()} {saving.scrapbook.count_for(it)}/{it.episodes().size}"
       }
     </tabs.Tabs>
     <tabs.Panel id="stories">
       <ul>
         for episode in @page.episodes() key episode.description() {
           <li>
-            if show.scrapbook.has(episode) {
+            if saving.scrapbook.has(episode) {
               <Cutting episode={episode}/>
             } else {
               <Gap episode={episode}/>
@@ -61,5 +62,5 @@ view Cutting(episode: Episode) {
 
 view Gap(episode: Episode) {
   <div class="gap" aria-hidden="true"><Lettered text="? "/></div>
-  <p class="clue">{show.scrapbook.clue(episode)}</p>
+  <p class="clue">{saving.scrapbook.clue(episode)}</p>
 }

@@ -68,15 +68,6 @@ test "the hints pass over a match that's already kept, and end once all three ar
   expect tab.is_visible("Scrapbook: 7 of 50")
 }
 
-test "two tabs that play at once fill the same scrapbook" {
-  set_time_limit(120s)
-  (one, other) = (open_courtyard(), open_courtyard())
-  one.click(css(".diary button", showing: "Cat"))
-  wait(250ms)
-  watch(other, "Hat")
-  expect one.is_visible("Scrapbook: 2 of 50") and other.is_visible("Scrapbook: 2 of 50")
-}
-
 test "a scrapbook from before knock-ons opens, and has clues only for the mishap that it holds" {
   set_time_limit(120s)
   tab = open_with_saved(`{"kept":[{"favor":"coffee","block":"plum"}]}`)

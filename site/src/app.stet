@@ -6,6 +6,7 @@ import ./narrator { Narrator }
 import ./roster { Roster }
 import ./rules/play
 import ./rules/scrapbook { story_count }
+import ./saving
 import ./show
 import ./sound/speaker
 import ./stage { Stage }
@@ -34,10 +35,10 @@ view Page() {
 }
 
 view Extras() {
-  <p class="hint"><Icon name={icons.heart}/>{show.scrapbook.hint()}</p>
+  <p class="hint"><Icon name={icons.heart}/>{saving.scrapbook.hint()}</p>
   <div class="extras">
     <button on.click={show.set_reading(true)}>
-      <Icon name={icons.book_open}/>"Scrapbook: {show.scrapbook.count()} of {story_count}"
+      <Icon name={icons.book_open}/>"Scrapbook: {saving.scrapbook.count()} of {story_count}"
     </button>
     <button aria-label="Sound" aria-pressed={speaker.is_on} on.click={speaker.toggle()}>
       <Icon name={if speaker.is_on { icons.volume_2 } else { icons.volume_x }}/>

@@ -1,9 +1,8 @@
 // The play that's on, and what the viewer can do to it.
-import storage
 import ./rules/episodes { Episode }
 import ./rules/play { Play }
-import ./rules/scrapbook { Scrapbook, salvage }
 import ./rules/yard { Block, lot_count }
+import ./saving
 import ./sound/score
 import ./sound/speaker
 import ./viewpoint
@@ -11,28 +10,12 @@ import ./viewpoint
 const twilight_ms = 1400.0
 const rousing_ms = 250.0
 const reaction_time = 600ms
-const scrapbook_key = "scrapbook"
 
 pub var play = Play()
 pub var is_paused = false
 
 // The play waits while the scrapbook is open.
 pub var is_reading = false
-
-// The slot reads all of a text or none of it, and sets aside what it can't read before it saves. So
-// the good stories of a damaged text are held beside it, and join it at the next save.
-live saved = storage.slot(scrapbook_key, Scrapbook {})
-var salvaged = salvage_saved_text()
-pub var has_lost_stories = @salvaged is not none
-
-// The slot's own handler doesn't hear of a text that it can't read.
-live other_tabs = storage.watch(scrapbook_key, on.outside_change: check_for_damage())
-
-pub live scrapbook = {
-  var book = @saved.value
-  if @salvaged is some(salvaged) { book.keep_all(salvaged) }
-  book
-}
 
 // How dark it is, from 0 to 1, and a clock for whatever merely drifts or quivers.
 pub var darkness = 0.0
@@ -57,23 +40,6 @@ task notice_turn {
   @noticed = @half_day
 }
 
-fn salvage_saved_text() -> Scrapbook? { salvage(try Storage.get(:local, scrapbook_key)) }
-
-fn check_for_damage() {
-  @salvaged = salvage_saved_text()
-  if @salvaged is not none { @has_lost_stories = true }
-}
-
-fn keep(episode: Episode) {
-  // The text may have changed without this tab hearing of it.
-  check_for_damage()
-  good_stories = @salvaged else Scrapbook {}
-  @saved.change(it => {
-    it.keep_all(good_stories)
-    it.keep(episode)
-  })
-}
-
 pub fn advance(ms: Size) {
   if @is_paused or @is_reading { return }
   advance_play(ms)
@@ -87,7 +53,7 @@ pub fn advance(ms: Size) {
 fn advance_play(ms: Size) {
   (was_night, earlier_ms, earlier_walk) = (@is_night, @play.morning_ms, @play.walk())
   for episode in @play.advance(ms) {
-    keep(episode)
+    saving.keep(episode)
     speaker.play(score.landing(episode))
   }
 

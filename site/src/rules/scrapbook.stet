@@ -40,25 +40,6 @@ pub fn Scrapbook.keep_all(edit self, other: Scrapbook) {
   for flight in other.knock_ons { @keep(:knock_on(flight)) }
 }
 
-// A saved scrapbook with its lists left unread, so that a fault in one can't spoil the other.
-data RawScrapbook is Json { kept: json.RawJson?, knock_ons: json.RawJson? }
-
-fn readable_items<T: Json + Owned>(list: json.RawJson?) -> List<T> {
-  text = list?.text() else return []
-  items = json.try_decode<List<json.RawJson>>(text) else return []
-  items.filter_map(item => json.try_decode<T>(item.text()))
-}
-
-// The stories that can still be read from a damaged scrapbook, or none if it isn't damaged.
-pub fn salvage(text: Str) -> Scrapbook? {
-  if json.try_decode<Scrapbook>(text) is not none { return none }
-  raw = json.try_decode<RawScrapbook>(text) else return Scrapbook {}
-  Scrapbook {
-    kept: readable_items<Delivery>(raw.kept),
-    knock_ons: readable_items<Flight>(raw.knock_ons),
-  }
-}
-
 // The knock-ons share a page, since a gap on a favor's own page would give its mishap away.
 pub type Page = favor(Favor) | knock_ons
 
@@ -119,20 +100,4 @@ test "no knock-on grants a wish, even if it reaches the one who made it" {
   wishes = Wish.all[..each(0..3)].map(wish => wish.delivery())
   expect Scrapbook { kept: wishes, knock_ons: all_flights() }.hint()
     == Scrapbook { kept: wishes }.hint()
-}
-
-test "a list that's no list doesn't cost the other its stories" {
-  junk = each("7", `"all"`, `{"favor":"hat","block":"mint"}`)
-  expect salvage(`{"kept":[{"favor":"hat","block":"mint"}],"knock_ons":` + junk + "}")
-    == Scrapbook { kept: [Delivery { favor: :hat, block: :mint }] }
-  expect salvage(`{"knock_ons":[{"knock_on":"gerald","block":"mint"}],"kept":` + junk + "}")
-    == Scrapbook { knock_ons: [Flight { knock_on: :gerald, block: :mint }] }
-}
-
-test "nothing is guessed from a scrapbook that's cut short, or from text that isn't one" {
-  whole =
-    `{"kept":[{"favor":"hat","block":"mint"}],"knock_ons":[{"knock_on":"cat","block":"plum"}]}`
-  expect salvage(whole) is none
-  for size in 0..whole.size { expect salvage(whole.first_bytes(size)) == Scrapbook {} }
-  for text in ["null", "[{whole}]", whole + whole] { expect salvage(text) == Scrapbook {} }
 }

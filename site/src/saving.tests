@@ -1,8 +1,9 @@
 import json
 import test_tabs { BrowserTab, css, open_blank_tab, wait }
-import ./helpers { open_with_saved, watch }
+import ./helpers { open_courtyard, open_with_saved, watch, wind }
 import ./rules/cast { Favor }
 import ./rules/knock_ons { KnockOn, all_flights }
+import ./rules/yard { Block }
 
 with test_tabs
 
@@ -12,6 +13,15 @@ fn tells_of_loss(tab: BrowserTab, count: Int) -> Bool {
   does_tell = tab.is_visible("Some saved stories couldn't be read.")
   tab.click("Close")
   does_tell
+}
+
+test "two tabs that play at once fill the same scrapbook" {
+  set_time_limit(120s)
+  (one, other) = (open_courtyard(), open_courtyard())
+  wind(one, "Cat")
+  wait(250ms)
+  watch(other, "Hat")
+  expect one.is_visible("Scrapbook: 2 of 50") and other.is_visible("Scrapbook: 2 of 50")
 }
 
 test "an impossible story is left out, the others are kept, and that's said for the whole visit" {
@@ -107,8 +117,8 @@ test "a damaged text is set aside beside an earlier one, and not over it" {
 
 test "two tabs that open a damaged scrapbook at once both add to it, and both go on saying so" {
   set_time_limit(120s)
-  (one, other) = (open_with_saved(damaged), helpers.open_courtyard())
-  helpers.wind(one, "Cat")
+  (one, other) = (open_with_saved(damaged), open_courtyard())
+  wind(one, "Cat")
   wait(250ms)
   watch(other, "Kiss")
   expect tells_of_loss(one, 3) and tells_of_loss(other, 3)
@@ -178,8 +188,13 @@ test "whatever is saved beside them, just the possible stories are shown" (
 ) {
   set_time_limit(240s)
   (text, good) = (saved_text(entries), possible(entries))
-  expect (salvage(text) is none) == entries.all(it => it.episode() is not none)
-  expect_just(salvage(text) else json.decode<Scrapbook>(text), good)
+  if entries.all(it => it.episode() is not none) {
+    expect examine(text) == :healthy
+    expect_just(json.decode<Scrapbook>(text), good)
+  } else {
+    :damaged(salvaged) = examine(text) else panic("the damage wasn't found")
+    expect_just(salvaged, good)
+  }
 
   tab = open_blank_tab()
   if is_from_another_tab { tab.visit("/") }
