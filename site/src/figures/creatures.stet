@@ -13,7 +13,7 @@ pub fn bulldog(edit sketch: Sketch, cue: Cue) {
   sketch.blob([(-10, 1), (-6, 24), (14, 34), (30, 20), (20, 0)], tan)
   for x in [14.0, 32.0] { sketch.oval(x, 2, 8, 5.5, white) }
   sketch.tube([(6, 27), (17, 16), (33, 17)], crimson, 5)
-  howl = if cue.hit_by() is none { 0.0 } else { pop(cue.since_knock_on, 0, 0.5) }
+  howl = if cue.knock_on.landed() is none { 0.0 } else { pop(cue.knock_on.since(), 0, 0.5) }
   sketch.surface = sketch.surface.moved(26, 40).turned(0.12 * cue.jolt() + 0.55 * howl)
   sketch.blob([(10, 16), (23, 21), (28, 9)], brown)
   sketch.oval(0, 0, 24, 20, tan)
@@ -24,10 +24,10 @@ pub fn bulldog(edit sketch: Sketch, cue: Cue) {
     sketch.oval(11, -17, 10, gape, crimson.mixed(ink, 0.5), width: 2)
   }
 
-  lick = if cue.got is none or howl > 0.0 {
+  lick = if cue.favor.landed() is none or howl > 0.0 {
     0.0
   } else {
-    pop(cue.since, 0.3, 0.7) * (1.0 + 0.25 * (cue.since * 9.0).sin())
+    pop(cue.favor.since(), 0.3, 0.7) * (1.0 + 0.25 * (cue.favor.since() * 9.0).sin())
   }
 
   if lick > 0.0 {
@@ -50,7 +50,7 @@ pub fn bulldog(edit sketch: Sketch, cue: Cue) {
   sketch.surface = sketch.surface.moved(2, 5)
   person.eyes(
     edit sketch,
-    if howl > 0.0 { :wistful } else if cue.got == :kiss { :delighted } else { :grumpy },
+    if howl > 0.0 { :wistful } else if cue.favor.landed() == :kiss { :delighted } else { :grumpy },
   )
   if howl > 0.0 {
     for i in 0..3 {
@@ -68,11 +68,11 @@ pub fn goldfish(edit sketch: Sketch, cue: Cue) {
   if build_up.has_flown() { return }
   if build_up.climax > 0.5 {
     sketch.surface = sketch.surface.moved(26, 46.0 * build_up.climax).turned(pi / 2.0)
-  } else if cue.got == :coffee {
+  } else if cue.favor.landed() == :coffee {
     // After an espresso, he loops the loop.
-    loop_size = 30.0 * pop(cue.since, 0.2, 1) * (1.0 - 2.0 * build_up.climax)
+    loop_size = 30.0 * pop(cue.favor.since(), 0.2, 1) * (1.0 - 2.0 * build_up.climax)
     sketch.surface = sill.moved(26.0 + 1.2 * loop_size, 22.0 + 0.6 * loop_size)
-      .turned((cue.since + build_up.haste) * 7.0)
+      .turned((cue.favor.since() + build_up.haste) * 7.0)
     if build_up.level > 0.0 {
       sketch.curve(
         arc((0, 0), loop_size, loop_size, -2.0 - 4.6 * build_up.level, -2),
@@ -86,8 +86,12 @@ pub fn goldfish(edit sketch: Sketch, cue: Cue) {
     sketch.surface = sill.moved(27.0 + 3.0 * cue.seconds.sin(), 26)
   }
 
-  is_bathing = cue.hit_by() is not none
-  gerald(edit sketch, is_awake: cue.got is not none or is_bathing, has_beard: cue.got == :shave)
+  is_bathing = cue.knock_on.landed() is not none
+  gerald(
+    edit sketch,
+    is_awake: cue.favor.landed() is not none or is_bathing,
+    has_beard: cue.favor.landed() == :shave,
+  )
   if is_bathing {
     // A shower cap, a towel and a blush.
     sketch.blob([(-6, 7), (-5, 14), (5, 16), (12, 9), (3, 8)], pink, width: 1.8)
@@ -100,7 +104,7 @@ fn bowl(edit sketch: Sketch, cue: Cue) {
   coffee = tan.mixed(brown, 0.4)
   contents = if cue.build_up.has_flown() {
     white
-  } else if cue.got == :coffee {
+  } else if cue.favor.landed() == :coffee {
     coffee
   } else {
     sky
@@ -138,11 +142,16 @@ pub fn gerald(edit sketch: Sketch, is_awake: Bool = true, has_beard: Bool = fals
 pub fn parrot(edit sketch: Sketch, cue: Cue) {
   sketch.tube([(-6, 2), (22, 8), (22, 18)], brown, 3)
   sketch.tube([(10, 19), (36, 19)], brown, 3)
-  bark = if cue.got is none { 0.0 } else { hump(cue.since.floor_mod(0.9), 0, 0.35) }
+  bark = if cue.favor.landed() is none {
+    0.0
+  } else {
+    hump(cue.favor.since().floor_mod(0.9), 0, 0.35)
+  }
+
   sketch.surface = sketch.surface.moved(22, 22).turned(-0.45 * bark)
-  is_ousted = cue.hit_by() is not none
+  is_ousted = cue.knock_on.landed() is not none
   if is_ousted {
-    swing = 2.25 * pop(cue.since_knock_on, 0, 0.4) + 0.08 * (cue.since_knock_on * 5.0).sin()
+    swing = 2.25 * pop(cue.knock_on.since(), 0, 0.4) + 0.08 * (cue.knock_on.since() * 5.0).sin()
     sketch.surface = sketch.surface.moved(4.0 * swing, -2.5 * swing).turned(-swing).scaled(-1, 1)
   }
 
@@ -153,7 +162,7 @@ pub fn parrot(edit sketch: Sketch, cue: Cue) {
   sketch.shape([(13, 35), (21, 32.0 - 7.0 * bark), (12, 30)], yellow, width: 2)
   sketch.blob([(12, 44), (22, 43), (25, 33), (14, 36)], yellow, width: 2.2)
   sketch.dot(6, 41, 4.2, color: white)
-  if cue.got is none and not is_ousted {
+  if cue.favor.landed() is none and not is_ousted {
     sketch.line([(3, 41), (9, 40)], width: 1.8)
   } else {
     sketch.dot(7, 41, 2)

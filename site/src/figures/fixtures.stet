@@ -13,7 +13,7 @@ import ./props { arc, burst, fumes, waltz, waltz_radius }
 pub fn bust(edit sketch: Sketch, cue: Cue) {
   sketch.tube([(-8, 0), (40, 0)], tan, 4)
   sketch.surface = sketch.surface.moved(22, 3).turned(0.08 * cue.jolt())
-  if cue.hit_by() is none { statue(edit sketch, :grumpy) }
+  if cue.knock_on.landed() is none { statue(edit sketch, :grumpy) }
 }
 
 pub fn statue(edit sketch: Sketch, mood: person.Mood) {
@@ -32,7 +32,12 @@ pub fn cactus(edit sketch: Sketch, cue: Cue) {
   sketch.surface = sketch.surface.moved(24, 3).turned(0.12 * cue.jolt())
 
   // It holds out an arm for a partner.
-  reach = if cue.hit_by() is none { 0.0 } else { 22.0 * pop(cue.since_knock_on, 0.2, 0.7) }
+  reach = if cue.knock_on.landed() is none {
+    0.0
+  } else {
+    22.0 * pop(cue.knock_on.since(), 0.2, 0.7)
+  }
+
   sketch.tube(
     [(-18, 48), (-16, 34), (0, 30), (15.0 + reach / 2.0, 27), (19.0 + reach, 36)],
     green,
@@ -47,8 +52,8 @@ pub fn cactus(edit sketch: Sketch, cue: Cue) {
   }
 
   sketch.shape([(-11, 0), (11, 0), (15, 19), (-15, 19)], orange)
-  if cue.got == :kiss {
-    bloom = 8.0 * pop(cue.since, 1, 1.5)
+  if cue.favor.landed() == :kiss {
+    bloom = 8.0 * pop(cue.favor.since(), 1, 1.5)
     sketch.oval(0, 65, bloom, bloom, pink, width: 2)
     sketch.dot(0, 65, bloom / 3.0, color: yellow)
   }
@@ -57,8 +62,8 @@ pub fn cactus(edit sketch: Sketch, cue: Cue) {
 pub fn gramophone(edit sketch: Sketch, cue: Cue) {
   sketch.box(6, 0, 56, 17, brown)
   sketch.oval(36, 20, 19, 3.5, soot, width: 2)
-  if cue.got is not none and not cue.build_up.has_flown() {
-    notes(edit sketch, 52, 56, cue.since * 0.6, 3)
+  if cue.favor.landed() is not none and not cue.build_up.has_flown() {
+    notes(edit sketch, 52, 56, cue.favor.since() * 0.6, 3)
   }
 
   strain = cue.build_up.strain()
@@ -70,7 +75,7 @@ pub fn gramophone(edit sketch: Sketch, cue: Cue) {
   nod = if cue.build_up.since_launch is some(since) {
     -0.5 * pop(since, 0, 0.6)
   } else {
-    0.1 * ((cue.since + cue.build_up.haste) * 6.0).sin()
+    0.1 * ((cue.favor.since() + cue.build_up.haste) * 6.0).sin()
   }
 
   sketch.surface =
@@ -82,7 +87,10 @@ pub fn gramophone(edit sketch: Sketch, cue: Cue) {
 
 pub fn chimney(edit sketch: Sketch, cue: Cue) {
   strain = cue.build_up.strain()
-  if strain < 0.6 and cue.hit_by() is none { smoke(edit sketch, cue, ramp(strain, 0.6, 0.3)) }
+  if strain < 0.6 and cue.knock_on.landed() is none {
+    smoke(edit sketch, cue, ramp(strain, 0.6, 0.3))
+  }
+
   if strain > 0.0 {
     for side in [-1.0, 1.0] {
       fumes(edit sketch, (18.0 * side, 44), (34.0 * side, 10), 11.0 * strain, cue.seconds * 2.0)
@@ -106,7 +114,7 @@ fn smoke(edit sketch: Sketch, cue: Cue, thickness: F64) {
   for i in 0..4 {
     along = cycle(cue.seconds * 0.35, i, 4)
     size = 11.0 * thickness * hump(along, -0.15, 1)
-    if cue.got == :cat {
+    if cue.favor.landed() == :cat {
       sketch.oval(
         (14.0 + 34.0 * along) * (if i % 2 == 0 { 1.0 } else { -1.0 }),
         46.0 + 26.0 * along,
@@ -155,10 +163,10 @@ fn whirlwind(edit sketch: Sketch, strength: F64, seconds: F64) {
 pub fn weathercock(edit sketch: Sketch, cue: Cue) {
   sketch.line([(-9, 0), (0, 8), (9, 0), (0, 8), (0, 32)], width: 3.4)
   if cue.build_up.strain() > 0.0 { whirlwind(edit sketch, cue.build_up.strain(), cue.seconds) }
-  sketch.surface = sketch.surface.scaled(spin(cue.since, cue.build_up), 1)
+  sketch.surface = sketch.surface.scaled(spin(cue.favor.since(), cue.build_up), 1)
   sketch.line([(-24, 19), (24, 19), (17, 24), (17, 14), (24, 19)])
-  if cue.hit_by() is not none {
-    sketch.surface = sketch.surface.turned(0.05 * (cue.since_knock_on * 9.0).sin())
+  if cue.knock_on.landed() is not none {
+    sketch.surface = sketch.surface.turned(0.05 * (cue.knock_on.since() * 9.0).sin())
   }
 
   sketch.blob([(9, 58), (12, 67), (16, 63), (20, 65), (20, 57)], crimson, width: 2)

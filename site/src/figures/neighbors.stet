@@ -16,19 +16,19 @@ pub fn cup(edit sketch: Sketch, color: Color) {
 
 pub fn grump(edit sketch: Sketch, cue: Cue) {
   look = Look { skin: peach, shirt: slate, hair: :bald, hair_color: gray, nose: 7.5 }
-  if cue.hit_by() == :bubble {
-    snatch = ease(cue.since_knock_on, 0.3, 0.9) * (32.0 + 6.0 * (cue.seconds * 9.0).sin())
+  if cue.knock_on.landed() == :bubble {
+    snatch = ease(cue.knock_on.since(), 0.3, 0.9) * (32.0 + 6.0 * (cue.seconds * 9.0).sin())
     arm(edit sketch, look, (45.0 + snatch, 23.0 + snatch / 4.0))
   } else {
     cup(edit sketch, white)
     arm(edit sketch, look, (45, 23))
   }
 
-  if cue.hit_by() == :gerald {
-    sketch.surface = sketch.surface.turned(0.2 * pop(cue.since_knock_on, 0, 0.4))
+  if cue.knock_on.landed() == :gerald {
+    sketch.surface = sketch.surface.turned(0.2 * pop(cue.knock_on.since(), 0, 0.4))
   }
 
-  is_put_out = cue.got == :shave or cue.hit_by() is not none
+  is_put_out = cue.favor.landed() == :shave or cue.knock_on.landed() is not none
   lean_out(edit sketch, look, if is_put_out { :startled } else { :grumpy }, cue.seconds)
 }
 
@@ -36,9 +36,9 @@ pub fn nurse(edit sketch: Sketch, cue: Cue) {
   look = Look { skin: cocoa, shirt: mint, hair: :curls, hair_color: soot, nose: 4 }
   cup(edit sketch, yellow)
   arm(edit sketch, look, (45, 23))
-  mood: person.Mood = if cue.hit_by() is not none {
+  mood: person.Mood = if cue.knock_on.landed() is not none {
     :grumpy
-  } else if cue.got is none {
+  } else if cue.favor.landed() is none {
     :wistful
   } else {
     :delighted
@@ -54,10 +54,10 @@ pub fn trombonist(edit sketch: Sketch, cue: Cue) {
   sill = sketch.surface
   slide = 76.0 + 9.0 * (cue.seconds * 3.0).sin() + 14.0 * cue.jolt()
   arm(edit sketch, look, (slide - 22.0, 24))
-  is_blocked = cue.hit_by() is not none
+  is_blocked = cue.knock_on.landed() is not none
   lean_out(edit sketch, look, if is_blocked { :startled } else { :dozing }, cue.seconds)
   if is_blocked {
-    cheek = (11.0 + (cue.seconds * 8.0).sin()) * pop(cue.since_knock_on, -0.1, 0.5)
+    cheek = (11.0 + (cue.seconds * 8.0).sin()) * pop(cue.knock_on.since(), -0.1, 0.5)
     sketch.oval(-4, -11, cheek, cheek, look.skin.mixed(crimson, 0.4))
   }
 
@@ -71,10 +71,10 @@ pub fn trombonist(edit sketch: Sketch, cue: Cue) {
   sketch.shape([(51, 42), (56, 39), (80, 49), (53, 67)], yellow)
   sketch.blob(
     [(53, 67), (69, 63), (80, 49), (65, 54)],
-    if cue.got == :coffee { brown } else { orange },
+    if cue.favor.landed() == :coffee { brown } else { orange },
   )
   if is_blocked { return }
-  if cue.got is none or cue.build_up.has_flown() {
+  if cue.favor.landed() is none or cue.build_up.has_flown() {
     notes(edit sketch, 70, 68, cue.seconds * 0.4, 1)
   } else {
     spout(edit sketch, cue)
@@ -90,8 +90,8 @@ pub fn trombonist(edit sketch: Sketch, cue: Cue) {
 fn spout(edit sketch: Sketch, cue: Cue) {
   for i in 0..9 {
     spread = F64(i * 4 % 9) * 9.0 - 30.0
-    if cue.got == :coffee {
-      along = cycle(cue.since * 1.1, i, 9) * ramp(cue.since, 0.3, 0.9)
+    if cue.favor.landed() == :coffee {
+      along = cycle(cue.favor.since() * 1.1, i, 9) * ramp(cue.favor.since(), 0.3, 0.9)
       sketch.oval(
         67.0 + spread * along,
         60.0 + 62.0 * hump(along, 0, 1.2),
@@ -101,7 +101,7 @@ fn spout(edit sketch: Sketch, cue: Cue) {
         width: 1.6,
       )
     } else {
-      along = cycle(cue.since * 0.3, i, 9) * ramp(cue.since, 0, 1.5)
+      along = cycle(cue.favor.since() * 0.3, i, 9) * ramp(cue.favor.since(), 0, 1.5)
 
       // The small bubbles give way to the large one.
       size = (3.0 + 9.0 * along) * ramp(cue.build_up.level, 0.6, 0.2)
@@ -132,9 +132,9 @@ pub fn notes(edit sketch: Sketch, x: F64, y: F64, time: F64, count: Int) {
 
 pub fn captain(edit sketch: Sketch, cue: Cue) {
   look = Look { skin: olive, shirt: navy, hair: :short, hair_color: white, nose: 6.5 }
-  (sill, has_sunk) = (sketch.surface, cue.hit_by() == :bubble)
+  (sill, has_sunk) = (sketch.surface, cue.knock_on.landed() == :bubble)
   if has_sunk {
-    fit = ease(cue.since_knock_on, 0, 0.3)
+    fit = ease(cue.knock_on.since(), 0, 0.3)
     soap_bubble(
       edit sketch,
       (blend(70, 34, fit), blend(48, 56, fit)),
@@ -144,14 +144,14 @@ pub fn captain(edit sketch: Sketch, cue: Cue) {
   }
 
   // He holds out his cap when he hears Gerald coming.
-  doff = if cue.knock_on == :gerald { ease(cue.since_knock_on, -0.9, -0.3) } else { 0.0 }
+  doff = cue.knock_on.readiness(:gerald, -0.9, -0.3)
   if doff > 0.0 {
     arm(edit sketch, look, (blend(40, 53, doff), blend(60, 22, doff)))
   }
 
-  mood: person.Mood = if cue.hit_by() == :gerald {
+  mood: person.Mood = if cue.knock_on.landed() == :gerald {
     :delighted
-  } else if cue.got == :coffee or has_sunk {
+  } else if cue.favor.landed() == :coffee or has_sunk {
     :startled
   } else {
     :dozing
@@ -160,16 +160,23 @@ pub fn captain(edit sketch: Sketch, cue: Cue) {
   lean_out(edit sketch, look, mood, cue.seconds)
   sketch.blob(
     [(0, -16), (12, -13), (25, -13), (24, -24), (8, -24)],
-    if cue.got == :coffee { brown } else { olive },
+    if cue.favor.landed() == :coffee { brown } else { olive },
   )
   for (x, y) in ring(15, -19, 7, 2.5, 5) { sketch.dot(x, y, 0.9) }
-  leap = if cue.got == :coffee { 26.0 * hump(cue.since, 0, 0.8) + 3.0 } else { 0.0 }
+  leap = if cue.favor.landed() == :coffee {
+    26.0 * hump(cue.favor.since(), 0, 0.8) + 3.0
+  } else {
+    0.0
+  }
+
   sketch.surface = sketch.surface.moved(52.0 * doff, leap - 13.0 * doff).turned(-pi * doff)
   sketch.blob([(-17, 14), (-20, 26), (2, 31), (19, 27), (14, 15)], white)
   sketch.tube([(-16, 13), (6, 15), (24, 12)], navy, 3)
   sketch.dot(4, 23, 3.2, color: yellow)
   sketch.surface = sill
-  if has_sunk { salute(edit sketch, look, pop(cue.since_knock_on, 0.4, 0.8)) }
+  if has_sunk {
+    salute(edit sketch, look, pop(cue.knock_on.since(), 0.4, 0.8))
+  }
 }
 
 fn salute(edit sketch: Sketch, look: Look, height: F64) {
@@ -180,8 +187,8 @@ fn salute(edit sketch: Sketch, look: Look, height: F64) {
 
 pub fn sweetheart(edit sketch: Sketch, cue: Cue) {
   look = Look { skin: olive, shirt: white, hair: :short, hair_color: brown }
-  if cue.hit_by() is not none {
-    mop(edit sketch, pop(cue.since_knock_on, 0, 0.5))
+  if cue.knock_on.landed() is not none {
+    mop(edit sketch, pop(cue.knock_on.since(), 0, 0.5))
     arm(edit sketch, look, (60, 18))
   }
 
@@ -200,7 +207,7 @@ fn mop(edit sketch: Sketch, height: F64) {
 }
 
 pub fn widower(edit sketch: Sketch, cue: Cue) {
-  is_kissed = cue.got == :kiss
+  is_kissed = cue.favor.landed() == :kiss
   look = Look {
     skin: if is_kissed { pink } else { peach },
     shirt: green,
@@ -210,8 +217,8 @@ pub fn widower(edit sketch: Sketch, cue: Cue) {
   }
 
   plate = if is_kissed { 8.0 } else { 20.0 }
-  is_dancing = cue.hit_by() is not none
-  lift = if is_dancing { pop(cue.since_knock_on, 0.2, 0.8) } else { 0.0 }
+  is_dancing = cue.knock_on.landed() is not none
+  lift = if is_dancing { pop(cue.knock_on.since(), 0.2, 0.8) } else { 0.0 }
   arm(edit sketch, look, (52.0 + 22.0 * lift, plate - 4.0 + 52.0 * lift))
   sill = sketch.surface
   sketch.surface = sill.moved(62.0 + 12.0 * lift, plate + 2.0 + 56.0 * lift)
@@ -222,7 +229,7 @@ pub fn widower(edit sketch: Sketch, cue: Cue) {
     :delighted
   } else if is_kissed {
     :startled
-  } else if cue.got is none {
+  } else if cue.favor.landed() is none {
     :wistful
   } else {
     :delighted
@@ -231,7 +238,7 @@ pub fn widower(edit sketch: Sketch, cue: Cue) {
   lean_out(edit sketch, look, mood, cue.seconds)
   if is_kissed {
     for x in [-1.5, 11.5] {
-      sketch.dot(x, 3.5, 6.0 * ramp(cue.since, 0.6, 1.4), color: sky.mixed(white, 0.5))
+      sketch.dot(x, 3.5, 6.0 * ramp(cue.favor.since(), 0.6, 1.4), color: sky.mixed(white, 0.5))
     }
   }
 
@@ -246,19 +253,19 @@ pub fn diver(edit sketch: Sketch, cue: Cue) {
   sketch.oval(0, 0, 22, 22, orange)
   sketch.oval(5, 1, 14, 14, sky)
   for (x, y) in ring(3.5, 0.5, 17.5, 17.5, 9) { sketch.dot(x, y, 1.2) }
-  person.eyes(edit sketch, if cue.got is none { :dozing } else { :startled })
+  person.eyes(edit sketch, if cue.favor.landed() is none { :dozing } else { :startled })
   sketch.dot(6, -7, 1.8)
 }
 
 pub fn banker(edit sketch: Sketch, cue: Cue) {
   look = Look { skin: peach, shirt: soot, hair: :bald, hair_color: slate, nose: 6 }
-  if cue.hit_by() == :cat { return hauled_by_the_tie(edit sketch, look, cue) }
+  if cue.knock_on.landed() == :cat { return hauled_by_the_tie(edit sketch, look, cue) }
   sketch.curve([(42, 22), (47, 27), (50, 20), (50, -24)])
   sketch.shape([(44, 8), (56, 8), (50, -20)], navy)
   arm(edit sketch, look, (47, 17))
   lean_out(edit sketch, look, :dozing, cue.seconds)
-  if cue.hit_by() == :hat {
-    glow = pop(cue.since_knock_on, 0.2, 0.9)
+  if cue.knock_on.landed() == :hat {
+    glow = pop(cue.knock_on.since(), 0.2, 0.9)
     for (x, y, size) in [(-7.0, -6.0, 6.5), (19.0, -1.0, 4.0)] {
       sketch.dot(x, y, size * glow, color: red)
     }
@@ -270,7 +277,7 @@ pub fn banker(edit sketch: Sketch, cue: Cue) {
 
 // Only his umbrella, which is hooked on the window, keeps him in.
 fn hauled_by_the_tie(edit sketch: Sketch, look: Look, cue: Cue) {
-  pull = pop(cue.since_knock_on, 0, 0.5)
+  pull = pop(cue.knock_on.since(), 0, 0.5)
   sketch.curve([(-12, 50), (-9, 58), (-3, 53), (22, 14)])
   sketch.shape([(-3, 42), (7, 48), (18, 20)], navy)
   sketch.tube([(-2, 8), (26.0 * pull, 12)], look.shirt, 16)
@@ -285,22 +292,27 @@ pub fn granny(edit sketch: Sketch, cue: Cue) {
     [(36, 20), (60, 19), (84, 20), (82, 12), (84, 5), (60, 5), (36, 5), (38, 12)],
     crimson,
   )
-  if cue.hit_by() == :hat { return scolding(edit sketch, look, cue) }
-  has_company = cue.got is not none or cue.hit_by() is not none
-  pat = if has_company {
-    36.0 + 5.0 * (max(cue.since, cue.since_knock_on) * 6.0).sin()
+  if cue.knock_on.landed() == :hat { return scolding(edit sketch, look, cue) }
+
+  // She pats whatever has landed on her cushion, which is a favor or a knock-on but never both.
+  height = if cue.favor.landed() is not none {
+    patting(cue.favor.since())
+  } else if cue.knock_on.landed() is not none {
+    patting(cue.knock_on.since())
   } else {
     16.0
   }
 
-  arm(edit sketch, look, (43, pat))
+  arm(edit sketch, look, (43, height))
   lean_out(edit sketch, look, :dozing, cue.seconds)
   spectacles(edit sketch)
 }
 
+fn patting(since: F64) -> F64 { 36.0 + 5.0 * (since * 6.0).sin() }
+
 // With soot on her spectacles, she can't see what she's wagging her finger at.
 fn scolding(edit sketch: Sketch, look: Look, cue: Cue) {
-  grime = ramp(cue.since_knock_on, 0, 0.3)
+  grime = ramp(cue.knock_on.since(), 0, 0.3)
   sketch.tube([(47, 26), (48.0 + 5.0 * (cue.seconds * 12.0).sin(), 39)], look.skin, 3)
   arm(edit sketch, look, (47, 24))
   lean_out(
@@ -317,7 +329,7 @@ pub fn magician(edit sketch: Sketch, cue: Cue) {
   look = Look { skin: peach, shirt: soot, hair: :short, hair_color: gray, nose: 5.5 }
   sketch.shape([(14, 38), (-4, 52), (0, 32), (-18, 2), (8, 4)], crimson)
   arm(edit sketch, look, (62, 12))
-  has_hat = cue.got is not none or cue.hit_by() is not none
+  has_hat = cue.favor.landed() is not none or cue.knock_on.landed() is not none
   lean_out(edit sketch, look, if has_hat { :delighted } else { :wistful }, cue.seconds)
   sketch.shape([(2, -17), (11, -15), (10, -28)], gray, width: 2.2)
 }

@@ -2,14 +2,14 @@
 import math { pi }
 import ../favors/act { Act, landing_spot }
 import ../favors/favor as performance
-import ../figures/cue { BuildUp, Cue }
+import ../figures/cue { BuildUp, Cue, Landing }
 import ../figures/resident as figure
 import ../flyers/flyer
 import ../marker/bubble
 import ../marker/sketch { Sketch }
 import ../marker/surface { Point, Surface }
 import ../rules/cast { Favor, Resident }
-import ../rules/episodes { Episode }
+import ../rules/episodes { Episode, episodes }
 import ../rules/knock_ons { Flight, KnockOn }
 import ../rules/stories { story }
 import ../rules/timetable
@@ -28,12 +28,8 @@ pub data Morning { yard: Yard, lens: Lens, ms: Size }
 
 fn Morning.seconds(self) -> F64 { F64(@ms) / 1000.0 }
 
-// It's negative until the favor lands.
-fn Morning.since_landing(self, favor: Favor) -> F64 {
-  F64(@ms - timetable.landing_ms(favor)) / 1000.0
-}
-
-fn Morning.since_arrival(self, episode: Episode) -> F64 {
+// It's negative until the favor or the knock-on lands.
+fn Morning.since_landing(self, episode: Episode) -> F64 {
   F64(@ms - timetable.turn(@yard, episode).landing_ms) / 1000.0
 }
 
@@ -76,7 +72,7 @@ fn Morning.since_launch(self, knock_on: KnockOn) -> F64 {
 fn Morning.build_up(self, favor: Favor) -> BuildUp {
   knock_on = KnockOn.all.first_where(it => it.favor == favor and it.is_set_off(@yard))
     else return BuildUp {}
-  (since, since_launch) = (@since_landing(favor), @since_launch(knock_on))
+  (since, since_launch) = (@since_landing(:favor(knock_on.mishap())), @since_launch(knock_on))
   share = ramp(since, 1.5, since - since_launch)
   BuildUp {
     level: share.sqrt(),
@@ -88,28 +84,34 @@ fn Morning.build_up(self, favor: Favor) -> BuildUp {
 
 fn Morning.cue(self, resident: Resident) -> Cue {
   var cue = Cue { seconds: @seconds() }
-  for favor in Favor.all {
-    since = @since_landing(favor)
-    if since >= 0.0 and favor.delivery(@yard).receiver() == resident {
-      cue = Cue { ..cue, got: favor, since, build_up: @build_up(favor) }
+  for episode in episodes(@yard) {
+    if episode.receiver() != resident { continue }
+    since = @since_landing(episode)
+    match episode {
+      :favor(delivery) => {
+        cue.favor = Landing(delivery.favor, since)
+        cue.build_up = @build_up(delivery.favor)
+      }
+      :knock_on(flight) => cue.knock_on = Landing(flight.knock_on, since)
     }
   }
 
-  flight = @flights().first_where(it => it.receiver() == resident) else return cue
-  Cue { ..cue, knock_on: flight.knock_on, since_knock_on: @since_arrival(:knock_on(flight)) }
+  cue
 }
 
 // Whoever the waltz reaches sways on their sill, along with any lipstick that they have on.
-fn Morning.pose(self, resident: Resident) -> Surface {
-  cue = @cue(resident)
-  if cue.hit_by() != :waltz { return @sill(resident) }
-  @sill(resident).turned(0.14 * (cue.since_knock_on * 4.5).sin())
+fn swayed(sill: Surface, cue: Cue) -> Surface {
+  if cue.knock_on.landed() != :waltz { return sill }
+  sill.turned(0.14 * (cue.knock_on.since() * 4.5).sin())
 }
+
+fn Morning.pose(self, resident: Resident) -> Surface { swayed(@sill(resident), @cue(resident)) }
 
 pub fn Morning.draw_resident(self, edit sketch: Sketch, resident: Resident) {
   if @emergence(resident) < 0.2 { return }
-  sketch.begin(@pose(resident), 200 + Int(resident))
-  figure.draw(edit sketch, resident, @cue(resident))
+  cue = @cue(resident)
+  sketch.begin(swayed(@sill(resident), cue), 200 + Int(resident))
+  figure.draw(edit sketch, resident, cue)
 }
 
 fn Morning.act(self, favor: Favor) -> Act {
@@ -117,7 +119,7 @@ fn Morning.act(self, favor: Favor) -> Act {
   receiver = delivery.receiver()
   (near, far) = (@sill(favor.sender), @pose(receiver))
   (x, y) = landing_spot(receiver, favor)
-  since = @since_landing(favor)
+  since = @since_landing(:favor(delivery))
   Act {
     seconds: @seconds(),
     since,
@@ -169,7 +171,7 @@ pub fn Morning.draw_flyer(self, edit sketch: Sketch, flight: Flight) {
   (sill, along) = (@pose(flight.receiver()), progress(@yard, flight.knock_on, @ms))
   sketch.begin(sill, 260 + Int(flight.knock_on))
   if along == 1.0 {
-    return flyer.draw_landed(edit sketch, flight, @since_arrival(:knock_on(flight)))
+    return flyer.draw_landed(edit sketch, flight, @since_landing(:knock_on(flight)))
   }
 
   sketch.surface = Surface { ..sill, origin: @flyer_point(flight, along) }
@@ -185,7 +187,7 @@ pub fn Morning.draw_flyer(self, edit sketch: Sketch, flight: Flight) {
 // What the receiver has to say about whatever has just landed.
 pub fn Morning.draw_cry(self, edit sketch: Sketch) {
   episode = timetable.episode_at(@yard, @ms) else return
-  since = @since_arrival(episode)
+  since = @since_landing(episode)
   if since < 0.2 { return }
   receiver = episode.receiver()
   (x, y, rise) = cry_spot(episode)

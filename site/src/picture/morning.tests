@@ -33,9 +33,9 @@ test "sender and receiver face each other, even when their alley is seen exactly
 
 test "only the one who's really there reacts, and only once the favor lands" {
   yard = shuffled([Swap { first: :mustard, second: :rose }])
-  expect seen_from(0, yard, 5999).cue(:trombonist).got is none
-  expect seen_from(0, yard, 6000).cue(:trombonist).got == :coffee
-  expect seen_from(0, yard, 6000).cue(:grump).got is none
+  expect seen_from(0, yard, 5999).cue(:trombonist).favor.landed() is none
+  expect seen_from(0, yard, 6000).cue(:trombonist).favor.landed() == :coffee
+  expect seen_from(0, yard, 6000).cue(:grump).favor.landed() is none
 }
 
 test "in any courtyard, a favor is felt by its receiver alone, from the moment that it lands" (
@@ -43,8 +43,8 @@ test "in any courtyard, a favor is felt by its receiver alone, from the moment t
   favor: Favor,
 ) {
   (yard, landing) = (shuffled(swaps), timetable.landing_ms(favor))
-  expect Resident.all.all(it => seen_from(0, yard, landing - 1).cue(it).got != favor)
-  expect Resident.all.filter(it => seen_from(0, yard, landing).cue(it).got == favor)
+  expect Resident.all.all(it => seen_from(0, yard, landing - 1).cue(it).favor.landed() != favor)
+  expect Resident.all.filter(it => seen_from(0, yard, landing).cue(it).favor.landed() == favor)
     == [favor.delivery(yard).receiver()]
 }
 
@@ -91,9 +91,12 @@ test "in any courtyard, a knock-on is felt by its receiver alone, from the momen
     []
   }
 
-  expect Resident.all.all(it => seen_from(0, yard, landing - 1).cue(it).hit_by() != knock_on)
-  expect Resident.all.filter(it => seen_from(0, yard, landing).cue(it).hit_by() == knock_on)
-    == receivers
+  expect Resident.all.all(
+    it => seen_from(0, yard, landing - 1).cue(it).knock_on.landed() != knock_on
+  )
+  expect Resident.all.filter(
+    it => seen_from(0, yard, landing).cue(it).knock_on.landed() == knock_on
+  ) == receivers
 }
 
 test "each of the twenty receivers is drawn reacting to the knock-on" {
@@ -103,6 +106,6 @@ test "each of the twenty receivers is drawn reacting to the knock-on" {
   cue = seen_from(0, yard, landing + 1280).cue(flight.receiver())
   var hit = Sketch(1.0), spared = Sketch(1.0)
   figure.draw(edit hit, flight.receiver(), cue)
-  figure.draw(edit spared, flight.receiver(), Cue { ..cue, knock_on: none })
+  figure.draw(edit spared, flight.receiver(), Cue { ..cue, knock_on: Landing(none, 0) })
   expect hit.marks != spared.marks
 }
