@@ -11,7 +11,9 @@ import ../rules/yard { Block, Yard, lot_count }
 import ./arrows
 import ./building
 import ./camera { Lens, Place }
+import ./cries
 import ./face { Face }
+import ./flights
 import ./ground
 import ./morning { Morning }
 import ./sky
@@ -91,7 +93,7 @@ fn Scene.draw_layer(self, edit sketch: Sketch, layer: Layer) {
     :block(block) => @draw_block(edit sketch, @stance(block))
     :resident(morning, resident) => morning.draw_resident(edit sketch, resident)
     :favor(morning, favor) => morning.draw_favor(edit sketch, favor)
-    :flyer(morning, flight) => morning.draw_flyer(edit sketch, flight)
+    :flyer(morning, flight) => flights.draw(edit sketch, morning, flight)
   }
 }
 
@@ -111,7 +113,7 @@ fn Scene.draw_block(self, edit sketch: Sketch, stance: Stance) {
 
 fn Scene.draw_speech(self, edit sketch: Sketch) {
   sketch.haze = 0.0
-  if @morning() is some(morning) { morning.draw_cry(edit sketch) }
+  if @morning() is some(morning) { cries.draw(edit sketch, morning) }
   if @remark() is some(remark) {
     tiptoe.say(edit sketch, @lens, @stance(remark.block), remark)
   }
@@ -154,8 +156,8 @@ fn Scene.layers(self) -> List<Layer> {
       layers.push(Layer { subject: :favor(morning, it), place: morning.layer_place(it.sender) })
     }
 
-    for it in morning.flights() {
-      layers.push(Layer { subject: :flyer(morning, it), place: morning.flyer_place(it) })
+    for it in flights.launched(morning) {
+      layers.push(Layer { subject: :flyer(morning, it), place: flights.layer_place(morning, it) })
     }
   }
 
