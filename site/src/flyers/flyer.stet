@@ -7,8 +7,6 @@ import ../figures/creatures { gerald }
 import ../figures/props { bubble_radius, soap_bubble, waltz, waltz_radius }
 import ../marker/colors { Color, brown, orange, plum, slate, white }
 import ../marker/sketch { Sketch }
-import ../marker/wobble { Xy }
-import ../rules/cast { Resident }
 import ../rules/knock_ons { Flight, KnockOn }
 import ../rules/sequels { sequel }
 import ./landed_bubble
@@ -16,32 +14,6 @@ import ./landed_cat
 import ./landed_gerald
 import ./landed_hat
 import ./landed_waltz
-
-// Where a flyer's middle is as it sets off, measured from its source's sill.
-pub table launch_spot(knock_on: KnockOn) -> Xy {
-  :gerald => (26, 46)
-  :cat    => (0, 76)
-  :bubble => (89, 91)
-  :waltz  => (90, 80)
-  :hat    => (0, 60)
-}
-
-// Where it is as it lands, measured from its receiver's sill.
-pub table landing_spot(knock_on: KnockOn, receiver: Resident) -> Xy {
-  :gerald | :trombonist  => (69, 61)
-  :gerald | :captain     => (74, 34)
-  :gerald | _            => (59, 40)
-  :cat    | :banker      => (52, 22)
-  :cat    | :chimney     => (0, 62)
-  :cat    | :granny      => (62, 38)
-  :cat    | _            => (34, 42)
-  :bubble | :grump       => (92, 30)
-  :bubble | _            => (70, 48)
-  :waltz  | _            => (72, 50)
-  :hat    | :banker      => (38, 76)  // His block leans out over him.
-  :hat    | :weathercock => (12, 72)
-  :hat    | _            => (64, 33)
-}
 
 // The color of the drops, fur, suds, notes or soot that it leaves in its wake.
 pub table wake_color(knock_on: KnockOn) -> Color {

@@ -1,5 +1,5 @@
 // The way that a knock-on takes through the air, over or round the block that it leaves.
-import ../flyers/flyer { landing_spot, launch_spot }
+import ../figures/spots { flyer_landing, flyer_launch }
 import ../rules/knock_ons { Flight, KnockOn }
 import ../rules/timetable
 import ../rules/yard { Yard }
@@ -22,9 +22,9 @@ table pulls(knock_on: KnockOn) -> (Place, Place) {
 pub fn Course.new(yard: Yard, flight: Flight) -> Course {
   (knock_on, receiver) = (flight.knock_on, flight.receiver())
   source = standing(knock_on.source.home, yard.lot_of(knock_on.source.home))
-  from = source.spot(knock_on.source, launch_spot(knock_on))
+  from = source.spot(knock_on.source, flyer_launch(knock_on))
   to = standing(flight.block, yard.lot_of(flight.block))
-    .spot(receiver, landing_spot(knock_on, receiver))
+    .spot(receiver, flyer_landing(knock_on, receiver))
   (first, last) = pulls(knock_on)
   onward = F64(knock_on.favor.sender.side.step)
   Course {

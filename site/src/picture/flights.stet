@@ -1,4 +1,5 @@
 // Flies each knock-on along its course, and leaves it with its receiver.
+import ../figures/spots { flyer_landing, flyer_launch }
 import ../flyers/flyer
 import ../marker/sketch { Sketch }
 import ../marker/surface { Point, Surface }
@@ -34,7 +35,7 @@ pub fn layer_place(morning: Morning, flight: Flight) -> Place {
 // Figures face the viewer, so each end of a course is bent to meet its figure as that's drawn.
 fn point_along(morning: Morning, flight: Flight, along: F64) -> Point {
   (knock_on, receiver, path) = (flight.knock_on, flight.receiver(), Course(morning.yard, flight))
-  (from, to) = (flyer.launch_spot(knock_on), flyer.landing_spot(knock_on, receiver))
+  (from, to) = (flyer_launch(knock_on), flyer_landing(knock_on, receiver))
   first_bend = morning.sill(knock_on.source).at(from.0, from.1) - morning.lens.project(path.from)
   last_bend = morning.sill(receiver).at(to.0, to.1) - morning.lens.project(path.to)
   morning.lens.project(path.at(along))

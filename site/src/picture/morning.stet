@@ -1,9 +1,10 @@
 // Puts the residents and their favors at their windows, wherever their blocks stand.
 import math { pi }
-import ../favors/act { Act, landing_spot }
+import ../favors/act { Act }
 import ../favors/favor as performance
 import ../figures/cue { BuildUp, Cue, Landing }
 import ../figures/resident as figure
+import ../figures/spots { favor_landing }
 import ../marker/sketch { Sketch }
 import ../marker/surface { Surface }
 import ../rules/cast { Favor, Resident }
@@ -115,7 +116,7 @@ fn Morning.act(self, favor: Favor) -> Act {
   delivery = favor.delivery(@yard)
   receiver = delivery.receiver()
   (near, far) = (@sill(favor.sender), @pose(receiver))
-  (x, y) = landing_spot(receiver, favor)
+  (x, y) = favor_landing(favor, receiver)
   since = @since_landing(:favor(delivery))
   Act {
     seconds: @seconds(),
