@@ -8,6 +8,7 @@ import ../picture/easing { cycle, hump, pop }
 import ./cue { Cue }
 import ./person
 import ./props { arc, burst }
+import ./spots { bowl_rim }
 
 pub fn bulldog(edit sketch: Sketch, cue: Cue) {
   sketch.blob([(-10, 1), (-6, 24), (14, 34), (30, 20), (20, 0)], tan)
@@ -67,7 +68,7 @@ pub fn goldfish(edit sketch: Sketch, cue: Cue) {
   bowl(edit sketch, cue)
   if build_up.has_flown() { return }
   if build_up.climax > 0.5 {
-    sketch.surface = sketch.surface.moved(26, 46.0 * build_up.climax).turned(pi / 2.0)
+    sketch.surface = sketch.surface.moved(bowl_rim.0, bowl_rim.1 * build_up.climax).turned(pi / 2.0)
   } else if cue.favor.landed() == :coffee {
     // After an espresso, he loops the loop.
     loop_size = 30.0 * pop(cue.favor.since(), 0.2, 1) * (1.0 - 2.0 * build_up.climax)
@@ -111,10 +112,10 @@ fn bowl(edit sketch: Sketch, cue: Cue) {
   }
 
   sketch.blob([(12, 45), (1, 26), (11, 5), (41, 5), (51, 26), (40, 45)], contents)
-  sketch.oval(26, 46, 16, 4, white)
+  sketch.oval(bowl_rim.0, bowl_rim.1, 16, 4, white)
   if cue.build_up.since_launch is some(since) {
     sketch.line([(15, 8), (37, 8)], color: coffee, width: 5)
-    burst(edit sketch, (26, 46), 5, coffee, since)
+    burst(edit sketch, bowl_rim, 5, coffee, since)
   } else if cue.build_up.level > 0.0 {
     // It comes slowly to the boil.
     for i, (x, y) in [(6.0, 38.0), (46.0, 39.0), (13.0, 48.0), (39.0, 48.0), (26.0, 52.0)] {

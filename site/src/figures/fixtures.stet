@@ -9,6 +9,7 @@ import ./cue { BuildUp, Cue }
 import ./neighbors { notes }
 import ./person { Look }
 import ./props { arc, burst, fumes, waltz, waltz_radius }
+import ./spots { beside_the_horn, chimney_mouth }
 
 pub fn bust(edit sketch: Sketch, cue: Cue) {
   sketch.tube([(-8, 0), (40, 0)], tan, 4)
@@ -68,7 +69,7 @@ pub fn gramophone(edit sketch: Sketch, cue: Cue) {
 
   strain = cue.build_up.strain()
   if strain > 0.0 {
-    waltz(edit sketch, (90, 80), waltz_radius * strain, cue.seconds)
+    waltz(edit sketch, beside_the_horn, waltz_radius * strain, cue.seconds)
   }
 
   // The horn swells with the waltz, and droops without it.
@@ -105,10 +106,12 @@ pub fn chimney(edit sketch: Sketch, cue: Cue) {
   }
 
   sketch.color_in(stack, red, nib: 4, width: 3.6)
-  sketch.box(-17, 35, 17, 45, tan, width: 3.6)
+  chimney_pot(edit sketch)
   sketch.line([(-11, 14), (4, 14), (4, 24), (11, 24)], width: 2)
-  if cue.build_up.since_launch is some(since) { burst(edit sketch, (0, 48), 13, slate, since) }
+  if cue.build_up.since_launch is some(since) { burst(edit sketch, chimney_mouth, 13, slate, since) }
 }
+
+pub fn chimney_pot(edit sketch: Sketch) { sketch.box(-17, 35, 17, 45, tan, width: 3.6) }
 
 fn smoke(edit sketch: Sketch, cue: Cue, thickness: F64) {
   for i in 0..4 {

@@ -9,6 +9,7 @@ import ../picture/easing { blend, cycle, ease, hump, pop, ramp }
 import ./cue { Cue }
 import ./person { Look, arm, lean_out, mustache, spectacles }
 import ./props { bubble_radius, soap_bubble }
+import ./spots { flyer_landing, on_the_bell, trombone_bell }
 
 pub fn cup(edit sketch: Sketch, color: Color) {
   sketch.shape([(46, 34), (68, 34), (65, 16), (49, 16)], color)
@@ -82,7 +83,7 @@ pub fn trombonist(edit sketch: Sketch, cue: Cue) {
 
   radius = bubble_radius * cue.build_up.strain() * (0.85 + 0.15 * cue.build_up.climax)
   if radius > 0.0 {
-    soap_bubble(edit sketch, (67.0 + 0.5 * radius, 58.0 + 0.75 * radius), radius, cue.seconds)
+    soap_bubble(edit sketch, on_the_bell(radius), radius, cue.seconds)
   }
 }
 
@@ -93,7 +94,7 @@ fn spout(edit sketch: Sketch, cue: Cue) {
     if cue.favor.landed() == :coffee {
       along = cycle(cue.favor.since() * 1.1, i, 9) * ramp(cue.favor.since(), 0.3, 0.9)
       sketch.oval(
-        67.0 + spread * along,
+        trombone_bell.0 + spread * along,
         60.0 + 62.0 * hump(along, 0, 1.2),
         3.8,
         5,
@@ -107,7 +108,7 @@ fn spout(edit sketch: Sketch, cue: Cue) {
       size = (3.0 + 9.0 * along) * ramp(cue.build_up.level, 0.6, 0.2)
       if size == 0.0 { return }
       sketch.oval(
-        67.0 + spread * along * 1.3,
+        trombone_bell.0 + spread * along * 1.3,
         62.0 + 95.0 * along,
         size,
         size,
@@ -135,9 +136,10 @@ pub fn captain(edit sketch: Sketch, cue: Cue) {
   (sill, has_sunk) = (sketch.surface, cue.knock_on.landed() == :bubble)
   if has_sunk {
     fit = ease(cue.knock_on.since(), 0, 0.3)
+    (x, y) = flyer_landing(:bubble, :captain)
     soap_bubble(
       edit sketch,
-      (blend(70, 34, fit), blend(48, 56, fit)),
+      (blend(x, 34, fit), blend(y, 56, fit)),
       bubble_radius - 4.0 * fit,
       cue.seconds,
     )

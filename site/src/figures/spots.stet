@@ -1,15 +1,34 @@
-// The spots on the figures where things land and set off.
+// The spots on the figures where things land and set off. One drawing hands over to another there,
+// so each takes the spot from here. picture/flights.tests checks that no knock-on jumps.
 import ../marker/wobble { Xy }
 import ../rules/cast { Favor, Resident }
 import ../rules/knock_ons { KnockOn }
+import ./props { bubble_radius }
+
+// Each of these is measured from its own figure's sill.
+pub const bowl_rim: Xy = (26, 46)
+pub const trombone_bell: Xy = (67, 58)
+pub const beside_the_horn: Xy = (90, 80)
+pub const chimney_mouth: Xy = (0, 48)
+
+// The middle of a bubble that's being blown.
+pub fn on_the_bell(radius: F64) -> Xy {
+  (trombone_bell.0 + 0.5 * radius, trombone_bell.1 + 0.75 * radius)
+}
+
+// These two are drawn from their paws and their brim, but fly by their middles, this much higher.
+pub const cat_middle = 20.0
+pub const hat_middle = 15.0
+
+fn above(spot: Xy, height: F64) -> Xy { (spot.0, spot.1 + height) }
 
 // Where a favor lands, measured from its receiver's sill.
 pub table favor_landing(favor: Favor, receiver: Resident) -> Xy {
   _     | :grump or :nurse => (57, 34)
-  _     | :trombonist      => (67, 58)
+  _     | :trombonist      => trombone_bell
   _     | :captain         => (40, 33)
   _     | :bust            => (31, 35)
-  _     | :goldfish        => (26, 46)
+  _     | :goldfish        => bowl_rim
   _     | :sweetheart      => (46, 43)
   _     | :bulldog         => (47, 32)
   :kiss | :cactus          => (31, 47)
@@ -28,11 +47,11 @@ pub table favor_landing(favor: Favor, receiver: Resident) -> Xy {
 
 // Where a flyer's middle is as it sets off, measured from its source's sill.
 pub table flyer_launch(knock_on: KnockOn) -> Xy {
-  :gerald => (26, 46)
-  :cat    => (0, 76)
-  :bubble => (89, 91)
-  :waltz  => (90, 80)
-  :hat    => (0, 60)
+  :gerald => bowl_rim
+  :cat    => above(favor_landing(:cat, :weathercock), cat_middle)
+  :bubble => on_the_bell(bubble_radius)
+  :waltz  => beside_the_horn
+  :hat    => above(favor_landing(:hat, :chimney), hat_middle)
 }
 
 // Where it is as it lands, measured from its receiver's sill.

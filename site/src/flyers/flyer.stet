@@ -5,6 +5,7 @@ import ../favors/favor { hearts }
 import ../favors/hat { top_hat }
 import ../figures/creatures { gerald }
 import ../figures/props { bubble_radius, soap_bubble, waltz, waltz_radius }
+import ../figures/spots { cat_middle, flyer_landing, hat_middle }
 import ../marker/colors { Color, brown, orange, plum, slate, white }
 import ../marker/sketch { Sketch }
 import ../rules/knock_ons { Flight, KnockOn }
@@ -39,7 +40,7 @@ pub fn draw_flying(edit sketch: Sketch, flight: Flight, along: F64, heading: F64
     }
     :cat => {
       half_turns = if flight.receiver() == :chimney { 4.5 } else { 4.0 }
-      sketch.surface = sketch.surface.turned(half_turns * pi * along).scaled(-1, 1).moved(0, -20)
+      sketch.surface = sketch.surface.turned(half_turns * pi * along).scaled(-1, 1).moved(0, -cat_middle)
       legs(edit sketch, (seconds * 24.0).sin())
       biscuit(edit sketch, orange, true, seconds)
     }
@@ -47,21 +48,23 @@ pub fn draw_flying(edit sketch: Sketch, flight: Flight, along: F64, heading: F64
     :waltz => waltz(edit sketch, (0, 0), waltz_radius, seconds)
     :hat => {
       half_turns = if flight.receiver() == :magician { 5.0 } else { 4.0 }
-      sketch.surface = sketch.surface.turned(half_turns * pi * along).moved(0, -15)
+      sketch.surface = sketch.surface.turned(half_turns * pi * along).moved(0, -hat_middle)
       top_hat(edit sketch, 1)
     }
   }
 }
 
-// Draws it on its receiver's sill, some seconds after it has landed.
+// Draws it on its receiver's sill, some seconds after it has landed. Each drawing starts from the
+// spot where the flight ended.
 pub fn draw_landed(edit sketch: Sketch, flight: Flight, since: F64) {
   if since > 0.9 and sequel(flight).ending == :better { hearts(edit sketch, 200, since) }
   receiver = flight.receiver()
+  spot = flyer_landing(flight.knock_on, receiver)
   match flight.knock_on {
-    :gerald => landed_gerald.draw(edit sketch, receiver, since)
-    :cat => landed_cat.draw(edit sketch, receiver, since)
-    :bubble => landed_bubble.draw(edit sketch, receiver, since)
-    :waltz => landed_waltz.draw(edit sketch, receiver, since)
-    :hat => landed_hat.draw(edit sketch, receiver, since)
+    :gerald => landed_gerald.draw(edit sketch, receiver, spot, since)
+    :cat => landed_cat.draw(edit sketch, receiver, spot, since)
+    :bubble => landed_bubble.draw(edit sketch, receiver, spot, since)
+    :waltz => landed_waltz.draw(edit sketch, receiver, spot, since)
+    :hat => landed_hat.draw(edit sketch, receiver, spot, since)
   }
 }

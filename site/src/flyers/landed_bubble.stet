@@ -4,30 +4,31 @@ import ../figures/neighbors { cup }
 import ../figures/props { bubble_radius, burst, soap_bubble }
 import ../marker/colors { brown, orange, sky, white, yellow }
 import ../marker/sketch { Sketch }
+import ../marker/wobble { Xy }
 import ../picture/easing { blend, cycle, ease, pop }
 import ../rules/cast { Resident }
 
-pub fn draw(edit sketch: Sketch, receiver: Resident, since: F64) {
+pub fn draw(edit sketch: Sketch, receiver: Resident, spot: Xy, since: F64) {
   match receiver {
-    :bust => in_orbit(edit sketch, since)
-    :grump => to_go(edit sketch, since)
+    :bust => in_orbit(edit sketch, spot, since)
+    :grump => to_go(edit sketch, spot, since)
     :captain => as_a_helmet(edit sketch, since)
     else => as_a_bath(edit sketch, since)
   }
 }
 
-fn in_orbit(edit sketch: Sketch, since: F64) {
+fn in_orbit(edit sketch: Sketch, spot: Xy, since: F64) {
   (gulp, drift) = (ease(since, 0, 0.3), ease(since, 0.2, 1.2))
-  (x, y) = (70.0 + 26.0 * drift, 48.0 + drift * (4.0 * (since * 2.0).sin() - 20.0))
+  (x, y) = (spot.0 + 26.0 * drift, spot.1 + drift * (4.0 * (since * 2.0).sin() - 20.0))
   soap_bubble(edit sketch, (x, y), bubble_radius + 4.0 * gulp, since)
   sketch.surface =
     sketch.surface.moved(blend(22, x, gulp), blend(38, y, gulp)).turned(-0.7 * since).moved(0, -35)
   statue(edit sketch, :startled)
 }
 
-fn to_go(edit sketch: Sketch, since: F64) {
+fn to_go(edit sketch: Sketch, spot: Xy, since: F64) {
   drift = ease(since, 0.2, 1.1)
-  (x, y) = (92.0 + 36.0 * drift, 30.0 + 5.0 * drift * (since * 2.0).sin())
+  (x, y) = (spot.0 + 36.0 * drift, spot.1 + 5.0 * drift * (since * 2.0).sin())
   soap_bubble(edit sketch, (x, y), bubble_radius - 8.0 * drift, since)
   sketch.surface = sketch.surface.moved(blend(57, x, ease(since, 0, 0.4)), y - 5.0)
     .turned(0.3 * drift * (since * 3.0).sin())

@@ -1,18 +1,21 @@
 // The cat, wherever it has been flung.
 import math { pi }
 import ../favors/cat { biscuit, legs }
+import ../figures/fixtures { chimney_pot }
 import ../figures/props { burst, star }
-import ../marker/colors { crimson, green, orange, slate, tan }
+import ../figures/spots { cat_middle, chimney_mouth }
+import ../marker/colors { crimson, green, orange, slate }
 import ../marker/sketch { Sketch }
+import ../marker/wobble { Xy }
 import ../picture/easing { blend, ease, hump, pop }
 import ../rules/cast { Resident }
 
-pub fn draw(edit sketch: Sketch, receiver: Resident, since: F64) {
+pub fn draw(edit sketch: Sketch, receiver: Resident, spot: Xy, since: F64) {
   match receiver {
     :banker => on_the_tie(edit sketch, since)
-    :chimney => down_the_chimney(edit sketch, since)
+    :chimney => down_the_chimney(edit sketch, spot, since)
     :granny => on_the_cushion(edit sketch, since)
-    else => on_the_perch(edit sketch, since)
+    else => on_the_perch(edit sketch, spot, since)
   }
 }
 
@@ -38,9 +41,9 @@ fn on_the_tie(edit sketch: Sketch, since: F64) {
   biscuit(edit sketch, orange, true, since)
 }
 
-fn down_the_chimney(edit sketch: Sketch, since: F64) {
-  burst(edit sketch, (0, 48), 12, slate, since)
-  rump = 62.0 - 10.0 * ease(since, 0, 0.2)
+fn down_the_chimney(edit sketch: Sketch, spot: Xy, since: F64) {
+  burst(edit sketch, chimney_mouth, 12, slate, since)
+  rump = spot.1 - 10.0 * ease(since, 0, 0.2)
   sketch.tube([(0, rump + 10.0), (3.0 * (since * 5.0).sin(), rump + 40.0)], orange, 8)
   for side in [-1.0, 1.0] {
     kick = 6.0 * side * (since * 13.0).sin()
@@ -53,7 +56,9 @@ fn down_the_chimney(edit sketch: Sketch, since: F64) {
 
   sketch.oval(0, rump, 14, 16, orange)
   sketch.line([(-7, rump + 2.0), (7, rump + 3.0)], width: 2)
-  sketch.box(-17, 35, 17, 45, tan, width: 3.6)
+
+  // The pot is drawn again, in front of it.
+  chimney_pot(edit sketch)
 }
 
 fn on_the_cushion(edit sketch: Sketch, since: F64) {
@@ -68,10 +73,10 @@ fn on_the_cushion(edit sketch: Sketch, since: F64) {
   }
 }
 
-fn on_the_perch(edit sketch: Sketch, since: F64) {
-  burst(edit sketch, (34, 42), 5, green, since)
+fn on_the_perch(edit sketch: Sketch, spot: Xy, since: F64) {
+  burst(edit sketch, spot, 5, green, since)
   sketch.surface =
-    sketch.surface.moved(34.0 - 7.0 * ease(since, 0, 0.2), 22).turned(0.14 * (since * 5.0).sin())
+    sketch.surface.moved(spot.0 - 7.0 * ease(since, 0, 0.2), spot.1 - cat_middle).turned(0.14 * (since * 5.0).sin())
   legs(edit sketch, 0)
   biscuit(edit sketch, orange, true, since)
 }

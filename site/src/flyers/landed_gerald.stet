@@ -4,15 +4,16 @@ import ../figures/neighbors { cup }
 import ../figures/props { burst, quaver }
 import ../marker/colors { Color, brown, crimson, navy, orange, sky, white, yellow }
 import ../marker/sketch { Sketch }
+import ../marker/wobble { Xy }
 import ../picture/easing { cycle, ease, pop, ramp }
 import ../rules/cast { Resident }
 
-pub fn draw(edit sketch: Sketch, receiver: Resident, since: F64) {
+pub fn draw(edit sketch: Sketch, receiver: Resident, spot: Xy, since: F64) {
   match receiver {
     :grump => staring_back(edit sketch, since)
-    :trombonist => in_the_bell(edit sketch, since)
+    :trombonist => in_the_bell(edit sketch, spot, since)
     :nurse => as_a_patient(edit sketch, since)
-    else => as_a_shipmate(edit sketch, since)
+    else => as_a_shipmate(edit sketch, spot, since)
   }
 }
 
@@ -35,13 +36,13 @@ fn staring_back(edit sketch: Sketch, since: F64) {
   }
 }
 
-fn in_the_bell(edit sketch: Sketch, since: F64) {
+fn in_the_bell(edit sketch: Sketch, spot: Xy, since: F64) {
   for i in 0..4 {
     along = cycle(since * 0.6, i, 4) * ramp(since, 0, 0.6)
     quaver(edit sketch, 84.0 + 56.0 * along, 54.0 + 62.0 * along * along, orange)
   }
 
-  sketch.surface = sketch.surface.moved(69, 61).turned(0.95 + 0.25 * (since * 14.0).sin())
+  sketch.surface = sketch.surface.moved(spot.0, spot.1).turned(0.95 + 0.25 * (since * 14.0).sin())
   sketch.shape([(10, 0), (24, 10), (23, -10)], orange, width: 2.2)
   sketch.blob([(-2, 10), (7, 8), (14, 0), (7, -8), (-2, -10), (-4, 0)], orange, width: 2.2)
 }
@@ -61,9 +62,9 @@ fn as_a_patient(edit sketch: Sketch, since: F64) {
   }
 }
 
-fn as_a_shipmate(edit sketch: Sketch, since: F64) {
-  burst(edit sketch, (74, 30), 4, sky, since)
-  sketch.surface = sketch.surface.moved(74, 34.0 + 2.0 * (since * 4.0).sin()).scaled(-1.15, 1.15)
+fn as_a_shipmate(edit sketch: Sketch, spot: Xy, since: F64) {
+  burst(edit sketch, (spot.0, spot.1 - 4.0), 4, sky, since)
+  sketch.surface = sketch.surface.moved(spot.0, spot.1 + 2.0 * (since * 4.0).sin()).scaled(-1.15, 1.15)
   gerald(edit sketch)
   size = pop(since, 0.6, 1)
   if size <= 0.0 { return }

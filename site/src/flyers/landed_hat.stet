@@ -2,32 +2,34 @@
 import math { pi }
 import ../favors/hat { top_hat }
 import ../figures/props { burst, fumes, star }
+import ../figures/spots { hat_middle }
 import ../marker/colors { gray, orange, slate, soot, white }
 import ../marker/sketch { Sketch }
+import ../marker/wobble { Xy }
 import ../picture/easing { blend, cycle, ease, pop }
 import ../rules/cast { Resident }
 
-pub fn draw(edit sketch: Sketch, receiver: Resident, since: F64) {
+pub fn draw(edit sketch: Sketch, receiver: Resident, spot: Xy, since: F64) {
   sill = sketch.surface
   settled = ease(since, 0, 0.2)
   match receiver {
     :banker => {
       fumes(edit sketch, (25, 96), (14, 44), 10, since)
-      sketch.surface = sill.moved(blend(38, 23, settled), 62)
+      sketch.surface = sill.moved(blend(spot.0, 23, settled), 62)
     }
     :granny => {
       burst(edit sketch, (64, 24), 9, slate, since)
       fumes(edit sketch, (72, 50), (58, 4), 10, since)
-      sketch.surface = sill.moved(blend(64, 70, settled), 19)
+      sketch.surface = sill.moved(blend(spot.0, 70, settled), 19)
     }
     :magician => {
       conjure(edit sketch, since)
-      sketch.surface = sill.moved(64, 48).turned(pi)
+      sketch.surface = sill.moved(spot.0, spot.1 + hat_middle).turned(pi)
     }
     else => {
       forecast(edit sketch, since)
       sketch.surface =
-        sill.moved(12, blend(57, 46, settled)).turned(-0.3 * settled + 0.1 * (since * 9.0).sin())
+        sill.moved(spot.0, blend(spot.1 - hat_middle, 46, settled)).turned(-0.3 * settled + 0.1 * (since * 9.0).sin())
     }
   }
 

@@ -2,14 +2,15 @@
 import ../figures/props { waltz, waltz_radius }
 import ../marker/colors { crimson, green, ink }
 import ../marker/sketch { Sketch }
+import ../marker/wobble { Xy }
 import ../picture/easing { blend, cycle, ease, pop }
 import ../rules/cast { Resident }
 
-pub fn draw(edit sketch: Sketch, receiver: Resident, since: F64) {
+pub fn draw(edit sketch: Sketch, receiver: Resident, spot: Xy, since: F64) {
   room = ease(since, 0, 0.6)
   waltz(
     edit sketch,
-    (blend(72, 116, room), blend(50, 44, room)),
+    (blend(spot.0, 116, room), blend(spot.1, 44, room)),
     blend(waltz_radius, 24, room),
     since,
   )

@@ -2,7 +2,7 @@
 import ../marker/colors
 import ../marker/sketch { Mark }
 import ../marker/surface { Point }
-import ../rules/cast { Favor }
+import ../rules/cast { Favor, Resident }
 import ../rules/knock_ons { Flight, KnockOn, all_flights }
 import ../rules/play { Play, dawn_after }
 import ../rules/timetable { knock_on_turn, launch_ms, nightfall_ms }
@@ -11,7 +11,7 @@ import ./build_ups { is_flyer }
 import ./camera { Place }
 import ./course { Course }
 import ./landings { touches }
-import ./scene { Scene, distance, marks_of, middle_of, morning_scene }
+import ./scene { Part, Scene, distance, marks_of, middle_of, morning_scene }
 import ./snapshot { setting }
 import ./stance { Stance, standing }
 
@@ -81,6 +81,30 @@ test "a flyer gets there without a jump, and not before its last half second" {
     expect since > -500 or not touches(body, marks_of(scene, :resident(flight.receiver())))
     last = middle_of(body)
   }
+}
+
+// How far a flyer's middle may move as it lands.
+table landing_slack(knock_on: KnockOn, receiver: Resident) -> F64 {
+  :cat    | _           => 36  // It takes up a new pose.
+  :gerald | :trombonist => 15  // Only his back half still shows.
+  _       | _           => 3
+}
+
+test "a flyer that has landed is drawn from where its flight ended" {
+  // This one bursts.
+  flight = each(all_flights().filter(it => (it.knock_on, it.receiver()) != (:bubble, :goldfish)))
+  (knock_on, receiver) = (flight.knock_on, flight.receiver())
+
+  // The captain draws the bubble behind himself.
+  part: Part = if (knock_on, receiver) == (:bubble, :captain) {
+    :resident(receiver)
+  } else {
+    :flyer(knock_on)
+  }
+
+  landed = body_of(knock_on, marks_of(flight_scene(flight, 0), part))
+  flying = flyer_in(flight_scene(flight, -1), knock_on)
+  expect distance(middle_of(flying), middle_of(landed)) < landing_slack(knock_on, receiver)
 }
 
 test "from every side, Gerald, the cat and the hat stay with their receivers until night" {
