@@ -39,6 +39,9 @@ pub fn Night.new() -> Night { Night {} }
 // Whether everyone has sat down.
 pub fn Night.is_still(self) -> Bool { @swaps.is_empty() and @called_off is none }
 
+// Whether the first pair in line has got up. Until then it's on its lots, and can be called off.
+fn Night.is_pair_on_its_feet(self) -> Bool { @walked_ms >= hitching_ms }
+
 // A second block makes a pair, and picking the same one again lets it go.
 pub fn Night.pick(edit self, yard: Yard, block: Block) {
   claim @walked_ms == old @walked_ms
@@ -62,7 +65,7 @@ pub fn Night.drop_pick(edit self) { @picked = none }
 
 // Whether a block has been picked, and hasn't yet got to its feet.
 pub fn Night.is_waiting(self, block: Block) -> Bool {
-  started = if @walked_ms < hitching_ms { 0 } else { 1 }
+  started = if @is_pair_on_its_feet() { 1 } else { 0 }
   @picked == block or @swaps[started..].any(swap => swap.moves(block))
 }
 
@@ -95,7 +98,7 @@ pub fn Night.planned(self, yard: Yard) -> Yard {
 }
 
 // The pair that's already out finishes its walk first.
-pub fn Night.send_home(edit self, yard: Yard) {
+pub fn Night.put_back(edit self, yard: Yard) {
   claim terminates
   claim @planned(yard) == Yard() and @picked is none
   claim @walked_ms == old @walked_ms
@@ -103,7 +106,10 @@ pub fn Night.send_home(edit self, yard: Yard) {
 
   @picked = none
   @earlier_plans.push(@planned(yard))
-  @swaps.truncate(if @called_off is none { 1 } else { 0 })
+
+  // A pair that was called off is out, but isn't in the line, and then everyone in line is waiting.
+  pairs_out = if @called_off is none { 1 } else { 0 }
+  @swaps.truncate(pairs_out)
   @go_on_to(yard, Yard())
 }
 
@@ -129,24 +135,40 @@ pub fn Night.undo(edit self, yard: Yard) {
 
   if @picked.take() is not none { return }
   goal = @earlier_plans.pop() else return
+  @shorten_line(yard, goal)
+  @call_off_needless_walk(yard, goal)
+  @go_on_to(yard, goal)
+}
 
-  // Waiting pairs leave from the back of the line, so those that are still wanted keep their turns.
+// Waiting pairs leave from the back of the line until `goal` is the plan, so those that are still
+// wanted keep their turns. The first pair stays.
+fn Night.shorten_line(edit self, yard: Yard, goal: Yard) {
+  claim terminates
+  claim identical(self, Night { ..old self, swaps: @swaps })
+  claim @swaps.first() == old @swaps.first()
+  claim @swaps.size <= 1 or @planned(yard) == goal
+
+  spec line = old @swaps
+  spec ahead = line[..max(0, line.size - 1)]
+  claim if after_all(yard, ahead) == goal { @swaps == line or @swaps == ahead }
+
   while @swaps.size > 1 and @planned(yard) != goal {
-    invariant if just_leaves { @swaps == line or @swaps == ahead }
+    invariant if after_all(yard, ahead) == goal { @swaps == line or @swaps == ahead }
     decreases @swaps.size
 
     _ = @swaps.pop()
   }
+}
 
-  // The first pair can drop out too until it's on its feet, unless its walk would be of use.
-  if @swaps is [first] and @walked_ms < hitching_ms {
-    if yard.after(first).stray_count(goal) >= yard.stray_count(goal) {
-      if @called_off is none { @called_off = first }
-      @swaps.clear()
-    }
-  }
+// A pair that's alone in line drops out too, unless it's on its feet or its walk would be of use.
+fn Night.call_off_needless_walk(edit self, yard: Yard, goal: Yard) {
+  [first] = @swaps else return
+  if @is_pair_on_its_feet() { return }
+  if yard.after(first).stray_count(goal) < yard.stray_count(goal) { return }
 
-  @go_on_to(yard, goal)
+  // If another pair is still sitting down, this one hasn't begun to get up.
+  if @called_off is none { @called_off = first }
+  @swaps.clear()
 }
 
 // Adds the fewest swaps that make `goal` the plan.

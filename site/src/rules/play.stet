@@ -114,7 +114,7 @@ pub fn Play.put_back(edit self) {
 
   if @is_night() {
     @dawn_due_on = none
-    @night.send_home(@yard)
+    @night.put_back(@yard)
   }
 }
 
