@@ -2,7 +2,7 @@ import ../marker/sketch { ring }
 import ../rules/knock_ons { KnockOn }
 import ../rules/motion { whereabouts }
 import ../rules/night { Night }
-import ../rules/play { Step, played }
+import ../rules/play { Input, played }
 import ../rules/walk { block_radius, ticks_per_leg }
 import ../rules/yard { Swap, shuffled }
 import ./camera { Camera }
@@ -101,12 +101,12 @@ test "a walk starts and ends just as the blocks stand" (swap: Swap, block: Block
 
 // A wall that's inside a circle from every angle is inside it.
 test "walls and roofs are drawn round the place that the proofs are about" (
-  steps: List<Step>,
+  inputs: List<Input>,
   swap: Swap,
   progress: u8,
   degrees: u16,
 ) {
-  var play = played(steps + [:night, :drop_pick, :pick(swap.first), :pick(swap.second)])
+  var play = played(inputs + [:night, :drop_pick, :pick(swap.first), :pick(swap.second)])
   _ = play.advance(Int(progress) * 26)
   scene = Scene { ..scene_of(play.yard, turn: F64(degrees).to_radians()), walk: play.walk() }
   for layer in scene.layers() {

@@ -1,12 +1,12 @@
 import ./cast { Resident }
 import ./narration { narrate }
-import ./play { Play, Step, played, take_step, watch_next_morning }
+import ./play { Input, Play, feed, played, watch_next_morning }
 import ./timetable { nightfall_ms }
 
-fn pair(first: Block, second: Block) -> List<Step> { [:pick(first), :pick(second)] }
+fn pair(first: Block, second: Block) -> List<Input> { [:pick(first), :pick(second)] }
 
-fn press(edit play: Play, steps: [Step]) {
-  for step in steps { take_step(edit play, step) }
+fn press(edit play: Play, inputs: [Input]) {
+  for input in inputs { feed(edit play, input) }
 }
 
 // Waits for everyone to sit down, and returns the pairs that left their lots meanwhile.
@@ -22,10 +22,10 @@ fn settle(edit play: Play) -> List<Swap> {
 }
 
 // The first night, with time to sit down after each group of presses.
-fn unhurried(groups: [List<Step>]) -> Play {
+fn unhurried(groups: [List<Input>]) -> Play {
   var play = played([:night])
-  for steps in groups {
-    press(edit play, steps)
+  for inputs in groups {
+    press(edit play, inputs)
     _ = settle(edit play)
   }
 
@@ -67,7 +67,7 @@ test "an undone pair that's waiting never leaves its lots, and a waiting dawn is
 }
 
 test "pairs that are in line ahead of an undone one keep their turns" {
-  wanted = [Step.night] + pair(:tomato, :mint) + pair(:plum, :rose) + pair(:rose, :mustard)
+  wanted = [Input.night] + pair(:tomato, :mint) + pair(:plum, :rose) + pair(:rose, :mustard)
   expect played(wanted + pair(:bluebell, :mint) + [:undo]) == played(wanted)
 }
 
@@ -120,7 +120,7 @@ test "undoing Put them back part of the way home leaves the others where they ar
 }
 
 test "undoing Put them back wakes a waiting pair that it had sent to sleep" {
-  before = [Step.night] + pair(:tomato, :mint) + [:pass(10)] + pair(:rose, :plum)
+  before = [Input.night] + pair(:tomato, :mint) + [:pass(10)] + pair(:rose, :plum)
   expect played(before + [:put_back, :undo]) == played(before)
 }
 
@@ -133,10 +133,10 @@ fn put_back_as_dawn_waits() -> Play {
 
 test "Put them back calls off a waiting dawn, and its Undo brings back only the plan" {
   var play = put_back_as_dawn_waits()
-  half_a_minute = List.filled(300, Step.pass(1))
+  half_a_minute = List.filled(300, Input.pass(1))
   press(edit play, half_a_minute)
   expect play.is_night() and play.yard == Yard() and play.night.can_undo()
-  press(edit play, [Step.undo] + half_a_minute)
+  press(edit play, [Input.undo] + half_a_minute)
   expect play.is_night()
   expect surprises(play).count(it => it.0 > 42_500) == 4 and nightfall_ms(play.yard) == 79_000
 }
@@ -154,10 +154,10 @@ test "Undo goes back as far as nightfall, and no further" {
   var play = unhurried([pair(:bluebell, :mint), [:dawn, :pass(1), :night]])
   nightfall = play
   expect not play.night.can_undo()
-  for step in [Step.undo, :put_back, :undo, :undo] {
-    take_step(edit play, step)
+  for input in [Input.undo, :put_back, :undo, :undo] {
+    feed(edit play, input)
     _ = settle(edit play)
-    expect (play == nightfall) == (step != :put_back)
+    expect (play == nightfall) == (input != :put_back)
   }
 
   expect surprises(play).last() == some((46_500, "Flung cat", :granny))
@@ -169,61 +169,61 @@ test "with a lone block awake, Undo only lets it sleep" {
   expect surprises(play)[0] == (6000, "Coffee", :nurse)
 }
 
-// A slow model, from the ticket's words. It keeps the steps themselves, and replays those that
-// stand.
-type Deed = swap(Swap) | put_back
+// A slow model, from README.md's rules for the night and for Undo. It keeps the steps themselves,
+// and replays those that stand.
+type Step = swap(Swap) | put_back
 
 type Model {
   nightfall: Yard,
-  deeds: List<Deed> = [],
+  steps: List<Step> = [],
   awake: Block? = none,
   wants_dawn: Bool = false,
 }
 
 fn Model.plan(self) -> Yard {
   var yard = @nightfall
-  for deed in @deeds {
-    yard = if deed is :swap(swap) { yard.after(swap) } else { Yard() }
+  for step in @steps {
+    yard = if step is :swap(swap) { yard.after(swap) } else { Yard() }
   }
 
   yard
 }
 
-fn Model.can_undo(self) -> Bool { @awake is not none or not @deeds.is_empty() }
+fn Model.can_undo(self) -> Bool { @awake is not none or not @steps.is_empty() }
 
-fn Model.hear(edit self, step: Step) {
-  if step == :dawn { @wants_dawn = true }
-  if step is :pick(_) | :put_back or (step == :undo and @can_undo()) { @wants_dawn = false }
-  match step {
+fn Model.hear(edit self, input: Input) {
+  if input == :dawn { @wants_dawn = true }
+  if input is :pick(_) | :put_back or (input == :undo and @can_undo()) { @wants_dawn = false }
+  match input {
     :pick(second) => match @awake.take() {
       none => @awake = second
-      some(first) => if first != second { @deeds.push(:swap(Swap { first, second })) }
+      some(first) => if first != second { @steps.push(:swap(Swap { first, second })) }
     }
     :put_back => {
       @awake = none
-      @deeds.push(:put_back)
+      @steps.push(:put_back)
     }
-    :undo => if @awake.take() is none { _ = @deeds.pop() }
+    :undo => if @awake.take() is none { _ = @steps.pop() }
     :drop_pick | :dawn => @awake = none
     :night | :wind(_) | :pass(_) => {}
   }
 }
 
-// Plain steps seldom make a line of pairs, or several Undos in a row.
-data Burst { pairs: List<Swap>, asks_for_dawn: Bool, other: Step, tenths: u8, undos: u8 }
+// Plain inputs seldom make a line of pairs, or several Undos in a row.
+data Burst { pairs: List<Swap>, asks_for_dawn: Bool, other: Input, tenths: u8, undos: u8 }
 
-fn Burst.steps(self) -> List<Step> {
+fn Burst.inputs(self) -> List<Input> {
   @pairs.flat_map(it => pair(it.first, it.second))
-    + List.filled(if @asks_for_dawn { 1 } else { 0 }, Step.dawn)
+    + List.filled(if @asks_for_dawn { 1 } else { 0 }, Input.dawn)
     + [@other, :pass(@tenths % 40)]
-    + List.filled(@undos % 5, Step.undo)
+    + List.filled(@undos % 5, Input.undo)
 }
 
 test "night after night, the plan is that of the steps that still stand" (bursts: List<Burst>) {
   var play = played([:night]), model = Model { nightfall: Yard() }
-  for step in bursts.flat_map(it => it.steps()) {
-    take_step(edit play, step)
-    model.hear(step)
+  for input in bursts.flat_map(it => it.inputs()) {
+    feed(edit play, input)
+    model.hear(input)
     if not play.is_night() {
       expect model.wants_dawn and play.yard == model.plan()
       model = Model { nightfall: play.yard }
@@ -252,12 +252,12 @@ fn fewest_swaps(yard: Yard, goal: Yard) -> Int {
 
 test "Undo either just shortens the line, or leaves the fewest swaps" (bursts: List<Burst>) {
   var play = Play()
-  for step in bursts.flat_map(it => it.steps()) {
+  for input in bursts.flat_map(it => it.inputs()) {
     play.skip_to_night()
     (line, walk) = (play.night.swaps, play.walk())
-    take_step(edit play, step)
+    feed(edit play, input)
     left = play.night.swaps
-    if step != :undo or (left.size <= line.size and left == line[..left.size]) { continue }
+    if input != :undo or (left.size <= line.size and left == line[..left.size]) { continue }
     if walk is some(out) and out.ms >= 700 {
       expect left.size == 1 + fewest_swaps(play.yard.after(out.swap), play.planned_yard())
     } else {

@@ -1,7 +1,8 @@
 import ./cast { Delivery }
 import ./episodes { episodes }
 
-pub type Step =
+// Any press that the viewer can make, or a wait.
+pub type Input =
   | pick(Block)
   | drop_pick
   | put_back
@@ -11,8 +12,8 @@ pub type Step =
   | wind(line: u8)
   | pass(tenths: u8)
 
-pub fn take_step(edit play: Play, step: Step) {
-  match step {
+pub fn feed(edit play: Play, input: Input) {
+  match input {
     :pick(block) => play.pick(block)
     :drop_pick => play.drop_pick()
     :put_back => play.put_back()
@@ -27,14 +28,14 @@ pub fn take_step(edit play: Play, step: Step) {
   }
 }
 
-pub fn played(steps: [Step]) -> Play {
+pub fn played(inputs: [Input]) -> Play {
   var play = Play()
-  for step in steps { take_step(edit play, step) }
+  for input in inputs { feed(edit play, input) }
   play
 }
 
 pub fn dawn_after(picks: [Block]) -> Play {
-  var play = played([:night] + picks.map(block => Step.pick(block)) + [:dawn])
+  var play = played([:night] + picks.map(block => Input.pick(block)) + [:dawn])
   while play.is_night() { _ = play.advance(5000) }
   play
 }
@@ -53,14 +54,14 @@ pub fn watch_next_morning(edit play: Play) -> List<(Int, Episode)> {
 }
 
 test "whatever has been done, putting the blocks back restores the first morning" (
-  steps: List<Step>,
+  inputs: List<Input>,
 ) {
-  var first = Play(), play = played([:night] + steps + [:night, :put_back])
+  var first = Play(), play = played([:night] + inputs + [:night, :put_back])
   expect watch_next_morning(edit play) == watch_next_morning(edit first)
 }
 
 test "favors land at the same times in every courtyard" (picks: List<Block>) {
-  var play = played([:night] + picks.map(block => Step.pick(block)))
+  var play = played([:night] + picks.map(block => Input.pick(block)))
   favors = watch_next_morning(edit play).filter_map(((ms, episode)) => {
     if episode is :favor(delivery) { some((ms, delivery.favor)) } else { none }
   })
@@ -71,12 +72,12 @@ test "favors land at the same times in every courtyard" (picks: List<Block>) {
   ]
 }
 
-test "only time can move a pair that's out walking" (steps: List<Step>) {
+test "only time can move a pair that's out walking" (inputs: List<Input>) {
   var play = played([:night, :pick(:rose), :pick(:plum), :pass(10)])
-  for step in steps {
+  for input in inputs {
     (walk, yard) = (play.walk(), play.yard)
-    take_step(edit play, step)
-    if walk is not none and step is not :pass(_) {
+    feed(edit play, input)
+    if walk is not none and input is not :pass(_) {
       expect play.walk() == walk and play.yard == yard
     }
   }
@@ -105,24 +106,24 @@ test "a knock-on is listed once its mishap lands, and stays listed when that's w
   expect play.listed().size == 6
   _ = play.advance(1)
   expect play.listed().size == 7
-  take_step(edit play, :wind(0))
+  feed(edit play, :wind(0))
   expect play.listed().size == 7
 }
 
 test "if its mishap is wound past, a knock-on is listed as its turn begins, and still lands" {
   var play = dawn_after([:tomato, :mint, :rose, :plum])
-  take_step(edit play, :wind(5))
+  feed(edit play, :wind(5))
   _ = play.advance(6499)
   expect play.listed().size == 6
   _ = play.advance(1)
   expect play.morning_ms == 42_500 and play.listed().size == 7
-  take_step(edit play, :wind(5))
+  feed(edit play, :wind(5))
   expect play.listed().size == 7
   expect play.advance(10_500).map(it => it.receiver()) == [:granny, :chimney]
 }
 
 test "a knock-on isn't listed if both its mishap and its turn are wound past" {
   var play = dawn_after([:rose, :mint])
-  for step in [Step.wind(4), :pass(30), :wind(7), :pass(10)] { take_step(edit play, step) }
+  for input in [Input.wind(4), :pass(30), :wind(7), :pass(10)] { feed(edit play, input) }
   expect play.listed()[6..].map(it => it.title()) == ["Waltz"]
 }
