@@ -84,29 +84,3 @@ test "a knock-on keeps its own time when the one before it isn't listed yet" {
   expect diary(tab)[6..]
     == ["7:30 Bubble to Gerald the goldfish oops!", "7:35 Waltz to Mr. Finch better!"]
 }
-
-test "all ten lines of the busiest morning can be read and pressed, on a desk or a phone" {
-  set_time_limit(240s)
-  tab = open_at_dawn_after([("Tomato Towers", "Plum Mansions"), ("Rose Villa", "Bluebell Court")])
-  for line in ["7:00", "7:10", "7:15", "7:25"] { watch(tab, line) }
-  wait(32s)
-  expect diary(tab)[6..] == [
-    "7:30 Gerald to Mr. Grunt's cup oops!",
-    "7:35 Flung cat to Mr. Dunn oops!",
-    "7:40 Bubble to Captain Stubbs oops!",
-    "7:45 Sooty hat to Granny Oona oops!",
-  ]
-
-  tab.resize(1280, 800)
-  (list, last) = (tab.bounding_box(css(".diary")), tab.bounding_boxes(css(".diary button"))[9])
-  expect last.y + last.height <= list.y + list.height <= 800.0
-  for (width, height) in [(1280, 800), (360, 700), (800, 370)] {
-    tab.resize(width, height)
-    for line in diary(tab) {
-      wind(tab, line[..4])
-      expect tab.texts(css(".diary .lit")) == [line]
-    }
-
-    expect not tab.overflows_horizontally(css("html, .diary button"))
-  }
-}

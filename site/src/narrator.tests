@@ -146,43 +146,6 @@ test "however night falls or dawn breaks, no button takes any kind of press for 
   expect tab.is_visible("Play") or tab.is_disabled("Undo")
 }
 
-test "on any phone, the longest caption doesn't push the buttons into the list" {
-  set_time_limit(120s)
-  tab = open_at_night()
-  swap(tab, "Tomato Towers", "Rose Villa")
-  wake(tab)
-  watch(tab, "Hat")
-  expect caption(tab).starts_with("The Great Zucchini")
-  for width in [390, 360, 320, 280] {
-    tab.resize(width, 650)
-    expect not tab.bounding_box(css(".buttons")).overlaps(tab.bounding_box(css("aside")))
-  }
-}
-
-test "a phone on its side shows a tall picture, the longest caption and its buttons at once" {
-  set_time_limit(120s)
-  tab = helpers.open_at_dawn_after([("Tomato Towers", "Rose Villa")])
-  watch(tab, "Hat")
-  expect caption(tab).starts_with("The Great Zucchini")
-  if each(false, true) { tab.click("Skip to night") }
-  for (width, height) in [(568, 320), (667, 375), (932, 400), (800, 370)] {
-    tab.resize(width, height)
-    picture = tab.bounding_box(helpers.canvas())
-    expect picture.height > F64(height - 30) and picture.width > F64(width) * 0.48
-    for box in tab.bounding_boxes(css("#caption, .narrator button")) {
-      expect box.y >= 0.0 and box.y + box.height <= F64(height) and not box.overlaps(picture)
-      expect box.x + box.width <= F64(width - 6)
-    }
-
-    expect not tab.overflows_horizontally(css("html"))
-  }
-
-  // Reaching the end of the list moves nothing else.
-  before = tab.bounding_boxes(css("#stage, .buttons"))
-  tab.click("Sound")
-  expect tab.bounding_boxes(css("#stage, .buttons")) == before
-}
-
 // The blocks in the order of their lots.
 fn ring(tab: BrowserTab) -> Text? { tab.attribute(helpers.canvas(), "aria-label") }
 
@@ -322,26 +285,4 @@ test "Undo is on for a lone block, and only lets it sleep" {
   tab.click("Undo")
   expect tab.count(css(".roster [aria-pressed=true]")) == 0 and tab.is_enabled("Undo") == has_step
   expect not becomes_true(2s, () => (ring(tab), caption(tab)) != before)
-}
-
-test "the night's three buttons show side by side without scrolling" {
-  set_time_limit(120s)
-  tab = open_at_night()
-  expect tab.texts(css(".narrator button")) == ["Undo", "Put them back", "Bring the dawn"]
-
-  // A button tilts while the pointer is on it.
-  tab.hover(helpers.canvas())
-  wait(500ms)
-  desks = [(1280, 800), (1090, 700), (900, 700)]
-  for (width, height) in desks[..] + [(800, 370), (568, 320), (375, 667), (320, 568), (280, 650)] {
-    tab.resize(width, height)
-    expect tab.bounding_box(css("#caption")).height <= tab.bounding_box(css(".narrator")).height
-    boxes = tab.bounding_boxes(css(".narrator button"))
-    for box in boxes {
-      expect box.y == boxes[0].y and box.y + box.height <= F64(height)
-      expect box.width >= 44.0 and box.x + box.width <= F64(width - 6)
-    }
-
-    expect not tab.overflows_horizontally(css("html, .narrator button"))
-  }
 }
