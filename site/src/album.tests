@@ -1,3 +1,4 @@
+// The scrapbook's pages, clues and hints.
 import json
 import test_tabs { BrowserTab, css, wait }
 import ./helpers {

@@ -1,3 +1,4 @@
+// The page as a whole, and its sound.
 import test_tabs { wait }
 import ./helpers { caption, glimpse, open_at_night, open_courtyard, swap, wake, watch }
 

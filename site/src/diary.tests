@@ -1,3 +1,4 @@
+// The morning's list, and how the morning runs.
 import test_tabs { css, wait }
 import ./helpers { caption, diary, glimpse, open_at_dawn_after, open_courtyard, wake, watch, wind }
 

@@ -65,6 +65,11 @@ pub fn swap(tab: BrowserTab, first: Str, second: Str) {
   pick(tab, second)
 }
 
+pub fn tap_sky(tab: BrowserTab) {
+  tab.finger_down(canvas(), 30, 30)
+  tab.finger_up()
+}
+
 pub fn wake(tab: BrowserTab) {
   tab.click("Bring the dawn")
   expect becomes_true(30s, () => caption(tab).starts_with("Dawn."))

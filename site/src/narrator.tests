@@ -1,5 +1,6 @@
+// The buttons below the picture.
 import test_tabs { BrowserTab, becomes_true, css, wait }
-import ./helpers { caption, diary, open_at_night, pick, swap, wake, watch }
+import ./helpers { caption, diary, open_at_night, pick, swap, tap_sky, wake, watch }
 
 with test_tabs
 
@@ -65,6 +66,14 @@ test "on a phone, a second tap on Skip to night doesn't put the blocks back, and
     expect tab.is_enabled("Undo") == is_sent_home
       and tab.is_enabled("Put them back") != is_sent_home
   }
+}
+
+test "a double click on Skip to night doesn't skip the night too" {
+  set_time_limit(120s)
+  tab = helpers.open_courtyard()
+  tab.double_click("Skip to night")
+  wait(1s)
+  expect caption(tab).starts_with("Night.")
 }
 
 test "a second Enter on Skip to night doesn't skip the night too, and blocks can be picked at once" {
@@ -169,8 +178,7 @@ test "neither Escape nor a tap on the sky calls off a waiting dawn" {
   set_time_limit(120s)
   tab = ask_for_dawn_during_a_walk()
   tab.press("escape")
-  tab.finger_down(helpers.canvas(), 30, 30)
-  tab.finger_up()
+  tap_sky(tab)
   expect_dawn_just_after_four_seconds(tab)
 }
 

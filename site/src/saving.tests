@@ -1,3 +1,4 @@
+// What's saved, and how damaged text is read and set aside.
 import json
 import test_tabs { BrowserTab, css, open_blank_tab, wait }
 import ./helpers { open_courtyard, open_with_saved, watch, wind }

@@ -1,7 +1,8 @@
+// The canvas: what it shows, and how it's turned, zoomed and tapped.
 import test_tabs { BrowserTab, css, wait }
 import ./helpers {
-  canvas, caption, glimpse, open_at_dawn_after, open_at_night, open_courtyard, swap, wake, watch,
-  wind,
+  canvas, caption, glimpse, open_at_dawn_after, open_at_night, open_courtyard, pick, swap, wake,
+  watch, wind,
 }
 
 with test_tabs
@@ -120,4 +121,124 @@ test "the canvas has the flung cat on Granny Oona's cushion, until the morning i
     expect is_cat_on_cushion(tab) and caption(tab).contains("Granny Oona's cushion")
     wind(tab, "7:25")
   }
+}
+
+// At night, the nearest block stands just left of the middle of the picture.
+const front_x = 400.0
+const front_y = 548.0
+
+fn is_front_block_red(tab: BrowserTab) -> Bool {
+  wall = List.filled_by(9, i => tab.color_at(canvas(), front_x, front_y - 9.0 * F64(i)))
+  wall.sum(it => it.r) > wall.sum(it => it.b)
+}
+
+fn tap_front(tab: BrowserTab) {
+  tab.finger_down(canvas(), front_x, front_y)
+  tab.finger_up()
+}
+
+// The finger rests before it lifts, so that the courtyard doesn't coast.
+fn drag_by(tab: BrowserTab, pixels: F64) {
+  tab.finger_down(canvas(), 100, 100)
+  tab.finger_move(canvas(), 100.0 + pixels, 100)
+  wait(1s)
+  tab.finger_up()
+}
+
+test "a tap picks the block that's drawn there, before and after a swap" {
+  set_time_limit(120s)
+  tab = open_at_night()
+  expect is_front_block_red(tab)
+  tap_front(tab)
+  expect caption(tab).starts_with("Tomato Towers is awake.")
+  pick(tab, "Bluebell Court")
+  wait(6s)
+  expect not is_front_block_red(tab)
+  tap_front(tab)
+  expect caption(tab).starts_with("Bluebell Court is awake.")
+}
+
+test "neither a drag nor an interrupted touch picks a block" {
+  set_time_limit(120s)
+  tab = open_at_night()
+  tab.finger_down(canvas(), front_x, front_y)
+  tab.cancel_touch()
+  tab.finger_down(canvas(), front_x, front_y)
+  tab.finger_move(canvas(), front_x + 30.0, front_y)
+  tab.finger_up()
+  expect caption(tab).starts_with("Night.")
+}
+
+test "dragging the courtyard half way round brings the opposite block to the front" {
+  set_time_limit(120s)
+  tab = open_at_night()
+  drag_by(tab, 524)
+  tap_front(tab)
+  expect caption(tab).starts_with("Bluebell Court is awake.")
+}
+
+test "dragging to the right brings round the block from the left" {
+  set_time_limit(120s)
+  tab = open_at_night()
+  drag_by(tab, 175)
+  tap_front(tab)
+  expect caption(tab).starts_with("Plum Mansions is awake.")
+}
+
+test "a block that's out walking has left its lot empty" {
+  set_time_limit(120s)
+  tab = open_at_night()
+  swap(tab, "Tomato Towers", "Bluebell Court")
+  wait(2500ms)
+  tap_front(tab)
+  expect caption(tab).ends_with("Shhh.")
+}
+
+test "putting them back in the middle of a walk lets it finish, and then undoes it" {
+  set_time_limit(120s)
+  tab = open_at_night()
+  swap(tab, "Tomato Towers", "Bluebell Court")
+  wait(2s)
+  tab.click("Put them back")
+  expect tab.is_disabled("Put them back")
+  wait(8s)
+  expect caption(tab).starts_with("Night.") and is_front_block_red(tab)
+}
+
+fn is_pointing(tab: BrowserTab) -> Bool { tab.count(css("#stage.pointing")) == 1 }
+
+test "a block that walks out from under a resting pointer is no longer pointed at" {
+  set_time_limit(120s)
+  tab = open_at_night()
+  pick(tab, "Bluebell Court")
+  tab.point_at(canvas(), front_x, front_y)
+  tab.pointer_down()
+  tab.pointer_up()
+  wait(250ms)
+  expect is_pointing(tab)
+  wait(2250ms)
+  expect not is_pointing(tab)
+}
+
+test "however the picture changes under a resting pointer, it's a hand just if a click would pick" {
+  set_time_limit(240s)
+  tab = open_courtyard()
+  tab.point_at(canvas(), front_x, front_y)
+  tab.press_in("Skip to night", "enter")
+  wait(2s)
+  change = each("none", "turn", "walk")
+  if change != "none" { tab.point_at(canvas(), front_x + 1.0, front_y) }
+  if change == "turn" {
+    for _ in 0..2 { tab.press_in(canvas(), "right") }
+  } else if change == "walk" {
+    for block in ["Tomato Towers", "Bluebell Court"] {
+      tab.press_in(css(".roster button", showing: block), "enter")
+    }
+  }
+
+  wait(2500ms)
+  is_hand = is_pointing(tab)
+  tab.pointer_down()
+  tab.pointer_up()
+  expect is_hand == caption(tab).contains("is awake")
 }
