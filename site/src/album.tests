@@ -3,7 +3,7 @@ import json
 import test_tabs { BrowserTab, css, wait }
 import ./helpers {
   caption, expect_in_sight, open_at_dawn_after, open_at_night, open_courtyard, open_with_saved,
-  swap, wake, watch, wind,
+  skip_to_night, swap, wake, watch, wind,
 }
 import ./rules/cast { Favor }
 import ./rules/knock_ons { all_flights }
@@ -55,7 +55,7 @@ test "following the hint gives two people a better morning, and brings the next 
 test "the hints pass over a match that's already kept, and end once all three are made" {
   set_time_limit(120s)
   tab = open_with_saved(`{"kept":[{"favor":"pancake","block":"bluebell"}]}`)
-  helpers.skip_to_night(tab)
+  skip_to_night(tab)
   swap(tab, "Tomato Towers", "Rose Villa")
   wake(tab)
   wait(5s)

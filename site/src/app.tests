@@ -1,6 +1,8 @@
 // The page as a whole, and its sound.
 import test_tabs { wait }
-import ./helpers { caption, glimpse, open_at_night, open_courtyard, swap, wake, watch }
+import ./helpers {
+  caption, glimpse, open_at_night, open_courtyard, skip_to_night, swap, wake, watch,
+}
 
 with test_tabs
 
@@ -36,13 +38,13 @@ test "with less motion, a morning that's put back is the first one again, pixel 
   watch(tab, "Kiss")
   first = glimpse(tab)
 
-  helpers.skip_to_night(tab)
+  skip_to_night(tab)
   swap(tab, "Mustard House", "Mint Cottage")
   wake(tab)
   watch(tab, "Kiss")
   expect glimpse(tab) != first
 
-  helpers.skip_to_night(tab)
+  skip_to_night(tab)
   swap(tab, "Mint Cottage", "Mustard House")
   wake(tab)
   watch(tab, "Kiss")

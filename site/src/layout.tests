@@ -1,8 +1,7 @@
 // How the page fits each screen. The scrapbook's dialog is measured in album.tests.
 import test_tabs { BrowserTab, css, wait }
 import ./helpers {
-  canvas, caption, diary, expect_in_sight, open_at_dawn_after, open_at_night, swap, wake, watch,
-  wind,
+  canvas, caption, diary, expect_in_sight, open_at_dawn_after, open_at_night, swap, watch, wind,
 }
 
 with test_tabs
@@ -103,9 +102,7 @@ test "the shortest upright phones have room for one line, and for two from 510 p
 
 test "on any phone, the longest caption doesn't push the buttons into the list" {
   set_time_limit(120s)
-  tab = open_at_night()
-  swap(tab, "Tomato Towers", "Rose Villa")
-  wake(tab)
+  tab = open_at_dawn_after([("Tomato Towers", "Rose Villa")])
   watch(tab, "Hat")
   expect caption(tab).starts_with("The Great Zucchini")
   for width in [390, 360, 320, 280] {

@@ -1,6 +1,9 @@
 // The buttons below the picture.
 import test_tabs { BrowserTab, becomes_true, css, wait }
-import ./helpers { caption, diary, open_at_night, pick, swap, tap_sky, wake, watch }
+import ./helpers {
+  canvas, caption, diary, open_at_dawn_after, open_at_night, open_courtyard, pick, skip_to_night,
+  swap, tap_sky, wake, watch,
+}
 
 with test_tabs
 
@@ -12,9 +15,7 @@ fn press(tab: BrowserTab) {
 
 test "reaching for Pause as night falls doesn't put the blocks back" {
   set_time_limit(120s)
-  tab = open_at_night()
-  swap(tab, "Mint Cottage", "Mustard House")
-  wake(tab)
+  tab = open_at_dawn_after([("Mint Cottage", "Mustard House")])
   watch(tab, "Hat")
   tab.hover("Pause")
   wait(8s)
@@ -53,7 +54,7 @@ test "a press that was on its way as the day turned leaves the new morning or ni
 
 test "on a phone, a second tap on Skip to night doesn't put the blocks back, and a later one does" {
   set_time_limit(120s)
-  tab = helpers.open_at_dawn_after([("Tomato Towers", "Mint Cottage")])
+  tab = open_at_dawn_after([("Tomato Towers", "Mint Cottage")])
   tab.resize(375, 667)
   wait(2s)
   (row, skip) = (tab.bounding_box(css(".buttons")), tab.bounding_box("Skip to night"))
@@ -70,7 +71,7 @@ test "on a phone, a second tap on Skip to night doesn't put the blocks back, and
 
 test "a double click on Skip to night doesn't skip the night too" {
   set_time_limit(120s)
-  tab = helpers.open_courtyard()
+  tab = open_courtyard()
   tab.double_click("Skip to night")
   wait(1s)
   expect caption(tab).starts_with("Night.")
@@ -78,7 +79,7 @@ test "a double click on Skip to night doesn't skip the night too" {
 
 test "a second Enter on Skip to night doesn't skip the night too, and blocks can be picked at once" {
   set_time_limit(120s)
-  tab = helpers.open_courtyard()
+  tab = open_courtyard()
   wait(2500ms)
   tab.press_in("Skip to night", "enter")
   wait(120ms)
@@ -119,7 +120,7 @@ fn turn_the_day(tab: BrowserTab, turn: Turn) {
       tab.click("Skip to night")
     }
     :dawn_at_once | :dawn_after_walk => {
-      helpers.skip_to_night(tab)
+      skip_to_night(tab)
       if turn == :dawn_after_walk { swap(tab, "Mint Cottage", "Plum Mansions") }
       wake(tab)
     }
@@ -130,7 +131,7 @@ test "however night falls or dawn breaks, no button takes any kind of press for 
   set_time_limit(240s)
   skips = Way.all.map(way => Turn.skip(way))
   turn = each(skips + [:skip_from_pause, :runs_out, :dawn_at_once, :dawn_after_walk])
-  tab = helpers.open_courtyard()
+  tab = open_courtyard()
   turn_the_day(tab, turn)
 
   // With a pair picked, each of the night's buttons has something to do.
@@ -156,7 +157,7 @@ test "however night falls or dawn breaks, no button takes any kind of press for 
 }
 
 // The blocks in the order of their lots.
-fn ring(tab: BrowserTab) -> Text? { tab.attribute(helpers.canvas(), "aria-label") }
+fn ring(tab: BrowserTab) -> Text? { tab.attribute(canvas(), "aria-label") }
 
 // The pair has a little over four seconds left to walk.
 fn ask_for_dawn_during_a_walk() -> BrowserTab {
@@ -199,14 +200,14 @@ test "bringing the dawn lets a lone block sleep, and it's still asleep the next 
   tab.click("Bring the dawn")
   wait(1s)
   expect caption(tab).starts_with("Dawn.") and ring(tab) == original
-  helpers.skip_to_night(tab)
+  skip_to_night(tab)
   expect caption(tab).starts_with("Night.") and tab.count(css(".roster [aria-pressed=true]")) == 0
   expect tab.is_disabled("Undo")
 }
 
 test "Undo is on while a step stands, sends the pair back, and leaves the scrapbook alone" {
   set_time_limit(120s)
-  tab = helpers.open_courtyard()
+  tab = open_courtyard()
   watch(tab, "Coffee")
   expect not tab.is_visible("Undo")
   tab.click("Skip to night")
@@ -248,10 +249,10 @@ test "Undo sends a waiting pair back to sleep, and calls off the dawn" {
 
 test "Undo takes back Put them back, but not last night's swap" {
   set_time_limit(120s)
-  tab = helpers.open_at_dawn_after([("Bluebell Court", "Mint Cottage")])
+  tab = open_at_dawn_after([("Bluebell Court", "Mint Cottage")])
   swapped = ring(tab)
   wait(1s)
-  helpers.skip_to_night(tab)
+  skip_to_night(tab)
   expect tab.is_disabled("Undo")
   tab.click("Put them back")
   wait(7s)

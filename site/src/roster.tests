@@ -1,6 +1,6 @@
 // The night's list, and picking blocks from it.
 import test_tabs { css, wait }
-import ./helpers { caption, diary, open_at_night, pick, swap, tap_sky, wake, watch }
+import ./helpers { caption, diary, open_at_night, pick, skip_to_night, swap, tap_sky, wake, watch }
 
 with test_tabs
 
@@ -13,7 +13,7 @@ test "a swap sends the coffee into the trombone, and putting it back sends it to
   watch(tab, "Coffee")
   expect diary(tab)[0] == "7:00 Coffee to Otis's trombone oops!"
 
-  helpers.skip_to_night(tab)
+  skip_to_night(tab)
   tab.click("Put them back")
   wake(tab)
   watch(tab, "Coffee")

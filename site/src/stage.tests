@@ -91,11 +91,9 @@ fn is_cat_at_parrot(tab: BrowserTab) -> Bool {
 
 test "after a swap, the canvas has the cat reach the parrot just as the caption says so" {
   set_time_limit(120s)
-  tab = open_at_night()
+  tab = open_at_dawn_after([("Bluebell Court", "Plum Mansions")])
   tab.set_reduced_motion(true)
-  swap(tab, "Bluebell Court", "Plum Mansions")
-  wake(tab)
-  tab.click(css(".diary button", showing: "Cat"))
+  wind(tab, "Cat")
   wait(2250ms)
   expect not is_cat_at_parrot(tab) and caption(tab).starts_with("Pip slides out the plank")
   wait(250ms)

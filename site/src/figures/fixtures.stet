@@ -108,7 +108,9 @@ pub fn chimney(edit sketch: Sketch, cue: Cue) {
   sketch.color_in(stack, red, nib: 4, width: 3.6)
   chimney_pot(edit sketch)
   sketch.line([(-11, 14), (4, 14), (4, 24), (11, 24)], width: 2)
-  if cue.build_up.since_launch is some(since) { burst(edit sketch, chimney_mouth, 13, slate, since) }
+  if cue.build_up.since_launch is some(since) {
+    burst(edit sketch, chimney_mouth, 13, slate, since)
+  }
 }
 
 pub fn chimney_pot(edit sketch: Sketch) { sketch.box(-17, 35, 17, 45, tan, width: 3.6) }

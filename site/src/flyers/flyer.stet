@@ -40,7 +40,8 @@ pub fn draw_flying(edit sketch: Sketch, flight: Flight, along: F64, heading: F64
     }
     :cat => {
       half_turns = if flight.receiver() == :chimney { 4.5 } else { 4.0 }
-      sketch.surface = sketch.surface.turned(half_turns * pi * along).scaled(-1, 1).moved(0, -cat_middle)
+      sketch.surface =
+        sketch.surface.turned(half_turns * pi * along).scaled(-1, 1).moved(0, -cat_middle)
       legs(edit sketch, (seconds * 24.0).sin())
       biscuit(edit sketch, orange, true, seconds)
     }

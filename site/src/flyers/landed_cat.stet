@@ -75,8 +75,8 @@ fn on_the_cushion(edit sketch: Sketch, since: F64) {
 
 fn on_the_perch(edit sketch: Sketch, spot: Xy, since: F64) {
   burst(edit sketch, spot, 5, green, since)
-  sketch.surface =
-    sketch.surface.moved(spot.0 - 7.0 * ease(since, 0, 0.2), spot.1 - cat_middle).turned(0.14 * (since * 5.0).sin())
+  sketch.surface = sketch.surface.moved(spot.0 - 7.0 * ease(since, 0, 0.2), spot.1 - cat_middle)
+    .turned(0.14 * (since * 5.0).sin())
   legs(edit sketch, 0)
   biscuit(edit sketch, orange, true, since)
 }

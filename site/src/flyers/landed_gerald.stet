@@ -64,7 +64,8 @@ fn as_a_patient(edit sketch: Sketch, since: F64) {
 
 fn as_a_shipmate(edit sketch: Sketch, spot: Xy, since: F64) {
   burst(edit sketch, (spot.0, spot.1 - 4.0), 4, sky, since)
-  sketch.surface = sketch.surface.moved(spot.0, spot.1 + 2.0 * (since * 4.0).sin()).scaled(-1.15, 1.15)
+  sketch.surface =
+    sketch.surface.moved(spot.0, spot.1 + 2.0 * (since * 4.0).sin()).scaled(-1.15, 1.15)
   gerald(edit sketch)
   size = pop(since, 0.6, 1)
   if size <= 0.0 { return }

@@ -28,8 +28,8 @@ pub fn draw(edit sketch: Sketch, receiver: Resident, spot: Xy, since: F64) {
     }
     else => {
       forecast(edit sketch, since)
-      sketch.surface =
-        sill.moved(spot.0, blend(spot.1 - hat_middle, 46, settled)).turned(-0.3 * settled + 0.1 * (since * 9.0).sin())
+      sketch.surface = sill.moved(spot.0, blend(spot.1 - hat_middle, 46, settled))
+        .turned(-0.3 * settled + 0.1 * (since * 9.0).sin())
     }
   }
 
