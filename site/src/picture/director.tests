@@ -3,9 +3,9 @@ import ../rules/knock_ons { all_flights }
 import ../rules/play { dawn_after }
 import ../rules/yard { Block, all_rings }
 import ./camera { Lens }
-import ./cries { frame, hidden_faces }
-import ./flights { flyer_in }
-import ./scene { Scene, marks_of, middle_of }
+import ./helpers { close_frame, flyer_in, hidden_faces, marks_of }
+import ./measures { middle_of }
+import ./scene { Scene }
 import ./snapshot { setting }
 
 // The picks that make a courtyard are those that would undo it, backward.
@@ -23,7 +23,7 @@ fn footage(yard: Yard, flight: Flight, cuts: Bool, from_ms: Size, to_ms: Size) -
     _ = play.advance(40)
     camera = camera.toward(shot(play, camera, cuts), swing(40, cuts))
     if ms >= from_ms {
-      scenes.push(Scene { yard, lens: Lens(camera, frame), morning_ms: play.morning_ms })
+      scenes.push(Scene { yard, lens: Lens(camera, close_frame), morning_ms: play.morning_ms })
     }
   }
 
@@ -35,7 +35,8 @@ test "the camera keeps a flyer in the picture, and nothing is drawn over it" {
   flight = each(all_flights())
   for scene in footage(setting(:knock_on(flight)), flight, each(false, true), 1800, 4000) {
     body = flyer_in(scene, flight.knock_on)
-    expect body.size > 0 and body.all(it => 0.0 < it.x < frame.x and 0.0 < it.y < frame.y)
+    expect body.size > 0
+      and body.all(it => 0.0 < it.x < close_frame.x and 0.0 < it.y < close_frame.y)
 
     (all, own) = (scene.marks(), marks_of(scene, :flyer(flight.knock_on)))
     last = all.find_where(it => it.points == own[own.size - 1].points) else panic("no flyer")

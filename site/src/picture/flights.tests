@@ -1,22 +1,18 @@
 // Where and when each of the twenty knock-ons is drawn on its way.
 import ../marker/colors
-import ../marker/sketch { Mark }
-import ../marker/surface { Point }
 import ../rules/cast { Favor, Resident }
-import ../rules/knock_ons { Flight, KnockOn, all_flights }
+import ../rules/knock_ons { all_flights }
 import ../rules/play { Play, dawn_after }
 import ../rules/timetable { knock_on_turn, launch_ms, nightfall_ms }
 import ../rules/yard { Block, Yard, lot_count, placed }
-import ./build_ups { is_flyer }
-import ./camera { Place }
-import ./course { Course }
-import ./landings { touches }
-import ./scene { Part, Scene, distance, marks_of, middle_of, morning_scene }
+import ./helpers { Part, body_of, flyer_in, marks_of, marks_of_mishap, morning_scene }
+import ./measures { distance, middle_of, touches }
+import ./scene { Scene }
 import ./snapshot { setting }
 import ./stance { Stance, standing }
 
 // A courtyard that has the flight, with its ring moved along by some lots.
-fn staging(flight: Flight, shift: Size) -> Yard {
+fn flight_yard(flight: Flight, shift: Size) -> Yard {
   var yard = Yard()
   for lot, block in setting(:knock_on(flight)).blocks {
     yard = placed(yard, block, (lot + shift) % lot_count)
@@ -26,13 +22,8 @@ fn staging(flight: Flight, shift: Size) -> Yard {
 }
 
 // At 0 degrees, the viewer is looking straight into the alley where it lands.
-pub fn flight_scene(
-  flight: Flight,
-  since_landing_ms: Int,
-  degrees: Int = 0,
-  shift: Size = 0,
-) -> Scene {
-  yard = staging(flight, shift)
+fn flight_scene(flight: Flight, since_landing_ms: Int, degrees: Int = 0, shift: Size = 0) -> Scene {
+  yard = flight_yard(flight, shift)
   ms = knock_on_turn(yard, flight.knock_on).landing_ms + since_landing_ms
   morning_scene(
     yard,
@@ -41,22 +32,13 @@ pub fn flight_scene(
   )
 }
 
-// This leaves out the dots of its wake.
-pub fn body_of(knock_on: KnockOn, marks: [Mark]) -> List<Point> {
-  marks.filter(it => is_flyer(knock_on, it) and it.points.size > 2).flat_map(it => it.points)
-}
-
-pub fn flyer_in(scene: Scene, knock_on: KnockOn) -> List<Point> {
-  body_of(knock_on, marks_of(scene, :flyer(knock_on)))
-}
-
 const flying_ms = 2200
 
 test "from every side, a flyer sets off from just where its mishap had it" {
   (flight, degrees) = (each(all_flights()), 30 * each(0..12))
   knock_on = flight.knock_on
   before = flight_scene(flight, -flying_ms - 1, degrees: degrees)
-  waiting = marks_of(before, :resident(knock_on.source)) + marks_of(before, :favor(knock_on.favor))
+  waiting = marks_of_mishap(before, knock_on)
   flying = flyer_in(flight_scene(flight, -flying_ms, degrees: degrees), knock_on)
   expect flyer_in(before, knock_on).is_empty()
 
@@ -151,7 +133,7 @@ test "winding back, night and a new dawn each undo a knock-on, in the air or lan
 }
 
 // How far a place is from a block's walls, as if they went on up to the top of its roof.
-fn gap_to(stance: Stance, place: Place) -> F64 {
+fn gap_to_walls(stance: Stance, place: Place) -> F64 {
   y = min(place.y, stance.rooftop().y)
   middle = stance.place(Place { y })
   corner = (stance.place(Place { x: 1, y, z: 1 }) - middle).turned(-stance.heading)
@@ -168,11 +150,11 @@ table half_size(knock_on: KnockOn) -> F64 {
 
 test "a flyer keeps clear of every block, all the way" {
   flight = each(all_flights())
-  yard = staging(flight, each(0..lot_count))
+  yard = flight_yard(flight, each(0..lot_count))
   for step in 0..=200 {
     place = Course(yard, flight).at(F64(step) / 200.0)
     for block in Block.all {
-      expect gap_to(standing(block, yard.lot_of(block)), place) > half_size(flight.knock_on)
+      expect gap_to_walls(standing(block, yard.lot_of(block)), place) > half_size(flight.knock_on)
     }
   }
 }
@@ -180,7 +162,7 @@ test "a flyer keeps clear of every block, all the way" {
 test "every mark is somewhere, from a knock-on's launch until night" {
   set_time_limit(120s)
   flight = each(all_flights())
-  yard = staging(flight, 0)
+  yard = flight_yard(flight, 0)
   for ms in launch_ms(yard, flight.knock_on)..nightfall_ms(yard) by 100 {
     marks = morning_scene(yard, ms, ms / 10).marks()
     expect marks.all(mark => mark.points.all(point => point.x.is_finite() and point.y.is_finite()))

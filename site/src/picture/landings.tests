@@ -9,10 +9,9 @@ import ../rules/cast { Delivery, Favor, Resident }
 import ../rules/stories { all_deliveries }
 import ../rules/timetable { landing_ms }
 import ../rules/yard { Lot, Yard, lot_beside, lot_count, placed }
-import ./scene { Scene, marks_of, middle_of, morning_scene }
-
-// Shapes this near look as if they touch, since their outlines are fat. A head is 36 across.
-const touching = 6.0
+import ./helpers { marks_of, morning_scene }
+import ./measures { distance_to_edge, middle_of, touches, touching }
+import ./scene { Scene }
 
 // The color of the part that each story says is hit.
 table struck_color(receiver: Resident, favor: Favor) -> Color {
@@ -58,23 +57,9 @@ fn parcel(scene: Scene, favor: Favor) -> List<List<Point>> {
   found.map(mark => mark.points)
 }
 
-fn distance_to_edge(point: Point, from: Point, to: Point) -> F64 {
-  (edge, offset) = (to - from, point - from)
-  along = (offset.x * edge.x + offset.y * edge.y) / (edge.x * edge.x + edge.y * edge.y)
-  miss = if from == to { offset } else { offset - edge * along.clamp(0, 1) }
-  miss.x.hypot(miss.y)
-}
-
-fn distances(points: [Point], shape: [Point]) -> List<F64> {
-  if points.any(point => is_inside(point, shape)) { return [0] }
-  points.flat_map(point => {
-    List.filled_by(shape.size, i => distance_to_edge(point, shape[i], shape[(i + 1) % shape.size]))
-  })
-}
-
 // A courtyard with the sender on some lot and the receiver next door. At 0 degrees, the viewer is
 // looking straight into their alley.
-fn staged(delivery: Delivery, ms: Size, lot: Lot = 0, degrees: Int = 0) -> Scene {
+fn favor_scene(delivery: Delivery, ms: Size, lot: Lot = 0, degrees: Int = 0) -> Scene {
   sender = delivery.favor.sender
   yard = placed(placed(Yard(), sender.home, lot), delivery.block, lot_beside(lot, sender.side))
   morning_scene(yard, ms, 60 * lot + 30 * sender.side.step + degrees)
@@ -87,12 +72,6 @@ fn struck_part(scene: Scene, delivery: Delivery) -> List<Mark> {
   filled(marks_of(waiting, :resident(receiver)), struck_color(receiver, delivery.favor))
 }
 
-pub fn touches(outline: [Point], marks: [Mark]) -> Bool {
-  marks.any(mark => {
-    (distances(outline, mark.points) + distances(mark.points, outline)).any(gap => gap <= touching)
-  })
-}
-
 fn has_arrived(scene: Scene, delivery: Delivery) -> Bool {
   part = struck_part(scene, delivery)
   parcel(scene, delivery.favor).any(outline => touches(outline, part))
@@ -100,17 +79,19 @@ fn has_arrived(scene: Scene, delivery: Delivery) -> Bool {
 
 test "as a favor lands it touches its receiver, on every lot and from every side" {
   (delivery, lot) = (each(all_deliveries()), each(0..lot_count))
-  scene = staged(delivery, landing_ms(delivery.favor) + 1, lot: lot, degrees: 30 * each(0..12))
+  scene = favor_scene(delivery, landing_ms(delivery.favor) + 1, lot: lot, degrees: 30 * each(0..12))
   expect has_arrived(scene, delivery)
 }
 
 test "a favor keeps away until its last second, and is still on its way just before it lands" {
   delivery = each(all_deliveries())
   (favor, landing) = (delivery.favor, landing_ms(delivery.favor))
-  for ms in 0..=landing - 1000 by 250 { expect not has_arrived(staged(delivery, ms), delivery) }
+  for ms in 0..=landing - 1000 by 250 {
+    expect not has_arrived(favor_scene(delivery, ms), delivery)
+  }
 
-  nearly = middle_of(parcel(staged(delivery, landing - 300), favor)[0])
-  there = middle_of(parcel(staged(delivery, landing), favor)[0])
+  nearly = middle_of(parcel(favor_scene(delivery, landing - 300), favor)[0])
+  there = middle_of(parcel(favor_scene(delivery, landing), favor)[0])
   expect (there.x - nearly.x).hypot(there.y - nearly.y) > touching
 }
 
@@ -121,7 +102,7 @@ test "from every side, the cat, the pancake and the hat stay where they land" {
     (favor, _) => favor is :cat | :pancake | :hat
   }))
 
-  scene = staged(delivery, landing_ms(delivery.favor) + 3000, degrees: 30 * each(0..12))
+  scene = favor_scene(delivery, landing_ms(delivery.favor) + 3000, degrees: 30 * each(0..12))
   expect has_arrived(scene, delivery)
 }
 
@@ -136,7 +117,8 @@ fn gap_under_cat(scene: Scene) -> F64 {
 }
 
 test "the cat is on its plank when the courtyard has been turned" {
-  scene = staged(Delivery { favor: :cat, block: :mustard }, landing_ms(:cat) - 500, degrees: 80)
+  scene =
+    favor_scene(Delivery { favor: :cat, block: :mustard }, landing_ms(:cat) - 500, degrees: 80)
   expect gap_under_cat(scene) <= touching
 }
 
@@ -146,21 +128,21 @@ test "from every side, the cat waits and walks on its plank, and flees back to i
   var times = List.filled_by(22, i => landing - 400 - 100 * i)
   if delivery.receiver() == :parrot { times.push(landing + 3000) }
   for ms in times {
-    expect gap_under_cat(staged(delivery, ms, degrees: degrees)) <= touching
+    expect gap_under_cat(favor_scene(delivery, ms, degrees: degrees)) <= touching
   }
 }
 
 test "from every side, the lipstick and the lather are left on the receiver" {
   (favor, color) = each((Favor.kiss, crimson), (Favor.shave, white))
   delivery = each(favor.possible_deliveries())
-  scene = staged(delivery, landing_ms(favor) + 3500, degrees: 30 * each(0..12))
+  scene = favor_scene(delivery, landing_ms(favor) + 3500, degrees: 30 * each(0..12))
   smear = filled(marks_of(scene, :favor(favor)), color)[0]
   expect touches(smear.points, marks_of(scene, :resident(delivery.receiver())))
 }
 
 test "in the whole picture, nothing is drawn over a favor as it lands" {
   delivery = each(all_deliveries())
-  scene = staged(delivery, landing_ms(delivery.favor) + 1, lot: each(0..lot_count))
+  scene = favor_scene(delivery, landing_ms(delivery.favor) + 1, lot: each(0..lot_count))
   (all, own) = (scene.marks(), marks_of(scene, :favor(delivery.favor)))
   last = all.find(own[own.size - 1]) else panic("the favor isn't in the picture")
   spot = middle_of(parcel(scene, delivery.favor)[0])

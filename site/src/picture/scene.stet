@@ -37,14 +37,14 @@ pub data Scene {
 }
 
 // Things that stand up are drawn from the furthest to the nearest.
-type Subject =
+pub type Subject =
   | flower(Int)
   | block(Block)
   | resident(Morning, Resident)
   | favor(Morning, Favor)
   | flyer(Morning, Flight)
 
-data Layer { subject: Subject, place: Place }
+pub data Layer { subject: Subject, place: Place }
 
 pub fn Scene.marks(self) -> List<Mark> {
   var sketch = Sketch(@lens.scale, tracing: (@seconds * 4.0).to_int_clamped() % 3)
@@ -85,7 +85,7 @@ fn Scene.draw_arrows(self, edit sketch: Sketch) {
   }
 }
 
-fn Scene.draw_layer(self, edit sketch: Sketch, layer: Layer) {
+pub fn Scene.draw_layer(self, edit sketch: Sketch, layer: Layer) {
   sketch.haze = @haze(layer.place)
   sketch.darkness = @darkness
   match layer.subject {
@@ -111,7 +111,7 @@ fn Scene.draw_block(self, edit sketch: Sketch, stance: Stance) {
   }
 }
 
-fn Scene.draw_speech(self, edit sketch: Sketch) {
+pub fn Scene.draw_speech(self, edit sketch: Sketch) {
   sketch.haze = 0.0
   if @morning() is some(morning) { cries.draw(edit sketch, morning) }
   if @remark() is some(remark) {
@@ -144,7 +144,7 @@ fn Scene.face(self, stance: Stance) -> Face {
 }
 
 // Of two layers at the same place, the one that's added later is on top.
-fn Scene.layers(self) -> List<Layer> {
+pub fn Scene.layers(self) -> List<Layer> {
   var layers = Block.all.map(it => Layer { subject: :block(it), place: @stance(it).middle })
   for i, place in ground.flower_places() { layers.push(Layer { subject: :flower(i), place }) }
   if @morning() is some(morning) {

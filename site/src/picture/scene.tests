@@ -1,69 +1,15 @@
 import ../marker/sketch { ring }
-import ../rules/knock_ons { KnockOn }
 import ../rules/motion { whereabouts }
 import ../rules/night { Night }
 import ../rules/play { Input, played }
 import ../rules/walk { block_radius, ticks_per_leg }
 import ../rules/yard { Swap, shuffled }
 import ./camera { Camera }
+import ./helpers { marks_of }
 import ./stance { fits_its_circle }
 
 fn scene_of(yard: Yard, turn: F64 = 0.0) -> Scene {
   Scene { yard, lens: Lens(Camera { turn, tilt: 0.3 }, Point { x: 900, y: 700 }) }
-}
-
-// A morning at one pixel to each unit of the courtyard, so that tests can measure its marks.
-pub fn morning_scene(yard: Yard, ms: Size, degrees: Int) -> Scene {
-  lens = Lens(Camera { turn: F64(degrees).to_radians() }, Point { x: 900, y: 700 })
-  Scene { yard, lens: Lens { ..lens, scale: 1 }, morning_ms: ms }
-}
-
-pub type Part = block(Block) | resident(Resident) | favor(Favor) | flyer(KnockOn)
-
-// The marks that a scene makes for one of its parts. A favor's include its sender.
-pub fn marks_of(scene: Scene, part: Part) -> List<Mark> {
-  var sketch = Sketch(1.0)
-  for layer in scene.layers() {
-    is_wanted = match layer.subject {
-      :block(block) => part == :block(block)
-      :resident(_, resident) => part == :resident(resident)
-      :favor(_, favor) => part == :favor(favor)
-      :flyer(_, flight) => part == :flyer(flight.knock_on)
-      :flower(_) => false
-    }
-
-    if is_wanted { scene.draw_layer(edit sketch, layer) }
-  }
-
-  sketch.marks
-}
-
-// The marks of everyone who's out this morning, and of what they send.
-pub fn marks_of_cast(scene: Scene) -> List<Mark> {
-  var sketch = Sketch(1.0)
-  for layer in scene.layers() {
-    if layer.subject is not :block(_) | :flower(_) { scene.draw_layer(edit sketch, layer) }
-  }
-
-  sketch.marks
-}
-
-pub fn marks_of_speech(scene: Scene) -> List<Mark> {
-  var sketch = Sketch(1.0)
-  scene.draw_speech(edit sketch)
-  sketch.marks
-}
-
-// The width and the height of the box round some points.
-pub fn extent_of(points: [Point]) -> Point {
-  (xs, ys) = (points.map(it => it.x).sorted(), points.map(it => it.y).sorted())
-  Point { x: xs[xs.size - 1] - xs[0], y: ys[ys.size - 1] - ys[0] }
-}
-
-pub fn distance(a: Point, b: Point) -> F64 { (a.x - b.x).hypot(a.y - b.y) }
-
-pub fn middle_of(points: [Point]) -> Point {
-  Point { x: points.sum(it => it.x), y: points.sum(it => it.y) } / F64(points.size)
 }
 
 // The scene when a swap has gone some of the way, from 0 to 255.

@@ -1,21 +1,16 @@
 import ../marker/colors { orange }
-import ../marker/sketch { Mark }
 import ../rules/cast { Delivery }
 import ../rules/episodes { all_episodes }
 import ../rules/stories { all_deliveries }
-import ./scene { marks_of, marks_of_speech, middle_of }
+import ./helpers { marks_of, marks_of_speech }
+import ./measures { extent_of, middle_of, points_of }
 
 const frame = Point { x: 320, y: 200 }
-
-fn width_of(marks: [Mark]) -> F64 {
-  across = marks.flat_map(mark => mark.points).map(point => point.x).sorted()
-  across[across.size - 1] - across[0]
-}
 
 test "the cat on the weathercock can be made out in its picture" {
   scene = snapshot(:favor(Delivery { favor: :cat, block: :mint }), frame)
   cat = marks_of(scene, :favor(:cat)).filter(mark => mark.fill == orange)
-  expect width_of(cat) > 40.0 * scene.lens.scale
+  expect extent_of(points_of(cat)).x > 40.0 * scene.lens.scale
 }
 
 test "every picture shows its receiver at most of their usual width" {
@@ -23,8 +18,9 @@ test "every picture shows its receiver at most of their usual width" {
   scene = snapshot(:favor(delivery), frame)
   waiting = Scene { ..scene, morning_ms: timetable.start_ms(delivery.favor) }
   receiver = delivery.receiver()
-  expect width_of(marks_of(scene, :resident(receiver)))
-    > 0.6 * width_of(marks_of(waiting, :resident(receiver)))
+  shown = extent_of(points_of(marks_of(scene, :resident(receiver))))
+  usual = extent_of(points_of(marks_of(waiting, :resident(receiver))))
+  expect shown.x > 0.6 * usual.x
 }
 
 test "every picture has room for its cry, and for any knock-on" {

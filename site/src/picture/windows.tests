@@ -2,9 +2,11 @@
 import ../marker/colors { lamplight }
 import ../marker/sketch { Mark }
 import ../marker/surface { Point, is_inside }
-import ../rules/cast { Favor, Resident }
+import ../rules/cast { Resident }
 import ../rules/yard { Block, Lot, Yard, lot_count, placed }
-import ./scene { Scene, marks_of, middle_of, morning_scene }
+import ./helpers { marks_of, marks_of_figure, morning_scene }
+import ./measures { middle_of, points_of }
+import ./scene { Scene }
 import ./stance { build }
 
 // Everyone is up by now, and nothing has been sent.
@@ -17,15 +19,6 @@ fn view_of(block: Block, lot: Lot, degrees: Int) -> Scene {
 
 fn rightward(resident: Resident) -> Int {
   if resident.side == :right { 1 } else { -1 }
-}
-
-fn figure(scene: Scene, resident: Resident) -> List<Point> {
-  marks = match Favor.all.first_where(favor => favor.sender == resident) {
-    some(favor) => marks_of(scene, :favor(favor))
-    none => marks_of(scene, :resident(resident))
-  }
-
-  marks.flat_map(mark => mark.points)
 }
 
 // The open and the shuttered windows of the alley wall that shows, from the lowest up. The door has
@@ -47,7 +40,7 @@ test "each resident is drawn on the sill of an open window, on their own floor a
   expect window.fill == lamplight
 
   sill = Point { x: middle_of(window.points).x, y: lowest(window.points).y }
-  points = figure(scene, resident)
+  points = points_of(marks_of_figure(scene, resident))
   expect points.any(point => (point.x - sill.x).hypot(point.y - sill.y) < 15.0)
   expect 10.0 < sill.y - middle_of(points).y < 55.0
 }
@@ -57,13 +50,14 @@ test "the chimney and the weathercock stand on the flat of their own roofs" {
   scene = view_of(resident.home, each(0..lot_count), each(0, 90, 180, 270))
   flat = marks_of(scene, :block(resident.home)).last_where(mark => mark.width == 0.0)
     else panic("a roof's flat is the last thing to get a wash")
-  expect is_inside(lowest(figure(scene, resident)), flat.points)
+  expect is_inside(lowest(points_of(marks_of_figure(scene, resident))), flat.points)
 }
 
 test "from the street, each resident is on their own side, and leans out and not in" {
   resident = each(Resident.all)
   scene = view_of(resident.home, each(0..lot_count), 0)
-  out = (middle_of(figure(scene, resident)).x - scene.lens.middle.x) * F64(rightward(resident))
+  out = (middle_of(points_of(marks_of_figure(scene, resident))).x - scene.lens.middle.x)
+    * F64(rightward(resident))
 
   // A wall is about 70 from its block's middle.
   expect out > (if resident is :chimney | :weathercock { 20.0 } else { 75.0 })
