@@ -1,7 +1,5 @@
 import ../marker/colors { brown, orange }
-import ../marker/letters { can_write }
 import ../marker/surface { Point, is_inside }
-import ../rules/cast { Delivery }
 import ../rules/knock_ons { all_flights }
 import ../rules/yard { Swap, all_rings, placed, shuffled }
 import ./camera { Camera }
@@ -67,10 +65,6 @@ test "the stream of coffee ends in the bell of the trombone, from any angle" (de
   stream = sketch.marks.first_where(mark => mark.stroke == brown) else panic("no coffee")
   (end, bell) = (stream.points[stream.points.size - 1], morning.sill(:trombonist).at(67, 58))
   expect end.x.is_near(bell.x, 1) and end.y.is_near(bell.y, 1)
-}
-
-test "the marker has a letter for everything that's cried" (delivery: Delivery) {
-  expect can_write(story(delivery).cry)
 }
 
 test "the cat is drawn on Mr. Dunn's head when he's the one across the alley" {

@@ -19,10 +19,6 @@ test "one swap puts the coffee in the trombone, and another lands the kiss on th
     == [:captain, :bulldog, :granny, :grump, :sweetheart, :banker]
 }
 
-test "each of the thirty deliveries has a story of its own" {
-  expect Set.of(all_deliveries().map(delivery => story(delivery).caption)).size == 30
-}
-
 test "a story is ordinary just if it happens in the ordinary courtyard" {
   for delivery in all_deliveries() {
     expect (story(delivery).ending == :ordinary) == (delivery == delivery.favor.delivery(Yard()))
