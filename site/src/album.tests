@@ -165,3 +165,16 @@ test "on every page and screen, Close stays in sight, and hides neither the last
     expect_last_story_whole(tab, height)
   }
 }
+
+test "at 568 by 320 a picture is taller than the dialog, but Close stays in sight" {
+  set_time_limit(120s)
+  tab = open_full_scrapbook()
+  tab.resize(568, 320)
+  tab.click("Scrapbook: 50 of 50")
+  picture = tab.bounding_box(css(".album li:first-child canvas"))
+  expect picture.height > tab.bounding_box(css(".album")).height
+  for share in [0.4, 2.0] {
+    scroll_album(tab, share)
+    expect_in_sight(tab, 320, ["Close"])
+  }
+}
