@@ -4,6 +4,7 @@ import ./helpers { caption, diary, open_at_night, pick, skip_to_night, swap, tap
 
 with test_tabs
 
+// This is the example in README.md.
 test "a swap sends the coffee into the trombone, and putting it back sends it to the cup" {
   set_time_limit(120s)
   tab = open_at_night()
@@ -12,6 +13,7 @@ test "a swap sends the coffee into the trombone, and putting it back sends it to
   wake(tab)
   watch(tab, "Coffee")
   expect diary(tab)[0] == "7:00 Coffee to Otis's trombone oops!"
+  expect caption(tab) == "The coffee goes into the trombone. Otis plays a B flat, with two sugars."
 
   skip_to_night(tab)
   tab.click("Put them back")
