@@ -1,5 +1,6 @@
 // The spots on the figures where things land and set off. One drawing hands over to another there,
-// so each takes the spot from here. picture/flights.tests checks that no knock-on jumps.
+// so both take the spot from here. Where a figure's own shape has to meet a spot, as a cup does,
+// picture/landings.tests and picture/flights.tests check that it still does.
 import ../marker/wobble { Xy }
 import ../rules/cast { Favor, Resident }
 import ../rules/knock_ons { KnockOn }

@@ -55,8 +55,8 @@ pub fn draw_flying(edit sketch: Sketch, flight: Flight, along: F64, heading: F64
   }
 }
 
-// Draws it on its receiver's sill, some seconds after it has landed. Each drawing starts from the
-// spot where the flight ended.
+// Draws it on its receiver's sill, some seconds after it has landed. A drawing starts from the spot
+// where the flight ended, unless it has to sit in a cup, on a cushion or the like.
 pub fn draw_landed(edit sketch: Sketch, flight: Flight, since: F64) {
   if since > 0.9 and sequel(flight).ending == :better { hearts(edit sketch, 200, since) }
   receiver = flight.receiver()

@@ -107,9 +107,10 @@ pub fn Night.put_back(edit self, yard: Yard) {
   @picked = none
   @earlier_plans.push(@planned(yard))
 
-  // A pair that was called off is out, but isn't in the line, and then everyone in line is waiting.
-  pairs_out = if @called_off is none { 1 } else { 0 }
-  @swaps.truncate(pairs_out)
+  // The pair that's out is the first in line. But one that was called off has left the line, and
+  // while it sits down, nobody in line has started.
+  started = if @called_off is none { 1 } else { 0 }
+  @swaps.truncate(started)
   @go_on_to(yard, Yard())
 }
 
